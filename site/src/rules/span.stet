@@ -1,0 +1,49 @@
+// Depths down the hole. They're whole millimeters, so lengths add up exactly.
+
+// 15 km is deeper than any hole that has been drilled.
+pub const deepest = 15_000_000
+
+pub type Depth = Int where 0 <= it <= deepest
+
+// A stretch of the hole. It includes `from` and stops just short of `to`.
+pub data Span { from: Depth, to: Depth } where from < to
+
+pub fn Span.length(self) -> Int { @to - @from }
+
+pub fn Span.has(self, depth: Int) -> Bool { @from <= depth < @to }
+
+pub fn Span.contains(self, other: Span) -> Bool { @from <= other.from and other.to <= @to }
+
+// Spans that only meet at an end don't overlap.
+pub fn Span.overlaps(self, other: Span) -> Bool {
+  claim result == any depth: Int { @has(depth) and other.has(depth) }
+
+  prove if @from < other.to and other.from < @to {
+    @has(max(@from, other.from)) and other.has(max(@from, other.from))
+  }
+
+  @from < other.to and other.from < @to
+}
+
+pub fn Span.shared_length(self, other: Span) -> Int {
+  max(0, min(@to, other.to) - max(@from, other.from))
+}
+
+// The shortest span that contains them all.
+pub fn extent(spans: [Span]) -> Span? {
+  claim (result is none) == spans.is_empty()
+  claim if result is some(whole) {
+    spans.all(span => whole.contains(span))
+      and spans.any(span => span.from == whole.from)
+      and spans.any(span => span.to == whole.to)
+  }
+
+  highest = try spans.min_by(span => span.from)
+  lowest = try spans.max_by(span => span.to)
+  Span { from: highest.from, to: lowest.to }
+}
+
+expect extent([Span { from: 5, to: 9 }, Span { from: 2, to: 4 }]) == Span { from: 2, to: 9 }
+expect Span { from: 0, to: 5 }.shared_length(Span { from: 3, to: 9 }) == 2
+expect Span { from: 0, to: 5 }.shared_length(Span { from: 7, to: 9 }) == 0
+expect not Span { from: 0, to: 5 }.overlaps(Span { from: 5, to: 9 })
