@@ -12,7 +12,11 @@ pub table Precedence | label: Str {
 // Ranks compare by their first part and then their second, and the highest is on top.
 pub type Rank = (Int, Int)
 
+pub const highest_rank: Rank = (1, 0)
+
 pub fn Precedence.rank(self, span: Span, line: Size) -> Rank {
+  claim result < highest_rank
+
   match self {
     :later => (0, line)
     :earlier => (0, -line)

@@ -31,6 +31,25 @@ pub fn Strip.add(edit self, to: Depth, take value: T) {
   @bottom = to
 }
 
+pub fn Strip.map<T, U>(self, change: pure fn(T) -> U) -> Strip<U> {
+  claim result.top == @top and result.bottom == @bottom and result.bands.size == @bands.size
+  claim every i, band in result.bands {
+    band.span == @bands[i].span and identical(band.value, change(@bands[i].value))
+  }
+
+  var changed = starting_at<U>(@top)
+  for done, band in @bands {
+    invariant changed.top == @top and changed.bands.size == done
+    invariant every i, made in changed.bands {
+      made.span == @bands[i].span and identical(made.value, change(@bands[i].value))
+    }
+
+    changed.add(band.span.to, change(band.value))
+  }
+
+  changed
+}
+
 // The positions of the bands that overlap `span`, from the first to just past the last.
 pub fn Strip.positions_in(self, span: Span) -> (Size, Size) {
   claim result.0 <= result.1 <= @bands.size
