@@ -1,5 +1,5 @@
 // Weighs the grades along a stretch of core by their lengths.
-import ./span { Span }
+import ./span { Depth, Span }
 import ./strip { Band, Strip }
 
 // A grade counts in hundred-thousandths of its column's unit, so sums of grades are exact.
@@ -21,7 +21,7 @@ pub data Sample { span: Span, grade: Grade, basis: Basis, lines: List<Size> }
 pub type Core = assayed(Sample) | unsampled | lost
 
 // `sampled` and `lost` are lengths, and `metal` is the total of grade times length.
-pub data Tally { sampled: Int = 0, lost: Int = 0, metal: Int = 0 }
+pub data Tally { sampled: Depth, lost: Depth, metal: Int } where 0 <= metal <= richest * sampled
 
 // The millimeters within `span` that have a grade.
 pub spec fn sampled_in(core: [Band<Core>], span: Span) -> Int {
@@ -40,41 +40,38 @@ pub spec fn metal_in(core: [Band<Core>], span: Span) -> Int {
 pub fn weigh(core: Strip<Core>, span: Span) -> Tally {
   claim result.sampled == sampled_in(core.bands, span)
   claim result.metal == metal_in(core.bands, span)
-  claim 0 <= result.sampled and 0 <= result.lost and result.sampled + result.lost <= span.length()
-  claim 0 <= result.metal <= richest * result.sampled
+  claim result.sampled + result.lost <= span.length()
 
   (first, end) = core.positions_in(span)
-  var tally = Tally {}
+  var sampled = 0, lost = 0, metal = 0
   for i in first..end {
-    invariant tally.sampled == sampled_in(core.bands[..i], span)
-    invariant tally.metal == metal_in(core.bands[..i], span)
-    invariant 0 <= tally.sampled and 0 <= tally.lost and 0 <= tally.metal <= richest * tally.sampled
-    invariant tally.sampled + tally.lost
+    invariant sampled == sampled_in(core.bands[..i], span)
+      and metal == metal_in(core.bands[..i], span)
+    invariant 0 <= sampled and 0 <= lost and 0 <= metal <= richest * sampled
+    invariant sampled + lost
       <= if i == first { 0 } else { min(core.bands[i - 1].span.to, span.to) - span.from }
 
     length = core.bands[i].span.shared_length(span)
     match core.bands[i].value {
       :assayed(sample) => {
-        tally.sampled += length
-        tally.metal += sample.grade * length
+        sampled += length
+        metal += sample.grade * length
       }
-      :lost => tally.lost += length
+      :lost => lost += length
       :unsampled => {}
     }
   }
 
   // The bands further down add nothing.
   prove every i in end..=core.bands.size {
-    metal_in(core.bands[..i], span) == tally.metal
-      and sampled_in(core.bands[..i], span) == tally.sampled
+    metal_in(core.bands[..i], span) == metal and sampled_in(core.bands[..i], span) == sampled
   }
 
-  tally
+  Tally { sampled, lost, metal }
 }
 
 // The mean grade of the sampled core alone, rounded to the nearest step.
-pub fn Tally.grade(self) -> Int? {
-  require @sampled >= 0 and @metal >= 0
+pub fn Tally.grade(self) -> Grade? {
   claim (result is none) == (@sampled == 0)
   claim if result is some(grade) { 2 * (grade * @sampled - @metal).abs() <= @sampled }
 

@@ -22,8 +22,8 @@ test "grades are weighted by the lengths that were sampled" {
 expect weigh(four_meters(), Span { from: 900, to: 3000 }).grade() == 200
 expect weigh(four_meters(), Span { from: 1000, to: 3000 }).grade() is none
 
-expect Tally { sampled: 4, metal: 5 }.grade() == 1
-expect Tally { sampled: 4, metal: 6 }.grade() == 2
+expect Tally { sampled: 4, lost: 0, metal: 5 }.grade() == 1
+expect Tally { sampled: 4, lost: 0, metal: 6 }.grade() == 2
 
 test "the deepest hole can be pure metal" {
   var core = strip.starting_at<Core>(0)

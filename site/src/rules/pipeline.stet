@@ -1,0 +1,139 @@
+// Runs the stages in order. The page's rules are claims on `Recut`, which is what it shows and
+// exports.
+import ./composite { are_weights_of, total_metal, total_sampled }
+import ./core { Core, Sample, Tally }
+import ./cut
+import ./lab { Limit }
+import ./overlay { Layer }
+import ./rock { Rock, Zone }
+import ./samples { Assay }
+import ./settings { Settings }
+import ./span { Span }
+import ./strip { Band, Strip }
+
+// A row of the rock table.
+pub data Unit { line: Size, span: Span, code: Text }
+
+// A grade column of the assay table.
+pub data Element { name: Text, assays: List<Assay> }
+
+// One element, all the way down the hole. `tests` are the results before retests and overlaps are
+// settled, and there's a tally for each of the hole's intervals.
+pub data Profile { name: Text, tests: List<Sample>, core: Strip<Core>, tallies: List<Tally> }
+
+pub type Recut {
+  pub readonly whole: Span,
+  pub readonly log: Strip<Rock?>,
+  pub readonly intervals: Strip<Zone>,
+  pub readonly profiles: List<Profile>,
+}
+  // The intervals cover the logged length, to the millimeter.
+  claim @log.top == @whole.from and @log.bottom == @whole.to
+  claim @intervals.top == @whole.from and @intervals.bottom == @whole.to
+  claim @intervals.bands.sum(interval => interval.span.length()) == @whole.length()
+  // No interval crosses a protected boundary.
+  claim every interval in @intervals.bands { keeps_protected_rock_apart(interval.span, @log.bands) }
+  // Each interval has just the metal that lies within it, and the total is what it was.
+  claim every profile in @profiles { is_balanced(profile, @intervals.bands) }
+
+// If a span has any of a protected rock, then all the core in it is that rock.
+spec fn keeps_protected_rock_apart(span: Span, log: [Band<Rock?>]) -> Bool {
+  every unit in log {
+    if unit.span.overlaps(span) and unit.value is some(guarded) and guarded.role == :protected {
+      every other in log {
+        if other.span.overlaps(span) { other.value == guarded or rock.is_lost(other.value) }
+      }
+    }
+  }
+}
+
+spec fn is_balanced(profile: Profile, intervals: [Band<Zone>]) -> Bool {
+  are_weights_of(profile.tallies, profile.core.bands, intervals)
+    and profile.tallies.sum(tally => tally.metal) == total_metal(profile.core.bands)
+    and profile.tallies.sum(tally => tally.sampled) == total_sampled(profile.core.bands)
+}
+
+// The logged length runs from the shallowest depth in either table to the deepest, so no sample is
+// left out. Returns none if both are empty.
+pub fn run(units: [Unit], elements: [Element], settings: Settings) -> Recut? {
+  claim (result is none)
+    == (units.is_empty() and elements.all(element => element.assays.is_empty()))
+  claim if result is some(recut) {
+    units.all(unit => recut.whole.contains(unit.span))
+      and elements.all(element => element.assays.all(assay => recut.whole.contains(assay.span)))
+  }
+
+  claim if result is some(recut) {
+    recut.profiles.size == elements.size
+      and (every i, profile in recut.profiles { comes_from(profile, elements[i], recut.log.bands) })
+  }
+
+  assayed = elements.flat_map(element => element.assays.map(assay => assay.span))
+  whole = try span.extent(units.map(unit => unit.span) + assayed)
+  log = settle_rocks(units, settings, whole)
+  intervals = cut_log(log, settings)
+  profiles = elements.map(element => profile_of(element, settings, log, intervals))
+  Recut { whole, log, intervals, profiles }
+}
+
+fn settle_rocks(units: [Unit], settings: Settings, whole: Span) -> Strip<Rock?> {
+  claim result.top == whole.from and result.bottom == whole.to
+  claim every band in result.bands {
+    match band.value {
+      some(shown) => shown.role == settings.role(shown.code)
+        and units.any(unit => unit.code == shown.code and unit.span.contains(band.span))
+      none => units.all(unit => not unit.span.overlaps(band.span))
+    }
+  }
+
+  layers = units.map(unit => Layer {
+    span: unit.span,
+    rank: settings.rock_overlaps.rank(unit.span, unit.line),
+    value: Rock { code: unit.code, role: settings.role(unit.code) },
+  })
+
+  overlay.overlay(layers, whole).map(top => top?.value)
+}
+
+fn cut_log(log: Strip<Rock?>, settings: Settings) -> Strip<Zone> {
+  claim result.top == log.top and result.bottom == log.bottom
+  claim every interval in result.bands { keeps_protected_rock_apart(interval.span, log.bands) }
+
+  cut.cut(rock.zones(log), settings.length, settings.leftover)
+}
+
+fn profile_of(
+  element: Element,
+  settings: Settings,
+  log: Strip<Rock?>,
+  intervals: Strip<Zone>,
+) -> Profile {
+  require intervals.top == log.top and intervals.bottom == log.bottom and log.top < log.bottom
+  claim is_balanced(result, intervals.bands) and comes_from(result, element, log.bands)
+
+  limit = usual_limit(element, settings)
+  tests = samples.interpret_all(element.assays, settings.conventions, limit)
+  settled = samples.settle_retests(tests, settings.retests)
+  core =
+    samples.lay_out(settled, settings.sample_overlaps, log, Span { from: log.top, to: log.bottom })
+  Profile { name: element.name, tests, core, tallies: composite.weigh_each(core, intervals) }
+}
+
+// Core only has a grade where the lab reported a result, and never where it was lost.
+spec fn comes_from(profile: Profile, element: Element, log: [Band<Rock?>]) -> Bool {
+  profile.name == element.name
+    and (every band in profile.core.bands {
+      if band.value is :assayed(_) {
+        samples.has_result(element.assays, band.span)
+          and (every unit in log {
+            not (rock.is_lost(unit.value) and unit.span.overlaps(band.span))
+          })
+      }
+    })
+}
+
+// The limit for a result such as BDL. It's the geologist's, or else the column's lowest.
+pub fn usual_limit(element: Element, settings: Settings) -> Limit? {
+  if settings.limits.get(element.name) is some(chosen) { return chosen }
+  element.assays.filter_map(assay => assay.reported.stated_limit(settings.conventions)).min()
+}

@@ -1,0 +1,22 @@
+// The choices that a geologist makes about each stage.
+import ./cut { Leftover }
+import ./lab { Conventions, Limit }
+import ./overlay { Precedence }
+import ./rock { Role }
+import ./samples { Retests }
+
+// Anything finer than 10 cm is shorter than the samples, and would swamp the page with rows.
+pub type Length = Int where 100 <= it <= 1_000_000
+
+pub data Settings {
+  rock_overlaps: Precedence = :shorter,
+  roles: Map<Text, Role> = Map(),  // By rock code, for those that have been chosen.
+  conventions: Conventions = Conventions {},
+  limits: Map<Text, Limit> = Map(),  // By element, for a result such as BDL.
+  retests: Retests = :latest,
+  sample_overlaps: Precedence = :later,
+  length: Length = 2000,
+  leftover: Leftover = :spread,
+}
+
+pub fn Settings.role(self, code: Str) -> Role { @roles.get(code) else rock.usual_role(code) }
