@@ -1,0 +1,161 @@
+// Splits a pasted table into rows and cells, and keeps track of what couldn't be read.
+import csv
+import unicode
+import ../rules/span { Depth, Span }
+import ./cells
+import ./headings { Field }
+
+// Something that was left out. `hole` is empty if it isn't known which hole it's about.
+pub data Problem { line: Size, hole: Text = "", text: Text }
+
+// Why a row can't be used.
+pub data Unreadable { reason: Text }
+
+// `hole` is empty if the table has no column for it.
+pub data Row { line: Size, hole: Text, cells: List<Text> }
+
+pub data Sheet {
+  headings: List<Text> = [],
+  heading_line: Size = 1,
+  columns: Map<Field, Size> = Map(),
+  rows: List<Row> = [],
+  problems: List<Problem> = [],
+}
+
+pub data Entry<T> { hole: Text, value: T }
+
+// What was read from a sheet. `used` and `ignored` are the headings of its columns.
+pub data Table<T> {
+  entries: List<Entry<T>>,
+  problems: List<Problem>,
+  used: List<Text>,
+  ignored: List<Text>,
+}
+
+// If one of the `needed` columns is missing, the sheet has no rows, and a problem says why.
+pub fn open(text: Str, needed: [Field]) -> Sheet {
+  lines = split(text) catch error {
+    return refused(error.line, "The table can't be read, because {error.kind.message()}.")
+  }
+
+  first = lines.first() else return Sheet {}
+
+  var sheet = Sheet { headings: first.cells, heading_line: first.line }
+  for field in [Field.hole] + needed {
+    if headings.find(field, first.cells) is some(column) { sheet.columns[field] = column }
+  }
+
+  missing = needed.filter(field => not sheet.columns.has(field)).map(field => field.label)
+  if not missing.is_empty() {
+    return refused(
+      first.line,
+      "The first row has to be headings, and there's none for {missing.join(" or ")}.",
+    )
+  }
+
+  for row in lines[1..] { sheet.add(row) }
+  sheet
+}
+
+pub fn refused(line: Size, text: Str) -> Sheet { Sheet { problems: [Problem { line, text }] } }
+
+fn split(text: Str) -> List<Row> {
+  separator = csv.guess_separator(text)
+
+  // Descriptions have bare quotes in them, as in `2" vein`.
+  repaired = csv.repair(text, separator, csv.Leniency { quotes: :allow_bare })
+  var reader = csv.reader(repaired, separator), rows = List<Row>()
+  while reader.next() {
+    // Where semicolons separate the cells, a comma is likely to be a decimal mark.
+    row = reader.row.map(cell => if separator == ';' {
+      Text(unicode.trim(cell))
+    } else {
+      cells.without_thousands_marks(unicode.trim(cell))
+    })
+
+    if row.any(cell => not cell.is_empty()) {
+      rows.push(Row { line: reader.line, hole: "", cells: row })
+    }
+  }
+
+  rows
+}
+
+fn Sheet.add(edit self, row: Row) {
+  hole = @cell(row, :hole).upper_ascii()
+  if row.cells.find_last_where(cell => not cell.is_empty()) is some(last)
+      and last >= @headings.size {
+    @problems.push(left_out(row.line, hole, "It has more cells than there are headings"))
+  } else if hole.is_empty() and @columns.has(:hole) {
+    @problems.push(left_out(row.line, hole, "It doesn't name its hole"))
+  } else {
+    @rows.push(Row { ..row, hole })
+  }
+}
+
+fn left_out(line: Size, hole: Str, reason: Str) -> Problem {
+  Problem { line, hole, text: "{reason}, so the row is left out." }
+}
+
+// `more_columns` are those that `read_row` uses besides the sheet's own.
+pub fn Sheet.read<T>(
+  self,
+  read_row: fn(Row) -> T fails Unreadable,
+  more_columns: [Size] = [],
+) -> Table<T> {
+  var found = Table<T> { entries: [], problems: @problems, used: [], ignored: [] }
+  for row in @rows {
+    value = read_row(row) catch unreadable {
+      found.problems.push(left_out(row.line, row.hole, unreadable.reason))
+      continue
+    }
+
+    found.entries.push(Entry { hole: row.hole, value })
+  }
+
+  for column, heading in @headings {
+    if more_columns.has(column) or @columns.any((_, used) => used == column) {
+      found.used.push(heading)
+    } else if not heading.is_empty() {
+      found.ignored.push(heading)
+    }
+  }
+
+  found
+}
+
+// A row may leave off its last cells, which are then blank.
+pub fn Row.cell(self, column: Size) -> Str {
+  if column < @cells.size { @cells[column] } else { "" }
+}
+
+pub fn Sheet.cell(self, row: Row, field: Field) -> Text {
+  row.cell(@columns.get(field) else return "")
+}
+
+pub fn Sheet.depth(self, row: Row, field: Field) -> Depth {
+  cell = @cell(row, field)
+  cells.depth(cell) else fail bad_cell(field, cell, "a depth from 0 to 15,000 m")
+}
+
+pub fn Sheet.number(self, row: Row, field: Field, low: Int, high: Int) -> F64 {
+  cell = @cell(row, field)
+  if cells.number(cell) is some(value) and F64(low) <= value <= F64(high) { return value }
+  fail bad_cell(field, cell, "a number from {low.with_commas()} to {high.with_commas()}")
+}
+
+pub fn Sheet.span(self, row: Row) -> Span {
+  (from, to) = (@depth(row, :from), @depth(row, :to))
+  if to <= from { fail Unreadable { reason: "To isn't deeper than From" } }
+  Span { from, to }
+}
+
+fn bad_cell(field: Field, cell: Str, wanted: Str) -> Unreadable {
+  if cell.is_empty() { return Unreadable { reason: "{field.label} is blank" } }
+  Unreadable { reason: "{field.label} is “{cell}”, which isn't {wanted}" }
+}
+
+// The rows of one hole. A table that names no holes is all about that one.
+pub fn Table.rows_of<T: Copy>(self, hole: Str) -> List<T> {
+  @entries.filter(entry => entry.hole.is_empty() or entry.hole == hole).map(entry => entry.value)
+}
