@@ -1,0 +1,31 @@
+test "rock codes ignore case, and a row needs one" {
+  log = read_rocks("From,To,Lith\n0,1,qv\n1,2,")
+
+  expect log.rows_of("") == [Unit { line: 2, span: Span { from: 0, to: 1000 }, code: "QV" }]
+  expect log.problems == [Problem { line: 3, text: "Rock is blank, so the row is left out." }]
+}
+
+test "each column of grades is an element, and a bad cell spoils only itself" {
+  assays = read_assays("SampleID,From,To,Au,Cu_pct,Au\n1001,0,1,oops,0.5,<1")
+  elements = assays.elements_of("")
+
+  expect elements.map(element => element.name) == ["Au", "Cu_pct", "Au (2)"]
+  expect elements.map(element => element.assays[0].reported)
+    == [:absent, :number(50_000), :below(100_000)]
+  expect assays.rows.ignored == ["SampleID"]
+  expect assays.rows.problems.map(problem => problem.text)
+    == ["Au is “oops”, which isn't a grade, so it counts as unsampled."]
+}
+
+expect read_assays("From,To,Weight\n0,1,2.5").rows.problems.map(problem => problem.text)
+  == ["There's no column of grades. Head one with its element, as in Au_ppm."]
+
+test "an azimuth and a dip are found by name, and have to be angles" {
+  readings = read_survey("Depth,Dip,Azi\n0,-60,270\n30,270,-60")
+
+  expect readings.rows_of("") == [Reading { line: 2, depth: 0, azimuth: 270.0, dip: -60.0 }]
+  expect readings.problems.map(problem => problem.line) == [3]
+}
+
+expect read_collars("RL\tNorthing\tEasting\n-3\t6,500,000.5\t1").rows_of("")
+  == [Vector { east: 1.0, north: 6_500_000.5, up: -3.0 }]
