@@ -17,6 +17,7 @@ pub data Settings {
   sample_overlaps: Precedence = :later,
   length: Length = 2000,
   leftover: Leftover = :spread,
+  is_down_negative: Bool = true,
 }
 
 pub fn Settings.role(self, code: Str) -> Role { @roles.get(code) else rock.usual_role(code) }

@@ -159,3 +159,8 @@ fn bad_cell(field: Field, cell: Str, wanted: Str) -> Unreadable {
 pub fn Table.rows_of<T: Copy>(self, hole: Str) -> List<T> {
   @entries.filter(entry => entry.hole.is_empty() or entry.hole == hole).map(entry => entry.value)
 }
+
+// The hole that each row names.
+pub fn Table.holes<T: Copy>(self) -> List<Text> {
+  @entries.filter(entry => not entry.hole.is_empty()).map(entry => entry.hole)
+}

@@ -1,0 +1,61 @@
+// Picks one hole's rows out of the tables, which may hold a whole drilling program.
+import ../rules/pipeline { Element, Unit }
+import ../rules/survey { Reading, Vector }
+import ../tables/drilling { Assays }
+import ../tables/pasted { Pasted }
+import ../tables/sheet { Table }
+
+pub data Tables {
+  rocks: Table<Unit>,
+  assays: Assays,
+  survey: Table<Reading>,
+  collars: Table<Vector>,
+}
+
+// `name` is empty if no table names its holes.
+pub data Hole {
+  name: Text,
+  units: List<Unit>,
+  elements: List<Element>,
+  readings: List<Reading>,
+  collar: Vector?,
+}
+
+pub fn read(pasted: Pasted) -> Tables {
+  Tables {
+    rocks: drilling.read_rocks(pasted.rocks),
+    assays: drilling.read_assays(pasted.assays),
+    survey: drilling.read_survey(pasted.survey),
+    collars: drilling.read_collars(pasted.collar),
+  }
+}
+
+// The holes that have something to recut, or else those that were surveyed.
+pub fn Tables.hole_names(self) -> List<Text> {
+  logged = @rocks.holes() + @assays.rows.holes()
+  names = if logged.is_empty() { @survey.holes() + @collars.holes() } else { logged }
+  Set.of(names).keys()
+}
+
+pub fn Tables.hole(self, name: Str) -> Hole {
+  Hole {
+    name,
+    units: @rocks.rows_of(name),
+    elements: @assays.elements_of(name),
+    readings: @survey.rows_of(name),
+    collar: @collars.rows_of(name).last(),
+  }
+}
+
+test "one hole never gets another's rows" {
+  tables = read(Pasted {
+    rocks: "Hole,From,To,Rock\nB,0,1,QV\nA,0,2,BAS\nB,1,2,DOL",
+    assays: "Hole,From,To,Au\nC,0,1,5\nA,0,1,2",
+    collar: "Hole,East,North,RL\nZ,1,2,3\nA,4,5,6",
+  })
+
+  expect tables.hole_names() == ["B", "A", "C"]
+  expect tables.hole("B").units.map(unit => unit.code) == ["QV", "DOL"]
+  expect tables.hole("B").elements[0].assays.is_empty() and tables.hole("B").collar is none
+  expect tables.hole("A").collar?.east == 4.0
+}
