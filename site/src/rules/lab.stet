@@ -1,4 +1,5 @@
 // Interprets what a lab reported, which isn't always a number.
+import json { Json }
 import ./core { Basis, Grade }
 
 pub type Limit = Grade where it > 0
@@ -24,6 +25,8 @@ pub data Conventions {
   is_negative_below_detection: Bool = true,
   is_zero_a_result: Bool = true,
 }
+
+pub Conventions is Json
 
 pub data Finding { grade: Grade, basis: Basis }
 

@@ -1,4 +1,5 @@
 // The choices that a geologist makes about each stage.
+import json { Json }
 import ./cut { Leftover }
 import ./lab { Conventions, Limit }
 import ./overlay { Precedence }
@@ -19,5 +20,7 @@ pub data Settings {
   leftover: Leftover = :spread,
   is_down_negative: Bool = true,
 }
+
+pub Settings is Json
 
 pub fn Settings.role(self, code: Str) -> Role { @roles.get(code) else rock.usual_role(code) }

@@ -1,7 +1,9 @@
 // The text of the four tables, just as it was pasted.
+import json { Json }
 import ./drilling { Kind }
 
 pub data Pasted { rocks: Text = "", assays: Text = "", survey: Text = "", collar: Text = "" }
+pub Pasted is Json
 
 const example_rocks: Str = embed "../example/rocks.csv"
 const example_assays: Str = embed "../example/assays.csv"

@@ -1,0 +1,38 @@
+// A small hole for page tests, whose answers are easy to work out by hand.
+import test_tabs { BrowserTab, css, open_tab, role }
+
+// The vein overlaps the basalt, which has half a meter of lost core.
+pub const rocks = "From,To,Rock\n0,7,BAS\n4,5,QV\n2.5,3,CL\n7,8,DOL"
+
+// There's a trace, a sample across the lost core, a retest, an overlap and an unsampled end.
+pub const assays = """
+  From,To,Au,Cu
+  0,1,<0.2,10
+  1,3.5,2,20
+  3.5,5,8,NS
+  3.5,5,12,
+  4.5,6,1,40
+  """
+
+// The hole heads east, and drops half a meter in each meter.
+pub const survey = "Depth,Azimuth,Dip\n0,90,-30"
+pub const collar = "East,North,RL\n100,200,300"
+
+pub fn open_tables(rock_log: Str, results: Str, readings: Str = "", start: Str = "") -> BrowserTab {
+  tab = open_tab("/")
+  tab.click(role(:tab, "Tables"))
+  tab.click("Clear all")
+  tab.type("Rock log", rock_log)
+  tab.type("Assays", results)
+  tab.type("Direction readings", readings)
+  tab.type("Collar", start)
+  tab
+}
+
+pub fn open_small_hole() -> BrowserTab { open_tables(rocks, assays, survey, collar) }
+
+// A column of the table of intervals, counting from 1.
+pub fn column(tab: BrowserTab, number: Int) -> Text {
+  tab.click(role(:tab, "Intervals"))
+  tab.texts(css("tbody td:nth-child({number})")).filter(cell => not cell.is_empty()).join(" | ")
+}

@@ -1,0 +1,23 @@
+.intro p { flex: 1 1 20rem }
+
+.tables {
+  display: grid;
+  grid-template-columns: repeat(2, minmax(0, 1fr));
+  align-content: start;
+  gap: 1rem 1.25rem;
+  min-height: 0;
+  overflow-y: auto;
+}
+
+.table-field { --code-min-height: 8rem; --code-max-height: 8rem }
+.rocks, .assays { --code-min-height: 17rem; --code-max-height: 17rem }
+.table-field :global(.drop-zone) { display: block; padding: 0; border: 0 }
+header { margin-bottom: 0.3rem }
+h2 { font-size: 1rem; margin: 0 }
+
+.columns-read, .problems { margin: 0.35rem 0 0; font-size: 0.85rem }
+.problems { padding: 0; list-style: none; color: var(--destructive) }
+
+@media (max-width: 700px) {
+  .tables { grid-template-columns: minmax(0, 1fr) }
+}

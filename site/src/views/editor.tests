@@ -1,0 +1,62 @@
+import test_tabs { css, open_tab, role }
+import ../helpers { column, open_small_hole, open_tables }
+
+with test_tabs
+
+test "each table says what it read, and which lines it couldn't" {
+  tab = open_tables("From,To,Rock,Logger\n0,2,BAS\n2,1,QV", "From,To,Au\n0,1,1..5")
+
+  expect tab.texts(css(".count")) == ["1 row", "1 row", "0 rows", "0 rows"]
+  expect tab.texts(css(".columns-read"))
+    == ["Reading From, To, Rock. Ignoring Logger.", "Reading From, To, Au."]
+  expect tab.texts(css(".problems li")) == [
+    "Line 3: To isn't deeper than From, so the row is left out.",
+    "Line 2: Au is “1..5”, which isn't a grade, so it counts as unsampled.",
+  ]
+}
+
+test "the tables outlast a reload, and clearing them can be undone" {
+  tab = open_small_hole()
+  tab.reload()
+  tab.click(role(:tab, "Tables"))
+  tab.click("Clear all")
+  expect tab.value("Rock log") == ""
+
+  tab.click("Undo")
+  expect tab.value("Rock log") == helpers.rocks and tab.value("Collar") == helpers.collar
+}
+
+test "Undo is withdrawn once it would lose newer work, here or in another tab" {
+  tab = open_small_hole()
+  tab.click("Load the example")
+  expect tab.is_visible("Undo")
+  tab.type("Collar", "East")
+  expect not tab.is_visible("Undo")
+
+  tab.click("Clear all")
+  other = open_tab("/")
+  other.click(role(:tab, "Tables"))
+  other.type("Collar", "North")
+  expect not tab.is_visible("Undo") and tab.value("Collar") == "North"
+}
+
+test "a dropped file replaces its table, unless it isn't text" {
+  tab = open_small_hole()
+  tab.add_file("log.csv", "text/csv", "From,To,Rock\n0,6,SHR".bytes)
+  tab.add_file("log.xlsx", "application/zip", [0x50, 0x4b, 0xff, 0xfe])
+  tab.drop_files("Rock log", ["log.csv"])
+  tab.drop_files("Rock log", ["log.xlsx"])
+
+  expect tab.is_visible("log.xlsx isn't UTF-8 text. Copy its cells, and paste them here.")
+  expect column(tab, 4) == "SHR | SHR | SHR"
+}
+
+test "the page still works if the browser can't save" {
+  tab = open_small_hole()
+  tab.set_storage_full(true)
+  tab.type("Rock log", "From,To,Rock\n0,6,A VERY LONG NAME FOR A ROCK THAT TAKES MORE ROOM")
+  tab.type("Assays", "From,To,Au\n0,6,3")
+
+  expect column(tab, 3) == "2.000 | 2.000 | 2.000"
+  expect column(tab, 5) == "3.000 | 3.000 | 3.000"
+}

@@ -1,0 +1,58 @@
+// The page's state: what was pasted, what was chosen, and all that follows from them.
+import storage
+import widgets/toasts
+import ./report/hole
+import ./rules/pipeline
+import ./rules/settings { Settings }
+import ./rules/survey { Vector }
+import ./tables/drilling { Kind }
+import ./tables/pasted { Pasted }
+
+live saved_tables =
+  storage.slot("drill-logs.tables", pasted.example, on.outside_change: replace_tables.stop())
+
+live saved_settings = storage.slot("drill-logs.settings", Settings {})
+var chosen_hole = ""
+var chosen_element = ""
+
+pub live texts = @saved_tables.value
+pub live choices = @saved_settings.value
+pub live is_example = @texts == pasted.example
+
+pub live tables = hole.read(@texts)
+pub live hole_names = @tables.hole_names()
+
+pub live drilled = @tables.hole(
+  if @hole_names.has(@chosen_hole) { @chosen_hole } else { @hole_names.first() else "" }
+)
+
+pub live recut = pipeline.run(@drilled.units, @drilled.elements, @choices)
+
+pub live course =
+  survey.course(@drilled.readings, @drilled.collar else Vector {}, @choices.is_down_negative)
+
+// The page shows one element at a time.
+live element_index = @drilled.elements.find_where(element => element.name == @chosen_element) else 0
+pub live element = @drilled.elements.get(@element_index)
+pub live profile = @recut?.profiles.get(@element_index)
+
+pub fn choose_hole(name: Str) { @chosen_hole = name }
+
+pub fn choose_element(name: Str) { @chosen_element = name }
+
+pub fn choose(settings: Settings) { @saved_settings.set(settings) }
+
+pub fn set_text(kind: Kind, text: Str) {
+  // An Undo that's still on offer would throw this edit away.
+  replace_tables.stop()
+  @saved_tables.change(it => it.text_of(kind) = text)
+}
+
+// Replaces the tables, and offers to bring back what was there.
+pub action replace_tables(next: Pasted, message: Text) {
+  restart if running
+
+  before = copy @texts
+  @saved_tables.set(next)
+  if await toasts.show_with_button(message, "Undo") { @saved_tables.set(before) }
+}
