@@ -38,11 +38,11 @@ body { display: flex; flex-direction: column; height: 100dvh }
 .panel { display: flex; flex: 1; flex-direction: column; gap: 0.6rem; min-height: 0; margin: 0; padding: 0 }
 .element { display: flex; align-items: center; gap: 0.5rem }
 .element select { width: auto }
-.intervals { min-height: 0 }
+.intervals, .notes { min-height: 0 }
 
 @media (max-width: 900px), (max-height: 560px) {
   body { height: auto }
   .workbench { flex-direction: column-reverse }
   .workbench > main, .top-bar { padding-inline: 0.75rem }
-  .intervals { max-height: 80dvh }
+  .intervals, .notes { max-height: 80dvh }
 }

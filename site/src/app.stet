@@ -1,10 +1,12 @@
 // Drill Logs to Even Intervals. This file has the page's frame, and work.stet has its state.
+import widgets/dialog
 import widgets/tabs
 import widgets/toasts
 import ./screen { Panel }
 import ./views/editor { Editor }
 import ./views/header { Header }
 import ./views/interval_table { IntervalTable }
+import ./views/note_table { NoteTable }
 import ./work
 
 view Page() {
@@ -19,13 +21,17 @@ view Page() {
           selected={screen.panel}
           on.select={screen.show(value)}
         >
-          view label(panel) { {panel.label} }
+          view label(panel) {
+            {panel.label}
+            if panel == :notes { <NoteCount/> }
+          }
         </tabs.Tabs>
         <ElementPicker/>
       </div>
       <tabs.Panel id="panels" class="panel">
         match (screen.panel, work.recut) {
           (:tables, _) => <Editor/>
+          (:notes, _) => <NoteTable/>
           (_, none) => <NothingYet/>
           (:intervals, some(recut)) => <IntervalTable recut={recut}/>
         }
@@ -33,6 +39,17 @@ view Page() {
     </main>
   </div>
   <toasts.ToastList/>
+  <dialog.ConfirmDialog/>
+}
+
+view NoteCount() {
+  live to_check = work.all_notes.count(note => note.level == :check)
+
+  if not work.left_out.is_empty() {
+    <span class="badge danger">"{work.left_out.size} left out"</span>
+  } else if @to_check > 0 {
+    <span class="badge warning">"{@to_check} to check"</span>
+  }
 }
 
 view ElementPicker() {

@@ -1,8 +1,10 @@
 // The page's state: what was pasted, what was chosen, and all that follows from them.
 import storage
 import widgets/toasts
+import ./report/doubts
 import ./report/hole
-import ./rules/pipeline
+import ./report/notes { Note }
+import ./rules/pipeline { Recut }
 import ./rules/settings { Settings }
 import ./rules/survey { Vector }
 import ./tables/drilling { Kind }
@@ -35,6 +37,30 @@ pub live course =
 live element_index = @drilled.elements.find_where(element => element.name == @chosen_element) else 0
 pub live element = @drilled.elements.get(@element_index)
 pub live profile = @recut?.profiles.get(@element_index)
+
+pub live left_out = notes.left_out(@tables, @drilled.name)
+pub live all_notes = @left_out + if @recut is some(cut) { doubtful(cut) + settled(cut) } else { [] }
+
+// These cover every element, since the export does.
+fn doubtful(cut: Recut) -> List<Note> {
+  var found = doubts.about_tables(@texts, @tables, @drilled.name) + doubts.about_log(cut)
+  for i, column in @drilled.elements {
+    found.append(doubts.about_element(column, cut.profiles[i], @choices))
+  }
+
+  found + doubts.about_course(@drilled, @course, cut.whole.to)
+}
+
+fn settled(cut: Recut) -> List<Note> {
+  var found = notes.rock_overlaps(@drilled.units, cut)
+  if @profile is some(shown) {
+    found.append(notes.retests(shown, @choices.retests))
+    found.append(notes.sample_overlaps(shown))
+    found.append(notes.samples_across_lost_core(shown))
+  }
+
+  found.sorted_by(note => note.span?.from else 0)
+}
 
 pub fn choose_hole(name: Str) { @chosen_hole = name }
 

@@ -37,6 +37,16 @@ pub fn Tables.hole_names(self) -> List<Text> {
   Set.of(names).keys()
 }
 
+// Whether a table has rows that would be taken for any hole's.
+pub fn Tables.names_no_hole(self, kind: drilling.Kind) -> Bool {
+  match kind {
+    :rocks => @rocks.names_no_hole()
+    :assays => @assays.rows.names_no_hole()
+    :survey => @survey.names_no_hole()
+    :collar => @collars.names_no_hole()
+  }
+}
+
 pub fn Tables.hole(self, name: Str) -> Hole {
   Hole {
     name,

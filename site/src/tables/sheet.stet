@@ -164,3 +164,5 @@ pub fn Table.rows_of<T: Copy>(self, hole: Str) -> List<T> {
 pub fn Table.holes<T: Copy>(self) -> List<Text> {
   @entries.filter(entry => not entry.hole.is_empty()).map(entry => entry.hole)
 }
+
+pub fn Table.names_no_hole(self) -> Bool { @entries.any(entry => entry.hole.is_empty()) }

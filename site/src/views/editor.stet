@@ -3,6 +3,7 @@ import icons { Icon }
 import uploads
 import extra/code_view { CodeField, Mark }
 import widgets/toasts
+import ../screen
 import ../tables/drilling { Kind }
 import ../tables/pasted { Pasted }
 import ../tables/sheet { Table }
@@ -32,6 +33,13 @@ action open_file(kind: Kind, file: File) {
 }
 
 pub view Editor() {
+  task go_to_line {
+    (kind, line) = screen.sought_line else return
+    above = work.texts.text_of(kind).split_inclusive('\n')
+    Window.place_caret("table-{kind.name}", above[..min(line - 1, above.size)].join(""))
+    Window.focus("table-{kind.name}")
+  }
+
   <div class="row intro">
     <p class="muted">
       "Paste each table from a spreadsheet with its headings, or drop a CSV file on it. Depths are in metres. Nothing leaves this browser."

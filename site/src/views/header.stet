@@ -1,11 +1,25 @@
 // The bar along the top, with the hole's name and the ways to export it.
 import browser
 import icons { Icon }
+import widgets/dialog
 import widgets/toasts
 import ../report/export
 import ../work
 
-fn download() {
+// A row that was left out changes the answer, and the exported table wouldn't show that.
+fn agrees_to_go_on() -> Bool {
+  if work.left_out.is_empty() { return true }
+  await dialog.confirm(
+    "Some of what you pasted was left out",
+    detail: "{work.left_out.size.with_noun("thing", "things")} couldn't be read, so the intervals may be wrong there. See Notes for the lines.",
+    accept: "Go on anyway",
+  )
+}
+
+action download() {
+  skip if running
+
+  if not await agrees_to_go_on() { return }
   recut = work.recut else return
   text = export.write(work.drilled, recut, work.course, ',')
   Files.download(File([text], export.file_name(work.drilled)))
@@ -14,6 +28,7 @@ fn download() {
 action copy_table() {
   skip if running
 
+  if not await agrees_to_go_on() { return }
   recut = work.recut else return
   if await Clipboard.write(export.write(work.drilled, recut, work.course, '\t')) {
     toasts.show("Copied. Paste it into a spreadsheet.", kind: :success)

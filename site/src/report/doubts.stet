@@ -1,0 +1,158 @@
+// Looks for rows that can be read, but that may not mean what they say.
+import ../rules/pipeline { Element, Profile, Recut }
+import ../rules/settings { Settings }
+import ../rules/survey { Course }
+import ../rules/samples { Assay }
+import ../tables/drilling { Kind }
+import ../tables/pasted { Pasted, example }
+import ./figures
+import ./hole { Hole, Tables }
+import ./notes { Note }
+import ../rules/span
+
+// Drill rods don't bend this many degrees between readings that are the usual 30 m apart.
+const sharp_turn = 10.0
+const usual_spacing = 30_000
+
+fn doubt(source: Kind, text: Str) -> Note { Note { level: :check, source, text } }
+
+// Tables that may belong to another hole.
+pub fn about_tables(texts: Pasted, tables: Tables, name: Str) -> List<Note> {
+  var found = List<Note>()
+  is_own_hole = texts.rocks != example.rocks and texts.assays != example.assays
+  for kind in [Kind.survey, Kind.collar] {
+    if is_own_hole and texts.text_of(kind) == example.text_of(kind) {
+      found.push(doubt(kind, "This table is still the example's."))
+    }
+  }
+
+  for kind in Kind.all {
+    if tables.hole_names().size > 1 and tables.names_no_hole(kind) {
+      found.push(doubt(kind, "This table names no holes, so all of it is taken to be {name}."))
+    }
+  }
+
+  found
+}
+
+pub fn about_log(recut: Recut) -> List<Note> {
+  recut.log.bands.filter(band => band.value is none).map(band => Note {
+    ..doubt(:rocks, "No rock is logged at {figures.depths(band.span)}."),
+    span: band.span,
+  })
+}
+
+pub fn about_element(element: Element, profile: Profile, settings: Settings) -> List<Note> {
+  name = element.name
+  var found = List<Note>()
+  if settings.conventions.is_zero_a_result {
+    zeros = element.assays.filter(assay => assay.reported == :number(0))
+    found.append(
+      about_rows(
+        zeros,
+        "{name} is exactly 0",
+        "If that means it wasn't sampled, say so in stage 2.",
+      )
+    )
+  }
+
+  if pipeline.usual_limit(element, settings) is none and settings.conventions.substitute != :zero {
+    bare = element.assays.filter(assay => assay.reported == :below(none))
+    found.append(
+      about_rows(
+        bare,
+        "{name} is below an unknown limit",
+        "That counts as unsampled until you give the limit in stage 2.",
+      )
+    )
+  }
+
+  found.append(
+    about_rows(
+      high_limits(element, profile, settings),
+      "{name} has a detection limit above most of its results",
+      "Is that a code for something else?",
+    )
+  )
+  for band in profile.core.bands {
+    if band.value is :assayed(sample) and sample.basis == :over_range {
+      text = "{name} at {figures.depths(band.span)} is over range. It counts as {figures.exact_grade(sample.grade)}, which is too low."
+      found.push(Note { ..doubt(:assays, text), line: sample.lines.first(), span: band.span })
+    }
+  }
+
+  found
+}
+
+// A -9 that stands for "not sampled" would otherwise pass for a rich trace.
+fn high_limits(element: Element, profile: Profile, settings: Settings) -> List<Assay> {
+  measured =
+    profile.tests.filter(sample => sample.basis == :measured).map(sample => sample.grade).sorted()
+  median = measured.get(measured.size / 2) else return []
+  element.assays.filter(
+    assay => assay.reported.stated_limit(settings.conventions) is some(limit) and limit > median
+  )
+}
+
+// One note for all of the rows, which points at the first.
+fn about_rows(rows: [Assay], finding: Str, advice: Str) -> List<Note> {
+  first = rows.first() else return []
+  text = "{finding} in {rows.size.with_noun("row", "rows")}. {advice}"
+  [Note { ..doubt(:assays, text), line: first.line, span: first.span }]
+}
+
+pub fn about_course(drilled: Hole, course: Course?, bottom: Int) -> List<Note> {
+  known = course else return [
+    doubt(:survey, "This hole has no direction readings, so its intervals have no positions."),
+  ]
+  var found = sharp_turns(known) + repeated_readings(drilled)
+  if drilled.collar is none {
+    found.push(doubt(:collar, "This hole has no collar, so positions are measured from its top."))
+  }
+
+  if known.position(F64(bottom)).up > known.position(0.0).up + 0.001 {
+    found.push(
+      doubt(:survey, "The hole goes upward. If it shouldn't, change the sign of a dip in stage 5.")
+    )
+  }
+
+  unsurveyed = bottom - known.stations[known.stations.size - 1].depth
+  if unsurveyed > 2 * usual_spacing {
+    found.push(
+      doubt(
+        :survey,
+        "The last {figures.short_meters(unsurveyed)} m has no readings, and is taken to be straight.",
+      )
+    )
+  }
+
+  found
+}
+
+fn sharp_turns(course: Course) -> List<Note> {
+  var found = List<Note>()
+  for i in 1..course.stations.size {
+    (above, below) = (course.stations[i - 1], course.stations[i])
+    spacings = max(1.0, F64(below.depth - above.depth) / F64(usual_spacing))
+    if below.turn <= sharp_turn * spacings { continue }
+    between = span.Span { from: above.depth, to: below.depth }
+    text = "The hole turns {below.turn.to_fixed(0)}° at {figures.depths(between)}."
+    found.push(Note { ..doubt(:survey, text), line: below.line, span: between })
+  }
+
+  found
+}
+
+fn repeated_readings(drilled: Hole) -> List<Note> {
+  var seen = Set<Int>(), found = List<Note>()
+  for reading in drilled.readings {
+    if seen.has(reading.depth) {
+      text = "This replaces an earlier reading at {figures.short_meters(reading.depth)} m."
+      found.push(Note { ..doubt(:survey, text), line: reading.line })
+    }
+
+    seen.add(reading.depth)
+  }
+
+  found
+}

@@ -1,0 +1,56 @@
+import ../rules/survey { Vector }
+
+fn about_gold(results: [Text], settings: Settings = Settings {}) -> List<Text> {
+  rows = List.filled_by(results.size, i => "{i},{i + 1},{results[i]}").join("\n")
+  elements = hole.read(Pasted { assays: "From,To,Au\n{rows}" }).hole("").elements
+  recut = pipeline.run([], elements, settings) else panic("it has rows")
+  about_element(elements[0], recut.profiles[0], settings).map(note => note.text)
+}
+
+expect about_gold(["<0.01", "BDL", "0.01", "NS"]).is_empty()
+
+expect about_gold(["0", "1", "0"])
+  == ["Au is exactly 0 in 2 rows. If that means it wasn't sampled, say so in stage 2."]
+
+expect about_gold(["BDL"]) == [
+  "Au is below an unknown limit in 1 row. That counts as unsampled until you give the limit in stage 2.",
+]
+
+expect about_gold(["0.2", "-9"]) == [
+  "Au has a detection limit above most of its results in 1 row. Is that a code for something else?",
+]
+
+expect about_gold([">10"]) == ["Au at 0–1 m is over range. It counts as 10, which is too low."]
+
+fn about_readings(rows: Str) -> List<Text> {
+  drilled =
+    hole.read(Pasted { survey: "Depth,Azimuth,Dip\n{rows}", collar: "X,Y,Z\n1,2,3" }).hole("")
+  about_course(drilled, survey.course(drilled.readings, Vector {}, true), 100_000)
+    .map(note => note.text)
+}
+
+expect about_readings("0,0,-60\n90,0,-45").is_empty()
+
+expect about_readings("")
+  == ["This hole has no direction readings, so its intervals have no positions."]
+
+expect about_readings("60,0,-60\n90,0,-45") == ["The hole turns 15° at 60–90 m."]
+
+expect about_readings("90,0,60")
+  == ["The hole goes upward. If it shouldn't, change the sign of a dip in stage 5."]
+
+expect about_readings("30,0,0") == ["The last 70 m has no readings, and is taken to be straight."]
+expect about_readings("90,0,-60\n90,5,-60") == ["This replaces an earlier reading at 90 m."]
+
+test "a table that may be another hole's is pointed out" {
+  texts = Pasted {
+    rocks: "Hole,From,To,Rock\nA,0,1,QV\nB,0,1,QV",
+    assays: "From,To,Au\n0,1,1",
+    collar: example.collar,
+  }
+
+  expect about_tables(texts, hole.read(texts), "A").map(note => (note.source, note.text)) == [
+    (Kind.collar, Text("This table is still the example's.")),
+    (Kind.assays, Text("This table names no holes, so all of it is taken to be A.")),
+  ]
+}

@@ -1,0 +1,102 @@
+// Says what the stages did to the rows, so that nothing is changed without a word.
+import ../rules/core { Sample }
+import ../rules/pipeline { Profile, Recut, Unit }
+import ../rules/samples { Retests }
+import ../rules/span { Span }
+import ../tables/drilling { Kind }
+import ../tables/sheet { Problem }
+import ./figures
+import ./hole { Tables }
+
+pub table Level | label: Str {
+  left_out      | "Left out"
+  check         | "Check"
+  settled       | "Settled"
+}
+
+// `line` is a line of the `source` table, and `span` is where in the hole the note is about.
+pub data Note { level: Level, source: Kind, text: Text, line: Size? = none, span: Span? = none }
+
+// What couldn't be read, apart from rows that are known to be another hole's.
+pub fn left_out(tables: Tables, name: Str) -> List<Note> {
+  about(:rocks, tables.rocks.problems, name)
+    + about(:assays, tables.assays.rows.problems, name)
+    + about(:survey, tables.survey.problems, name)
+    + about(:collar, tables.collars.problems, name)
+}
+
+fn about(source: Kind, problems: [Problem], name: Str) -> List<Note> {
+  problems
+    .filter(problem => problem.hole.is_empty() or name.is_empty() or problem.hole == name)
+    .map(problem => Note { level: :left_out, source, line: problem.line, text: problem.text })
+}
+
+// The rows of the rock log that lost some of their depths to another rock.
+pub fn rock_overlaps(units: [Unit], recut: Recut) -> List<Note> {
+  units.filter_map(unit => {
+    others = recut.log.bands_in(unit.span).filter(band => band.value?.code != unit.code)
+    taken = try span.extent(others.map(band => band.span))
+    length = figures.short_meters(others.sum(band => band.span.shared_length(unit.span)))
+    winners = Set.of(others.filter_map(band => band.value?.code)).keys().join(" and ")
+    text = "{unit.code} at {figures.depths(unit.span)} gives up {length} m to {winners}."
+    Note { level: :settled, source: :rocks, line: unit.line, span: taken, text }
+  })
+}
+
+pub fn retests(profile: Profile, rule: Retests) -> List<Note> {
+  samples.by_depths(profile.tests).values().filter(tests => tests.size > 1).map(tests => {
+    counted = samples.settle(tests, rule)
+    results = tests.map(sample => result_text(sample)).join(", then ")
+    sample_note(
+      tests[tests.size - 1],
+      "{profile.name} at {figures.depths(counted.span)} was {results}. It counts as {figures.exact_grade(counted.grade)}.",
+    )
+  })
+}
+
+fn result_text(sample: Sample) -> Text {
+  match sample.basis {
+    :measured => figures.exact_grade(sample.grade)
+    :below_detection => "below detection"
+    :over_range => ">{figures.exact_grade(sample.grade)}"
+  }
+}
+
+pub fn sample_overlaps(profile: Profile) -> List<Note> {
+  trimmed(
+    profile,
+    "gives up",
+    "to a sample that overlaps it",
+    (core, own) => core is :assayed(other) and other.span != own,
+  )
+}
+
+pub fn samples_across_lost_core(profile: Profile) -> List<Note> {
+  trimmed(profile, "runs across", "of lost core, which gets no grade", (core, _) => core is :lost)
+}
+
+fn trimmed(
+  profile: Profile,
+  verb: Str,
+  cause: Str,
+  is_taken: fn(core.Core, Span) -> Bool,
+) -> List<Note> {
+  var notes = List<Note>()
+  for own, tests in samples.by_depths(profile.tests) {
+    length = profile.core.bands_in(own)
+      .sum(band => if is_taken(band.value, own) { band.span.shared_length(own) } else { 0 })
+    if length == 0 { continue }
+    notes.push(
+      sample_note(
+        tests[0],
+        "{profile.name} at {figures.depths(own)} {verb} {figures.short_meters(length)} m {cause}.",
+      )
+    )
+  }
+
+  notes
+}
+
+fn sample_note(sample: Sample, text: Str) -> Note {
+  Note { level: :settled, source: :assays, line: sample.lines.first(), span: sample.span, text }
+}

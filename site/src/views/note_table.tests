@@ -1,0 +1,37 @@
+import test_tabs { css, role }
+import ../helpers { open_small_hole, open_tables }
+
+with test_tabs
+
+test "the notes say what was done to each row that was changed" {
+  tab = open_small_hole()
+  tab.click(role(:tab, "Notes"))
+
+  expect tab.texts(css("td.wrap")) == [
+    "Au at 1–3.5 m runs across 0.5 m of lost core, which gets no grade.",
+    "BAS at 0–7 m gives up 1.5 m to CL and QV.",
+    "Au at 3.5–5 m was 8, then 12. It counts as 12.",
+    "Au at 3.5–5 m gives up 0.5 m to a sample that overlaps it.",
+  ]
+
+  tab.click("Assays, line 5")
+  expect tab.is_focused("Assays")
+}
+
+test "a bad row is counted on the tab, and exporting without it has to be confirmed" {
+  tab = open_tables("Hole,From,To,Rock\nA,0,2,QV\nA,2,x,BAS\nB,0,1,QV", "")
+  expect tab.is_visible("1 left out")
+
+  tab.click("Export CSV")
+  tab.click("Cancel")
+  expect tab.downloads().is_empty()
+  tab.click("Export CSV")
+  tab.click("Go on anyway")
+  expect tab.downloads().size == 1
+
+  // The other hole only lacks its direction readings.
+  tab.type("Hole", "B")
+  expect tab.is_visible("1 to check")
+  tab.click("Export CSV")
+  expect tab.downloads().size == 2
+}
