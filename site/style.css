@@ -40,6 +40,42 @@ body { display: flex; flex-direction: column; height: 100dvh }
 .element select { width: auto }
 .intervals, .notes { min-height: 0 }
 
+.ledger { flex: none; margin: 0; font-variant-numeric: tabular-nums }
+.ledger dd:first-of-type { font-size: 1.45rem }
+
+/* A rock has a color and a pattern, so that it can be told from the others without its color. */
+.rock {
+  --ink: #0000002b;
+  --dots: radial-gradient(var(--ink) 1px, transparent 1.3px) 0 0 / 6px 6px;
+  --beds: repeating-linear-gradient(var(--ink) 0 1px, transparent 1px 5px);
+  --slant: repeating-linear-gradient(120deg, var(--ink) 0 1px, transparent 1px 6px);
+  --crystals: radial-gradient(var(--ink) 2px, transparent 2.4px) 2px 2px / 11px 11px;
+  color: #221a14;
+}
+.rock-0 { background: var(--dots), #ecd9a4 }
+.rock-1 { background: var(--crystals), #d9906c }
+.rock-2 { background: var(--beds), #e8bd72 }
+.rock-3 { background: var(--slant), #a9c4e0 }
+.rock-4 { background: var(--crystals), #9cbf8c }
+.rock-5 { background: var(--slant), #fdf6d8 }
+.rock-6 { background: var(--dots), #7db5ad }
+.rock-7 { background: var(--slant), #bda3d1 }
+.rock-8 { background: var(--crystals), #eeb0b8 }
+.rock-9 { background: var(--beds), #9fa3ab }
+.rock-10 { background: var(--dots), #c6cf7a }
+.rock-11 { background: var(--beds), #c4a58c }
+.rock-12 { background: var(--crystals), #93a2dc }
+.rock-13 { background: var(--beds), #a7dcd0 }
+.unlogged { color: var(--muted-foreground); background: var(--background) }
+.lost {
+  color: var(--foreground);
+  background:
+    repeating-linear-gradient(45deg, var(--muted-foreground) 0 1px, transparent 1px 6px),
+    repeating-linear-gradient(-45deg, var(--muted-foreground) 0 1px, transparent 1px 6px),
+    var(--background);
+}
+.swatch { display: inline-block; flex: none; width: 0.95rem; height: 0.95rem; border: 1px solid #0004; border-radius: 3px }
+
 @media (max-width: 900px), (max-height: 560px) {
   body { height: auto }
   .workbench { flex-direction: column-reverse }

@@ -6,13 +6,17 @@ import ./screen { Panel }
 import ./views/editor { Editor }
 import ./views/header { Header }
 import ./views/interval_table { IntervalTable }
+import ./views/ledger { Ledger }
 import ./views/note_table { NoteTable }
+import ./views/stages { Stages }
 import ./work
 
 view Page() {
   <Header/>
   <div class="workbench">
+    <Stages/>
     <main>
+      if work.recut is some(recut) { <Ledger recut={recut}/> }
       <div class="panel-bar">
         <tabs.Tabs
           id="panels"

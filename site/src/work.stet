@@ -4,7 +4,9 @@ import widgets/toasts
 import ./report/doubts
 import ./report/hole
 import ./report/notes { Note }
+import ./rules/lab { Limit }
 import ./rules/pipeline { Recut }
+import ./rules/rock { Role }
 import ./rules/settings { Settings }
 import ./rules/survey { Vector }
 import ./tables/drilling { Kind }
@@ -67,6 +69,17 @@ pub fn choose_hole(name: Str) { @chosen_hole = name }
 pub fn choose_element(name: Str) { @chosen_element = name }
 
 pub fn choose(settings: Settings) { @saved_settings.set(settings) }
+
+pub fn choose_role(code: Str, role: Role) { @saved_settings.change(it => it.roles[code] = role) }
+
+// With no limit, the column's own lowest is used again.
+pub fn choose_limit(name: Str, limit: Limit?) {
+  @saved_settings.change(it => if limit is some(chosen) {
+    it.limits[name] = chosen
+  } else {
+    _ = it.limits.swap_remove(name)
+  })
+}
 
 pub fn set_text(kind: Kind, text: Str) {
   // An Undo that's still on offer would throw this edit away.

@@ -9,8 +9,8 @@ pub type Target = Depth where it >= 1
 // What to do when a zone isn't a whole number of lengths.
 pub table Leftover | label: Str {
   spread           | "Spread it evenly"
-  join             | "Join it on, if under half"
-  keep             | "Keep it as a short interval"
+  join             | "Join on if under half"
+  keep             | "Keep it as it is"
 }
 
 pub fn cut(zones: Strip<Zone>, target: Target, leftover: Leftover) -> Strip<Zone> {

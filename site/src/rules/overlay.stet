@@ -4,9 +4,9 @@ import ./strip { Band, Strip }
 
 // Which of two overlapping rows counts, over the depths that they share.
 pub table Precedence | label: Str {
-  later              | "The later row"
-  earlier            | "The earlier row"
-  shorter            | "The shorter interval"
+  later              | "Later row wins"
+  earlier            | "Earlier row wins"
+  shorter            | "Shorter row wins"
 }
 
 // Ranks compare by their first part and then their second, and the highest is on top.

@@ -6,7 +6,7 @@ import ./strip { Band, Strip }
 pub table Role | label: Str {
   protected    | "Protect"
   blended      | "Blend"
-  lost         | "Lost core"
+  lost         | "Lost"
 }
 
 pub data Rock { code: Text, role: Role }

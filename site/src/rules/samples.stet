@@ -10,9 +10,9 @@ pub data Assay { line: Size, span: Span, reported: Reported }
 
 // Which result counts when rows have exactly the same depths.
 pub table Retests | label: Str {
-  latest          | "The latest result"
-  first           | "The first result"
-  average         | "Their average"
+  latest          | "Use the latest"
+  first           | "Use the first"
+  average         | "Use the average"
 }
 
 // A sample for each row that has a result. A blank in a retest so leaves the earlier result alone.

@@ -1,0 +1,21 @@
+// The colors of rocks, which style.css defines.
+import ../rules/rock { Rock }
+import ../work
+
+const rock_colors = 14
+
+// A code keeps its color from one hole to the next.
+live code_numbers = {
+  codes = Set.of(work.tables.rocks.entries.map(entry => entry.value.code)).keys()
+  Map.of(List.filled_by(codes.size, i => i), i => (codes[i], i))
+}
+
+pub fn rock_class(logged: Rock?) -> HtmlName {
+  known = logged else return "rock unlogged"
+  if known.role == :lost { return "rock lost" }
+  "rock rock-{(@code_numbers.get(known.code) else 0) % rock_colors}"
+}
+
+pub view RockSwatch(code: Str) {
+  <i class="swatch {rock_class(Rock { code, role: work.choices.role(code) })}"></i>
+}

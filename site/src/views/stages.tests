@@ -1,0 +1,96 @@
+import test_tabs { BrowserTab, css, role }
+import ../helpers { column, open_small_hole, open_tables }
+
+with test_tabs
+
+fn enter(tab: BrowserTab, field: Str, text: Str) {
+  tab.type(field, text)
+  tab.press("enter")
+}
+
+test "each stage says what it did, and the totals agree" {
+  tab = open_small_hole()
+
+  expect tab.texts(css(".outcome")) == [
+    "1 row trimmed, 3 boundaries protected",
+    "1 below detection, 0 with no result",
+    "1 sample retested, 1 trimmed",
+    "5 intervals of 1 to 2 m",
+    "Ends 4.0 m down and 6.9 m across",
+  ]
+
+  // That's 1 m of 0.1, 2 m of 2, 1 m of 12 and 1.5 m of 1.
+  expect tab.texts(css(".ledger dd")) == [
+    "8.000 m", "Intervals add up to 8.000 m",
+    "17.600", "Intervals add up to 17.600",
+    "68.8%", "2 m unsampled, 0.5 m lost",
+    "3.200", "Over 5.5 m of samples",
+  ]
+}
+
+test "a rock's role decides where the hole is cut" {
+  tab = open_small_hole()
+  tab.type("Role of QV", "Blend")
+  expect column(tab, 4) == "BAS | BAS | QV | BAS | DOL"
+
+  tab.type("Role of BAS", "Blend")
+  expect column(tab, 2) == "1.750 | 3.500 | 5.250 | 7.000 | 8.000"
+  expect column(tab, 4) == "BAS | BAS | BAS + QV | BAS | DOL"
+
+  // CL is a clay here, so the sample across it counts in full.
+  tab.type("Role of CL", "Protect")
+  expect column(tab, 2) == "2.500 | 3.000 | 5.000 | 7.000 | 8.000"
+  expect column(tab, 6) == "100% | 100% | 100% | 50.0% | 0%"
+
+  tab.type("Rock overlaps", "Earlier row wins")
+  expect column(tab, 4) == "BAS | BAS | BAS | BAS | DOL"
+}
+
+test "the choices about assays change the grades, and are kept until they're reset" {
+  tab = open_small_hole()
+  tab.type("Below detection", "The limit")
+  tab.type("Retests", "Use the average")
+  expect column(tab, 5) == "1.100 | 4.667 | 5.500 | 1.000 | no grade"
+
+  tab.type("Sample overlaps", "Earlier row wins")
+  tab.reload()
+  expect column(tab, 5) == "1.100 | 4.667 | 10.000 | 1.000 | no grade"
+
+  tab.click("Reset the stages")
+  expect column(tab, 5) == "1.050 | 5.333 | 6.500 | 1.000 | no grade"
+}
+
+test "a length is used once it's entered, and a bad one is turned down" {
+  tab = open_small_hole()
+  enter(tab, "Length in metres", "3")
+  expect column(tab, 3) == "4.000 | 1.000 | 2.000 | 1.000"
+  tab.type("Leftover", "Keep it as it is")
+  expect column(tab, 3) == "3.000 | 1.000 | 1.000 | 2.000 | 1.000"
+
+  enter(tab, "Length in metres", "0")
+  expect tab.texts(role(:alert)).has("“0” wasn't used. Give a length from 0.1 to 1000 m.")
+  expect tab.value("Length in metres") == "3"
+}
+
+test "zeros, negatives and BDL each get a choice when there are any" {
+  tab = open_tables("", "From,To,Au,Ag\n0,2,0,BDL\n2,4,-0.5,3")
+  expect column(tab, 5) == "0 | 0.250"
+  tab.type("Zeros are", "Not sampled")
+  tab.type("Negatives are", "Not sampled")
+  expect column(tab, 5) == "no grade | no grade"
+
+  tab.type("Element", "Ag")
+  expect column(tab, 5) == "no grade | 3.000"
+  enter(tab, "Limit for Ag", "0.2")
+  expect column(tab, 5) == "0.100 | 3.000"
+  enter(tab, "Limit for Ag", "")
+  expect column(tab, 5) == "no grade | 3.000"
+}
+
+test "dips can be positive downward" {
+  tab = open_small_hole()
+  tab.type("A downward dip", "Is positive")
+
+  expect column(tab, 9) == "300.50 | 301.50 | 302.25 | 303.00 | 303.75"
+  expect tab.is_visible("Ends 4.0 m up and 6.9 m across")
+}
