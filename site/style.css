@@ -41,6 +41,7 @@ body { display: flex; flex-direction: column; height: 100dvh }
 .intervals, .notes { min-height: 0 }
 
 .ledger { flex: none; margin: 0; font-variant-numeric: tabular-nums }
+.ledger > div { padding-top: 0; border-top: 0 }
 .ledger dd:first-of-type { font-size: 1.45rem }
 
 /* A rock has a color and a pattern, so that it can be told from the others without its color. */
@@ -74,6 +75,15 @@ body { display: flex; flex-direction: column; height: 100dvh }
     repeating-linear-gradient(-45deg, var(--muted-foreground) 0 1px, transparent 1px 6px),
     var(--background);
 }
+
+/* Grades run from cool to hot, as they do on a mine's sections. */
+.heat-0 { --heat: #8fb0c9 }
+.heat-1 { --heat: #79bfa5 }
+.heat-2 { --heat: #e6c64f }
+.heat-3 { --heat: #ef9a3a }
+.heat-4 { --heat: #dd5434 }
+.heat-5 { --heat: light-dark(#a31f5c, #e0479a) }
+
 .swatch { display: inline-block; flex: none; width: 0.95rem; height: 0.95rem; border: 1px solid #0004; border-radius: 3px }
 
 @media (max-width: 900px), (max-height: 560px) {

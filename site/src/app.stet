@@ -9,6 +9,7 @@ import ./views/interval_table { IntervalTable }
 import ./views/ledger { Ledger }
 import ./views/note_table { NoteTable }
 import ./views/stages { Stages }
+import ./views/strips { Strips }
 import ./work
 
 view Page() {
@@ -37,6 +38,7 @@ view Page() {
           (:tables, _) => <Editor/>
           (:notes, _) => <NoteTable/>
           (_, none) => <NothingYet/>
+          (:strips, some(recut)) => <Strips recut={recut} key={work.drilled.name}/>
           (:intervals, some(recut)) => <IntervalTable recut={recut}/>
         }
       </tabs.Panel>

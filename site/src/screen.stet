@@ -3,11 +3,12 @@ import ./tables/drilling { Kind }
 
 pub table Panel | label: Str {
   tables        | "Tables"
+  strips        | "Strips"
   intervals     | "Intervals"
   notes         | "Notes"
 }
 
-pub var panel = Panel.intervals
+pub var panel = Panel.strips
 
 // The line that the tables were opened to show.
 pub var sought_line: (Kind, Size)? = none

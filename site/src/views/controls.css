@@ -1,7 +1,7 @@
 label {
-  display: grid;
-  grid-template-columns: 7.6rem minmax(0, 1fr);
+  display: flex;
   align-items: center;
+  justify-content: space-between;
   gap: 0.4rem;
   margin-top: 0.3rem;
   font-size: 0.93rem;
@@ -9,5 +9,5 @@ label {
   overflow-wrap: anywhere;
 }
 
-select, input { width: 100%; min-height: 1.95rem; padding-block: 0; font-size: inherit }
+select, input { flex: none; width: 11rem; min-height: 1.95rem; padding-block: 0; font-size: inherit }
 small { display: block; margin-top: 0.25rem; color: var(--destructive) }

@@ -12,7 +12,7 @@ pub view Ledger(recut: Recut) {
     <div>
       <dt>"Logged length"</dt>
       <dd>"{figures.meters(recut.whole.length())} m"</dd>
-      <dd>"Intervals add up to {figures.meters(@lengths)} m"</dd>
+      <dd>"Recut: {figures.meters(@lengths)} m"</dd>
     </div>
     if work.profile is some(profile) { <GradeTotals recut={recut} profile={profile}/> }
   </dl>
@@ -26,7 +26,7 @@ view GradeTotals(recut: Recut, profile: Profile) {
   <div>
     <dt>"{profile.name} × metres"</dt>
     <dd>{figures.metal(@before.metal)}</dd>
-    <dd>"Intervals add up to {figures.metal(@after)}"</dd>
+    <dd>"Recut and rounded: {figures.metal(@after)}"</dd>
   </div>
   <div>
     <dt>"Sampled"</dt>

@@ -15,8 +15,8 @@ table tone(level: Level) -> Literal {
 }
 
 const columns = [
-  data_table.column("level", "Kind", sortable: false),
-  data_table.column("source", "Table", sortable: false),
+  data_table.column("level", "Kind", sortable: false, width: 90),
+  data_table.column("source", "Table", sortable: false, width: 200),
   data_table.column("text", "Note", sortable: false, cell_class: "wrap"),
 ]
 

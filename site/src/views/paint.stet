@@ -1,4 +1,5 @@
-// The colors of rocks, which style.css defines.
+// The colors of rocks and grades, which style.css defines.
+import ../rules/core { Grade }
 import ../rules/rock { Rock }
 import ../work
 
@@ -9,6 +10,12 @@ live code_numbers = {
   codes = Set.of(work.tables.rocks.entries.map(entry => entry.value.code)).keys()
   Map.of(List.filled_by(codes.size, i => i), i => (codes[i], i))
 }
+
+// The settled samples and the even intervals share a scale, which ends here.
+pub live highest_grade: Grade = (work.profile?.core.bands
+    .filter_map(band => if band.value is :assayed(sample) { some(sample.grade) } else { none })
+    .max())
+  else 0
 
 pub fn rock_class(logged: Rock?) -> HtmlName {
   known = logged else return "rock unlogged"

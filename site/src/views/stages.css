@@ -1,6 +1,6 @@
 aside {
   flex: none;
-  width: 23.5rem;
+  width: 24rem;
   padding: 1rem 1.1rem 1rem 1.25rem;
   overflow-y: auto;
   border-inline-end: 1px solid var(--border);
@@ -41,10 +41,9 @@ small { display: block; margin-top: 0.4rem; color: var(--muted-foreground); line
 .roles span { flex: 1; overflow: hidden; text-overflow: ellipsis; white-space: nowrap }
 .roles select {
   flex: none;
-  width: 5.4rem;
+  width: 5.7rem;
   min-height: 1.65rem;
-  padding: 0 1.2rem 0 0.4rem;
-  background-position: right 0.2rem center;
+  padding: 0 1.6rem 0 0.4rem;
   font-size: inherit;
   font-weight: 400;
 }

@@ -21,8 +21,8 @@ test "each stage says what it did, and the totals agree" {
 
   // That's 1 m of 0.1, 2 m of 2, 1 m of 12 and 1.5 m of 1.
   expect tab.texts(css(".ledger dd")) == [
-    "8.000 m", "Intervals add up to 8.000 m",
-    "17.600", "Intervals add up to 17.600",
+    "8.000 m", "Recut: 8.000 m",
+    "17.600", "Recut and rounded: 17.600",
     "68.8%", "2 m unsampled, 0.5 m lost",
     "3.200", "Over 5.5 m of samples",
   ]

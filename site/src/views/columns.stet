@@ -1,0 +1,161 @@
+// What's drawn in each strip. A hole can be long, so each draws only what's in `shown`.
+import ../report/figures
+import ../report/intervals
+import ../report/layout { Gauge, Lane, Scale }
+import ../rules/core { Grade }
+import ../rules/lab { Reported }
+import ../rules/pipeline { Element, Profile, Recut }
+import ../rules/rock { Rock }
+import ../rules/span { Span }
+import ../work
+import ./paint { rock_class }
+
+// A block that's shorter than this has no room for its words.
+const line_height = 11.0
+
+view Block(scale: Scale, span: Span, lane: Lane = Lane {}, children: view(), ...div) {
+  live height = scale.pixels(span.length())
+
+  <div
+    class="block"
+    class.thin={@height < line_height}
+    class.hairline={@height < 4.0}
+    style.top="{scale.y(span.from)}px"
+    style.height="{@height}px"
+    style.left="{100.0 * F64(lane.index) / F64(lane.count)}%"
+    style.width="{100.0 / F64(lane.count)}%"
+    ...
+  >
+    children()
+  </div>
+}
+
+view Bar(grade: Grade, gauge: Gauge) {
+  <i class="bar heat-{gauge.heat(grade)}" style.width="{gauge.percent(grade)}%"></i>
+}
+
+pub view Depths(scale: Scale, shown: Span) {
+  for depth in scale.ticks(shown) {
+    <span class="tick" style.top="{scale.y(depth)}px">{figures.short_meters(depth)}</span>
+  }
+}
+
+pub view LoggedRocks(scale: Scale, shown: Span) {
+  live units = work.drilled.units
+  live lanes = layout.lanes(@units.map(unit => unit.span))
+
+  for i, unit in @units if unit.span.overlaps(shown) key i {
+    <Block
+      scale={scale}
+      span={unit.span}
+      lane={@lanes[i]}
+      class={rock_class(Rock { code: unit.code, role: work.choices.role(unit.code) })}
+      title="Line {unit.line}: {unit.code}, {figures.depths(unit.span)}"
+    >
+      <span>{unit.code}</span>
+    </Block>
+  }
+}
+
+pub view SettledRocks(recut: Recut, scale: Scale, shown: Span) {
+  for band in recut.log.bands_in(shown) key band.span.from {
+    name = intervals.rock_name(band.value)
+    <Block
+      scale={scale}
+      span={band.span}
+      class={rock_class(band.value)}
+      title="{name}, {figures.depths(band.span)}"
+    >
+      <span>{name}</span>
+    </Block>
+  }
+}
+
+fn reported_text(reported: Reported) -> Text {
+  match reported {
+    :number(grade) => figures.exact_grade(grade)
+    :below(some(limit)) => "<{figures.exact_grade(limit)}"
+    :below(none) => "BDL"
+    :negative(limit) => "-{figures.exact_grade(limit)}"
+    :above(limit) => ">{figures.exact_grade(limit)}"
+    :absent => "–"
+  }
+}
+
+// A result that counts nowhere, such as one that a retest replaced, is struck out.
+pub view ReportedAssays(element: Element, profile: Profile, scale: Scale, shown: Span) {
+  live lanes = layout.lanes(element.assays.map(assay => assay.span))
+  live counted = Set.of(profile.core.bands.flat_map(band => if band.value is :assayed(sample) {
+    sample.lines
+  } else {
+    []
+  }))
+
+  for i, assay in element.assays if assay.span.overlaps(shown) key i {
+    <Block
+      scale={scale}
+      span={assay.span}
+      lane={@lanes[i]}
+      class="result"
+      class.unused={not @counted.has(assay.line)}
+      class.absent={assay.reported == :absent}
+      title="Line {assay.line}: {reported_text(assay.reported)}, {figures.depths(assay.span)}"
+    >
+      <span>{reported_text(assay.reported)}</span>
+    </Block>
+  }
+}
+
+pub view SettledAssays(profile: Profile, gauge: Gauge, scale: Scale, shown: Span) {
+  for band in profile.core.bands_in(shown) key band.span.from {
+    match band.value {
+      :assayed(sample) => <Block scale={scale} span={band.span} class="graded">
+        <Bar grade={sample.grade} gauge={gauge}/>
+        <span>{figures.grade(sample.grade)}</span>
+      </Block>
+      :unsampled => <Block scale={scale} span={band.span} class="unsampled">
+        <span>"not sampled"</span>
+      </Block>
+      :lost => <Block scale={scale} span={band.span} class="lost"><span>"lost core"</span></Block>
+    }
+  }
+}
+
+pub view EvenIntervals(recut: Recut, profile: Profile?, gauge: Gauge, scale: Scale, shown: Span) {
+  (first, end) = recut.intervals.positions_in(shown)
+
+  for i in first..end {
+    span = recut.intervals.bands[i].span
+    if profile is some(known) and known.tallies[i].grade() is some(grade) {
+      <Block scale={scale} span={span} class="graded">
+        <Bar grade={grade} gauge={gauge}/>
+        <span>
+          if intervals.has_over_range(known, span) { ">" } {figures.grade(grade)}
+        </span>
+      </Block>
+    } else {
+      <Block scale={scale} span={span} class="unsampled"><span>"no grade"</span></Block>
+    }
+  }
+}
+
+pub view SampledShares(recut: Recut, profile: Profile, scale: Scale, shown: Span) {
+  (first, end) = recut.intervals.positions_in(shown)
+
+  for i in first..end {
+    span = recut.intervals.bands[i].span
+    share = figures.share(profile.tallies[i].sampled, span.length())
+    <Block
+      scale={scale}
+      span={span}
+      class="share"
+      class.partial={profile.tallies[i].sampled < span.length()}
+    >
+      <i
+        class="bar"
+        style.width="{100.0 * F64(profile.tallies[i].sampled) / F64(span.length())}%"
+      ></i>
+      <span>"{share}%"</span>
+    </Block>
+  }
+}

@@ -1,0 +1,68 @@
+import test_tabs { BrowserTab, css, role, wait }
+import ../helpers { open_small_hole, open_tables }
+
+with test_tabs
+
+fn open_strips() -> BrowserTab {
+  tab = open_small_hole()
+  tab.resize(1400, 900)
+  tab.click(role(:tab, "Strips"))
+  tab
+}
+
+// The depth at which each of these is drawn, measured on the screen. The small hole is 8 m long.
+fn tops(tab: BrowserTab, selector: Str) -> Text {
+  plot = tab.bounding_box(css(".plot"))
+  tab.bounding_boxes(css(selector))
+    .map(box => ((box.y - plot.y) * 8.0 / plot.height).abs().to_fixed(1))
+    .join(" ")
+}
+
+fn widths(tab: BrowserTab, selector: Str) -> List<F64> {
+  tab.bounding_boxes(css(selector)).map(box => box.width)
+}
+
+test "each strip draws its own rows at their depths" {
+  tab = open_strips()
+
+  expect tab.texts(css(".logged .block")) == ["BAS", "QV", "CL", "DOL"]
+  expect tops(tab, ".logged .block") == "0.0 4.0 2.5 7.0"
+  expect tab.texts(css(".rocks .block")) == ["BAS", "CL", "BAS", "QV", "BAS", "DOL"]
+  expect tops(tab, ".rocks .block") == "0.0 2.5 3.0 4.0 5.0 7.0"
+  expect tab.texts(css(".reported .block")) == ["<0.2", "2", "8", "12", "1"]
+  expect tops(tab, ".reported .block") == "0.0 1.0 3.5 3.5 4.5"
+  expect tab.texts(css(".reported .unused")) == ["8"]
+  expect tab.texts(css(".assays .block"))
+    == ["0.100", "2.000", "lost core", "2.000", "12.000", "1.000", "not sampled"]
+  expect tops(tab, ".assays .block") == "0.0 1.0 2.5 3.0 3.5 4.5 6.0"
+  expect tab.texts(css(".even .block")) == ["1.050", "5.333", "6.500", "1.000", "no grade"]
+  expect tops(tab, ".even .block") == "0.0 2.0 4.0 5.0 7.0"
+  expect tab.texts(css(".shares .block")) == ["100%", "75.0%", "100%", "50.0%", "0%"]
+  expect tops(tab, ".plot .boundary") == "4.0 5.0 7.0"
+}
+
+test "samples and intervals share one scale of grade" {
+  tab = open_strips()
+  richest = widths(tab, ".assays .bar")[3]
+  for i, grade in [1.05, 5.333, 6.5, 1.0] {
+    expect (widths(tab, ".even .bar")[i] - richest * grade / 12.0).abs() < 0.5
+  }
+
+  // On three powers of ten, a twelfth of the richest grade is 64% of the way along.
+  tab.click("Log scale")
+  expect (widths(tab, ".even .bar")[3] / richest).to_fixed(2) == "0.64"
+}
+
+test "a long hole is drawn as it's scrolled to, and can be seen whole" {
+  tab = open_tables("From,To,Rock\n0,990,BAS\n990,1000,QV", "")
+  tab.click(role(:tab, "Strips"))
+  expect tab.texts(css(".rocks .block")) == ["BAS"] and tab.count(css(".even .block")) < 100
+
+  tab.scroll_by(css("#strips"), 0.0, 100_000.0)
+  wait(100ms)
+  expect tab.texts(css(".tick")).last() == "1000" and not tab.texts(css(".tick")).has("0")
+
+  tab.click("Whole hole")
+  expect tab.count(css(".even .block")) == 500
+  expect tab.bounding_box(css(".plot")).height < tab.bounding_box(css("#strips")).height
+}
