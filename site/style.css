@@ -6,6 +6,7 @@
   --font-size: 14px;
   --spacing: 3.5px;
   --radius: 6px;
+  --selection: light-dark(#1d5fd6, #7db1ff);
 }
 
 /* The frame fills the window, and its parts scroll by themselves. */
@@ -36,6 +37,8 @@ body { display: flex; flex-direction: column; height: 100dvh }
 .panel-bar { display: flex; flex-wrap: wrap; align-items: center; gap: 0.5rem 1rem }
 .panel-bar [role=tablist] { flex: 1 0 auto }
 .panel { display: flex; flex: 1; flex-direction: column; gap: 0.6rem; min-height: 0; margin: 0; padding: 0 }
+.strips-and-detail { display: flex; flex: 1; gap: 1.1rem; min-height: 0 }
+.detail { display: flex; flex: none; flex-direction: column; gap: 0.9rem; width: 19rem; overflow-y: auto }
 .element { display: flex; align-items: center; gap: 0.5rem }
 .element select { width: auto }
 .intervals, .notes { min-height: 0 }
@@ -89,6 +92,8 @@ body { display: flex; flex-direction: column; height: 100dvh }
 @media (max-width: 900px), (max-height: 560px) {
   body { height: auto }
   .workbench { flex-direction: column-reverse }
+  .strips-and-detail { flex-direction: column }
+  .detail { width: auto }
   .workbench > main, .top-bar { padding-inline: 0.75rem }
   .intervals, .notes { max-height: 80dvh }
 }

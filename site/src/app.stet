@@ -2,9 +2,11 @@
 import widgets/dialog
 import widgets/tabs
 import widgets/toasts
+import ./rules/pipeline { Recut }
 import ./screen { Panel }
 import ./views/editor { Editor }
 import ./views/header { Header }
+import ./views/inspector { Inspector }
 import ./views/interval_table { IntervalTable }
 import ./views/ledger { Ledger }
 import ./views/note_table { NoteTable }
@@ -38,7 +40,7 @@ view Page() {
           (:tables, _) => <Editor/>
           (:notes, _) => <NoteTable/>
           (_, none) => <NothingYet/>
-          (:strips, some(recut)) => <Strips recut={recut} key={work.drilled.name}/>
+          (:strips, some(recut)) => <StripsAndDetail recut={recut} key={work.drilled.name}/>
           (:intervals, some(recut)) => <IntervalTable recut={recut}/>
         }
       </tabs.Panel>
@@ -46,6 +48,17 @@ view Page() {
   </div>
   <toasts.ToastList/>
   <dialog.ConfirmDialog/>
+}
+
+view StripsAndDetail(recut: Recut) {
+  live index = screen.selected_in(recut)
+
+  <div class="strips-and-detail">
+    <Strips recut={recut} selected={recut.intervals.bands[@index].span}/>
+    <div class="detail">
+      <Inspector recut={recut} index={@index}/>
+    </div>
+  </div>
 }
 
 view NoteCount() {

@@ -1,5 +1,8 @@
 // What the person is looking at.
+import ./rules/pipeline { Recut }
+import ./rules/span { Depth }
 import ./tables/drilling { Kind }
+import ./work
 
 pub table Panel | label: Str {
   tables        | "Tables"
@@ -12,6 +15,33 @@ pub var panel = Panel.strips
 
 // The line that the tables were opened to show.
 pub var sought_line: (Kind, Size)? = none
+
+// The selection is kept as a depth, so it stays put when the hole is cut another way.
+pub var selected_depth: Depth? = none
+
+// The position of the selected interval, which is the richest until one is chosen.
+pub fn selected_in(recut: Recut) -> Size {
+  if @selected_depth is some(depth) and recut.whole.has(depth) {
+    return recut.intervals.bands.partition_point(interval => interval.span.to <= depth)
+  }
+
+  tallies = work.profile?.tallies else return 0
+  List.filled_by(tallies.size, i => i).max_by(i => tallies[i].grade() else -1) else 0
+}
+
+pub fn select(depth: Depth) { @selected_depth = depth }
+
+// Selects the interval that's `count` further down, if there is one.
+pub fn step(count: Int) {
+  recut = work.recut else return
+  next = recut.intervals.bands.get(selected_in(recut) + count) else return
+  select(next.span.from)
+}
+
+pub fn show_depth(depth: Depth) {
+  select(depth)
+  show(:strips)
+}
 
 pub fn show(next: Panel) { (@panel, @sought_line) = (next, none) }
 

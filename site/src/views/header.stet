@@ -5,6 +5,7 @@ import widgets/dialog
 import widgets/toasts
 import ../report/export
 import ../work
+import ./welcome { Welcome }
 
 // A row that was left out changes the answer, and the exported table wouldn't show that.
 fn agrees_to_go_on() -> Bool {
@@ -48,6 +49,7 @@ pub view Header() {
     } else if not work.drilled.name.is_empty() {
       <span class="badge hole-name">{work.drilled.name}</span>
     }
+    <Welcome/>
     <div class="row end">
       <button class="ghost" disabled={work.recut is none} on.click={copy_table()}>
         <Icon name={icons.clipboard_copy}/>"Copy"

@@ -6,6 +6,7 @@ import ../report/intervals
 import ../rules/core { Grade }
 import ../rules/pipeline { Profile, Recut }
 import ../rules/survey { Course }
+import ../screen
 import ../work
 
 // The table sorts by these fields, so they're numbers and not text.
@@ -75,7 +76,9 @@ pub view IntervalTable(recut: Recut) {
   <data_table.Table table={@table} label="Even intervals" class="intervals" cards={false}>
     view cell(line, field) {
       match field {
-        "from" => "{figures.meters(line.from)}"
+        "from" => <button class="link" on.click={screen.show_depth(line.from)}>
+          {figures.meters(line.from)}
+        </button>
         "to" => "{figures.meters(line.to)}"
         "length" => "{figures.meters(line.length)}"
         "rock" => "{line.rock}"

@@ -1,6 +1,7 @@
 // Every note, with links to its line and its depth.
 import fields
 import extra/data_table
+import ../report/figures
 import ../report/notes { Level, Note }
 import ../screen
 import ../work
@@ -18,6 +19,7 @@ const columns = [
   data_table.column("level", "Kind", sortable: false, width: 90),
   data_table.column("source", "Table", sortable: false, width: 200),
   data_table.column("text", "Note", sortable: false, cell_class: "wrap"),
+  data_table.actions_column("Depth", width: 80),
 ]
 
 pub view NoteTable() {
@@ -39,7 +41,16 @@ pub view NoteTable() {
       match field {
         "level" => <span class={tone(note.level)}>{line.level}</span>
         "source" => <Source note={note}/>
-        else => "{line.text}"
+        "text" => "{line.text}"
+        else => if note.span is some(span) {
+          <button
+            class="link"
+            aria-label="Show {figures.depths(span)}"
+            on.click={screen.show_depth(span.from)}
+          >
+            "Show"
+          </button>
+        }
       }
     }
   </data_table.Table>

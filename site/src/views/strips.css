@@ -33,12 +33,22 @@
 .headings small { color: var(--muted-foreground); font-size: 11px }
 .answer b { color: var(--primary-text) }
 
-.plot { position: relative; margin-block: 12px }
+.plot { position: relative; cursor: pointer; margin-block: 12px }
 .plot > div { position: relative }
 .plot > div:not(.depths) { outline: 1px solid var(--border) }
 
 .boundary { border-top: 2px solid var(--foreground) }
 .plot .boundary { position: absolute; inset-inline: 130px 4px; margin-top: -1px; opacity: 0.7 }
+
+.selection {
+  position: absolute;
+  z-index: 1;
+  inset-inline: 47px 4px;
+  outline: 2px solid var(--selection);
+  border-radius: 2px;
+  background: color-mix(in srgb, var(--selection) 8%, transparent);
+  pointer-events: none;
+}
 
 .tools { --gap: 0.3rem; gap: 0.3rem; font-size: 0.9rem }
 .tools label { display: flex; align-items: center; gap: 0.4rem; margin-inline-end: 0.5rem; font-weight: 400 }

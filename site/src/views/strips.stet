@@ -5,6 +5,8 @@ import ../report/figures
 import ../report/layout { Gauge, Scale }
 import ../report/outcomes
 import ../rules/pipeline { Recut }
+import ../rules/span { Span }
+import ../screen
 import ../work
 import ./columns
 import ./paint
@@ -28,7 +30,7 @@ fn visible_height() -> F64 {
   max(100.0, (page.rect("#strips")?.height else 0.0) - frame_height)
 }
 
-pub view Strips(recut: Recut) {
+pub view Strips(recut: Recut, selected: Span) {
   var scrolled = 0.0
 
   // A short hole starts out large enough to fill the window.
@@ -62,6 +64,14 @@ pub view Strips(recut: Recut) {
     Window.scroll("strips", 0, @scrolled.to_int_clamped())
   }
 
+  task reveal_selection {
+    restart on screen.selected_depth
+
+    depth = screen.selected_depth else return
+    await next_draw()
+    if not (0.0 <= @scale.y(depth) - @scrolled <= visible_height()) { center_on(depth) }
+  }
+
   <div class="strips-frame">
     <div
       id="strips"
@@ -69,9 +79,15 @@ pub view Strips(recut: Recut) {
       aria-label="Strips"
       tabindex="0"
       on.scroll={@scrolled = event.top}
+      on.keydown.up.prevent={screen.step(-1)}
+      on.keydown.down.prevent={screen.step(1)}
     >
       <Headings gauge={@gauge}/>
-      <div class="plot" style.height="{@scale.y(recut.whole.to)}px">
+      <div
+        class="plot"
+        on.click={screen.select(@scale.depth_at(event.y))}
+        style.height="{@scale.y(recut.whole.to)}px"
+      >
         <div class="depths"><columns.Depths scale={@scale} shown={@shown}/></div>
         <div class="logged pasted"><columns.LoggedRocks scale={@scale} shown={@shown}/></div>
         <div class="rocks"><columns.SettledRocks recut={recut} scale={@scale} shown={@shown}/></div>
@@ -107,6 +123,11 @@ pub view Strips(recut: Recut) {
         for depth in @boundaries if @shown.has(depth) {
           <i class="boundary" style.top="{@scale.y(depth)}px"></i>
         }
+        <i
+          class="selection"
+          style.top="{@scale.y(selected.from)}px"
+          style.height="{@scale.pixels(selected.length())}px"
+        ></i>
       </div>
     </div>
     <div class="row tools">
