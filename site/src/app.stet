@@ -12,6 +12,7 @@ import ./views/ledger { Ledger }
 import ./views/note_table { NoteTable }
 import ./views/stages { Stages }
 import ./views/strips { Strips }
+import ./views/underground { Underground }
 import ./work
 
 view Page() {
@@ -52,11 +53,20 @@ view Page() {
 
 view StripsAndDetail(recut: Recut) {
   live index = screen.selected_in(recut)
+  live selected = recut.intervals.bands[@index].span
 
   <div class="strips-and-detail">
-    <Strips recut={recut} selected={recut.intervals.bands[@index].span}/>
+    <Strips recut={recut} selected={@selected}/>
     <div class="detail">
       <Inspector recut={recut} index={@index}/>
+      if work.course is some(course) {
+        <Underground recut={recut} course={course} selected={@selected}/>
+      } else {
+        <div class="empty">
+          <p>"Nothing says which way this hole goes."</p>
+          <button on.click={screen.show_line(:survey, 1)}>"Add direction readings"</button>
+        </div>
+      }
     </div>
   </div>
 }

@@ -27,6 +27,13 @@ pub fn grade(value: Grade) -> Text {
   decimal(value, grade_places, if value < 100 * grade_scale { 3 } else { 1 })
 }
 
+// About three figures, for a key.
+pub fn rough_grade(value: Grade) -> Text {
+  if value >= 100 * grade_scale { return "{(value + grade_scale / 2) / grade_scale}" }
+  if value < grade_scale / 10 { return grade(value).without_trailing_zeros() }
+  decimal(value, grade_places, 2).without_trailing_zeros()
+}
+
 // Grade times length, in the grade's unit times meters.
 pub fn metal(total: Int) -> Text { decimal(total, grade_places + 3, 3).with_commas() }
 

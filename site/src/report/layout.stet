@@ -67,9 +67,11 @@ pub fn Gauge.percent(self, grade: Grade) -> F64 {
 }
 
 // Where each color begins, in percent of the highest grade.
-const heat_steps = [2, 5, 12, 25, 50]
+const heat_steps = [0, 2, 5, 12, 25, 50]
 
 // From 0 for the leanest rock to 5 for the richest.
 pub fn Gauge.heat(self, grade: Grade) -> Int {
-  heat_steps.count(step => grade * 100 > step * @most)
+  heat_steps[1..].count(step => grade * 100 > step * @most)
 }
+
+pub fn Gauge.heat_starts(self) -> List<Grade> { heat_steps.map(step => @most * step / 100) }
