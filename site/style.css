@@ -31,19 +31,19 @@ body { display: flex; flex-direction: column; height: 100dvh }
   flex-direction: column;
   gap: 0.75rem;
   min-width: 0;
-  padding: 0.9rem 1.25rem 1rem;
+  padding: 0.5rem 1.25rem 0.6rem;
 }
 
 .panel-bar { display: flex; flex-wrap: wrap; align-items: center; gap: 0.5rem 1rem }
 .panel-bar [role=tablist] { flex: 1 0 auto }
 .panel { display: flex; flex: 1; flex-direction: column; gap: 0.6rem; min-height: 0; margin: 0; padding: 0 }
 .strips-and-detail { display: flex; flex: 1; gap: 1.1rem; min-height: 0 }
-.detail { display: flex; flex: none; flex-direction: column; gap: 0.9rem; width: 19rem; overflow-y: auto }
+.detail { display: flex; flex: none; flex-direction: column; gap: 0.9rem; width: 18.5rem; overflow-y: auto }
 .element { display: flex; align-items: center; gap: 0.5rem }
 .element select { width: auto }
 .intervals, .notes { min-height: 0 }
 
-.ledger { flex: none; margin: 0; font-variant-numeric: tabular-nums }
+.ledger { flex: none; grid-template-columns: repeat(4, minmax(0, 1fr)); column-gap: 1rem; margin: 0 0 0.3rem; font-variant-numeric: tabular-nums }
 .ledger > div { padding-top: 0; border-top: 0 }
 .ledger dd:first-of-type { font-size: 1.45rem }
 
@@ -89,11 +89,17 @@ body { display: flex; flex-direction: column; height: 100dvh }
 
 .swatch { display: inline-block; flex: none; width: 0.95rem; height: 0.95rem; border: 1px solid #0004; border-radius: 3px }
 
+@media (max-width: 1380px) {
+  .strips-and-detail { gap: 0.75rem }
+  .detail { width: 16rem }
+}
+
 @media (max-width: 900px), (max-height: 560px) {
   body { height: auto }
   .workbench { flex-direction: column-reverse }
   .strips-and-detail { flex-direction: column }
   .detail { width: auto }
+  .ledger { grid-template-columns: repeat(2, minmax(0, 1fr)) }
   .workbench > main, .top-bar { padding-inline: 0.75rem }
   .intervals, .notes { max-height: 80dvh }
 }

@@ -20,7 +20,6 @@ view Page() {
   <div class="workbench">
     <Stages/>
     <main>
-      if work.recut is some(recut) { <Ledger recut={recut}/> }
       <div class="panel-bar">
         <tabs.Tabs
           id="panels"
@@ -37,6 +36,9 @@ view Page() {
         <ElementPicker/>
       </div>
       <tabs.Panel id="panels" class="panel">
+        if screen.panel is :strips | :intervals and work.recut is some(recut) {
+          <Ledger recut={recut}/>
+        }
         match (screen.panel, work.recut) {
           (:tables, _) => <Editor/>
           (:notes, _) => <NoteTable/>

@@ -47,3 +47,32 @@ test "with no rows there's nothing to export, and the page says what to do" {
   tab.click("Paste the tables")
   expect tab.value("Rock log") == ""
 }
+
+test "every panel fits a phone" {
+  tab = open_tab("/")
+  tab.resize(390, 800)
+  for panel in ["Tables", "Strips", "Intervals", "Notes 1 to check"] {
+    tab.click(role(:tab, panel))
+    expect not tab.overflows_horizontally(css("html"))
+  }
+}
+
+test "no run of clicks and keys breaks the page" {
+  set_time_limit(120s)
+  open_tab("/").run_random_steps(80)
+}
+
+test "a hole of one millimeter, and one of 15 km, can be shown" {
+  set_time_limit(120s)
+  bottom = each("0.001", "15000")
+  tab = open_tables(
+    "From,To,Rock\n0,{bottom},BAS",
+    "From,To,Au\n0,{bottom},1000000",
+    helpers.survey,
+  )
+  tab.click(role(:tab, "Strips"))
+  tab.click("Whole hole")
+
+  expect tab.texts(css(".inspector .grade")) == ["1000000.0 Au, 100% sampled"]
+  expect tab.count(css("polyline")) == 1 and tab.count(css(".even .block")) > 0
+}

@@ -84,5 +84,5 @@ KGD042,K20482,112.00,116.00,0.03,
 KGD042,K20483,116.00,120.00,<0.01,
 KGD042,K20484,24.10,25.00,13.60,
 KGD042,K20485,13.00,14.00,2.87,
-KGD042,K20486,55.50,56.50,9.14,
+KGD042,K20486,55.50,56.50,6.40,
 KGD042,K20487,28.40,29.60,1.35,402

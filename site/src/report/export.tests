@@ -59,5 +59,5 @@ test "the file's own figures add up, however the example is cut" (
 
   // These totals were worked out from the example's tables, a millimeter at a time.
   expect (bottom, sampled) == (120_400, 100_450)
-  expect (metal - 10_970_250_000).abs() <= sampled / 2
+  expect (metal - 10_696_250_000).abs() <= sampled / 2
 }

@@ -28,7 +28,12 @@ pub type Camera {
 // A section is the upright plane that has both ends of the hole. `bearing` is to its right.
 pub fn Camera.new(course: Course, whole: Span, outlook: Outlook) -> Camera {
   (top, end) = (course.position(F64(whole.from)), course.position(F64(whole.to)))
-  var camera = Camera { outlook, whole, bearing: (end.east - top.east).atan2(end.north - top.north) }
+  var camera = Camera {
+    outlook,
+    whole,
+    bearing: (end.east - top.east).atan2(end.north - top.north),
+  }
+
   points = camera.depths_along(whole).map(depth => camera.flatten(course.position(depth)))
   (left, right) = bounds(points.map(point => point.x))
   (low, high) = bounds(points.map(point => point.y))
@@ -65,7 +70,9 @@ pub fn Camera.place(self, at: Vector) -> Point {
 }
 
 // Where an RL is drawn on a section, or a northing on a plan.
-pub fn Camera.y_of(self, level: F64) -> F64 { height / 2.0 - (level - @center.y) * @pixels_per_meter }
+pub fn Camera.y_of(self, level: F64) -> F64 {
+  height / 2.0 - (level - @center.y) * @pixels_per_meter
+}
 
 // The points of a polyline.
 pub fn Camera.line(self, course: Course, span: Span) -> Text {

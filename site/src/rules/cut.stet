@@ -9,7 +9,7 @@ pub type Target = Depth where it >= 1
 // What to do when a zone isn't a whole number of lengths.
 pub table Leftover | label: Str {
   spread           | "Spread it evenly"
-  join             | "Join on if under half"
+  join             | "Join if under half"
   keep             | "Keep it as it is"
 }
 

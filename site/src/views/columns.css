@@ -25,6 +25,7 @@
 
 /* A figure hides the boundary behind it, which would otherwise seem to strike it out. */
 .result span, .graded span { background: inherit }
+.result span { margin-right: 1px }
 .result { background: var(--card); box-shadow: inset -1px -1px var(--rule) }
 .unused { color: var(--muted-foreground); background: var(--muted); text-decoration: line-through }
 .absent { text-decoration: none }

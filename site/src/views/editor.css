@@ -10,8 +10,13 @@
 }
 
 .table-field { --code-min-height: 8rem; --code-max-height: 8rem }
-.rocks, .assays { --code-min-height: 17rem; --code-max-height: 17rem }
+.rocks, .assays { --code-min-height: max(12rem, 100dvh - 33rem); --code-max-height: var(--code-min-height) }
 .table-field :global(.drop-zone) { display: block; padding: 0; border: 0 }
+
+/* Cells that were pasted from a spreadsheet line up in columns. */
+.table-field :global(*) { tab-size: 12 }
+.table-field :global(textarea::placeholder) { font-style: italic; opacity: 0.7 }
+
 header { margin-bottom: 0.3rem }
 h2 { font-size: 1rem; margin: 0 }
 

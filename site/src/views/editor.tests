@@ -60,3 +60,11 @@ test "the page still works if the browser can't save" {
   expect column(tab, 3) == "2.000 | 2.000 | 2.000"
   expect column(tab, 5) == "3.000 | 3.000 | 3.000"
 }
+
+test "the Tab key types a tab, so a table can be written by hand" {
+  tab = open_tables("From\tTo\tRock\n0", "")
+  tab.focus("Rock log")
+  for key in ["ctrl+end", "tab", "2", "tab", "q"] { tab.press(key) }
+
+  expect column(tab, 2) == "2.000" and column(tab, 4) == "Q"
+}

@@ -16,3 +16,4 @@ hgroup p { margin: 0; color: var(--muted-foreground) }
 .position div { display: block }
 dt { color: var(--muted-foreground); font-weight: 400 }
 dd { margin: 0 }
+.hint { margin: 0.5rem 0 0; color: var(--muted-foreground); font-size: 0.8rem; font-style: italic }

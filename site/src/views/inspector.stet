@@ -46,6 +46,9 @@ pub view Inspector(recut: Recut, index: Size) {
         <div><dt>"RL"</dt><dd>{figures.coordinate(middle.up, places: 2)}</dd></div>
       </dl>
     }
+    if screen.selected_depth is none {
+      <p class="hint">"Click the strips to see another interval."</p>
+    }
   </section>
 }
 

@@ -1,7 +1,7 @@
 aside {
   flex: none;
-  width: 24rem;
-  padding: 1rem 1.1rem 1rem 1.25rem;
+  width: 21.75rem;
+  padding: 1rem 0.9rem;
   overflow-y: auto;
   border-inline-end: 1px solid var(--border);
   background: color-mix(in srgb, var(--muted) 55%, var(--background));
@@ -9,7 +9,7 @@ aside {
 
 /* The stages are numbered beads on a line. */
 ol { margin: 0; padding: 0; list-style: none; counter-reset: stage }
-li { position: relative; margin: 0; padding: 0 0 1.15rem 2.2rem; counter-increment: stage }
+li { position: relative; margin: 0; padding: 0 0 1.1rem 2.05rem; counter-increment: stage }
 li::before {
   content: counter(stage);
   position: absolute;
@@ -33,17 +33,17 @@ li:not(:last-child)::after {
 }
 
 h2 { margin: 0; font-size: 1rem; line-height: 1.5rem }
-.outcome { margin: 0 0 0.45rem; color: var(--primary-text); font-size: 0.9rem }
+.outcome { margin: 0 0 0.45rem; color: var(--primary-text); font-size: 0.85rem }
 small { display: block; margin-top: 0.4rem; color: var(--muted-foreground); line-height: 1.3 }
 
-.roles { display: grid; grid-template-columns: repeat(2, minmax(0, 1fr)); gap: 0.25rem 0.6rem; margin-top: 0.5rem }
-.roles label { display: flex; align-items: center; gap: 0.3rem; font-size: 0.85rem }
+.roles { display: grid; grid-template-columns: repeat(2, minmax(0, 1fr)); gap: 0.25rem 0.5rem; margin-top: 0.5rem }
+.roles label { display: flex; align-items: center; gap: 0.25rem; font-size: 0.8rem }
 .roles span { flex: 1; overflow: hidden; text-overflow: ellipsis; white-space: nowrap }
 .roles select {
   flex: none;
-  width: 5.7rem;
+  width: 5.2rem;
   min-height: 1.65rem;
-  padding: 0 1.6rem 0 0.4rem;
+  padding: 0 1.5rem 0 0.35rem;
   font-size: inherit;
   font-weight: 400;
 }

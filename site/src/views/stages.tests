@@ -19,6 +19,8 @@ test "each stage says what it did, and the totals agree" {
     "Ends 4.0 m down and 6.9 m across",
   ]
 
+  tab.click(role(:tab, "Strips"))
+
   // That's 1 m of 0.1, 2 m of 2, 1 m of 12 and 1.5 m of 1.
   expect tab.texts(css(".ledger dd")) == [
     "8.000 m", "Recut: 8.000 m",

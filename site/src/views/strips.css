@@ -12,8 +12,8 @@
 
 .headings, .plot {
   display: grid;
-  grid-template-columns: 44px 76px 62px minmax(0, 3fr) minmax(0, 6fr) minmax(0, 6fr) 60px;
-  column-gap: 7px;
+  grid-template-columns: 44px 66px 52px minmax(72px, 2fr) minmax(0, 5fr) minmax(0, 5fr) 56px;
+  column-gap: 6px;
   padding-right: 8px;
 }
 
@@ -38,7 +38,7 @@
 .plot > div:not(.depths) { outline: 1px solid var(--border) }
 
 .boundary { border-top: 2px solid var(--foreground) }
-.plot .boundary { position: absolute; inset-inline: 130px 4px; margin-top: -1px; opacity: 0.7 }
+.plot .boundary { position: absolute; inset-inline: 119px 4px; margin-top: -1px; opacity: 0.7 }
 
 .selection {
   position: absolute;
@@ -56,9 +56,11 @@
 .key .boundary { width: 1.4rem }
 
 /* On a narrow screen, the rows as they were pasted make way for the results. */
-@container (max-width: 560px) {
+@container (max-width: 520px) {
   .headings, .plot { grid-template-columns: 38px 48px minmax(0, 1fr) minmax(0, 1fr) 52px; column-gap: 4px }
   .pasted { display: none }
+  .key { flex-basis: 100% }
+  .tools label { margin-inline-end: auto }
   .plot .boundary { inset-inline-start: 38px }
 }
 

@@ -4,7 +4,7 @@ figure { flex: none; max-width: 24rem; margin: 0; padding-top: 0.8rem; border-to
 
 svg { display: block; width: 100%; border: 1px solid var(--border); border-radius: var(--radius); background: var(--card) }
 line { stroke: var(--border) }
-text { fill: var(--muted-foreground); font-size: 10px }
+text { fill: var(--muted-foreground); font-size: 11px }
 polyline { fill: none; stroke: var(--heat); stroke-width: 8 }
 .ungraded { stroke: var(--muted-foreground); stroke-width: 1.5 }
 .start { fill: var(--foreground) }

@@ -9,6 +9,9 @@ import ../rules/survey { Course }
 import ../work
 import ./paint
 
+// The room at the left for the grid's figures.
+const gutter = 30.0
+
 // Neighboring intervals of one color. `heat` is none if they have no grade.
 data Run { span: Span, heat: Int? }
 
@@ -51,14 +54,14 @@ pub view Underground(recut: Recut, course: Course, selected: Span) {
       <small class="caption">{@caption}</small>
     </div>
     <svg
-      viewBox="0 0 {trace.width} {trace.height}"
+      viewBox="{-gutter} 0 {gutter + trace.width} {trace.height}"
       role="img"
       aria-label="The hole's course underground"
     >
       for level in @camera.grid() {
         y = @camera.y_of(F64(level))
-        <line x1="0" x2={trace.width} y1={y} y2={y}/>
-        <text x="4" y={y - 3.0}>"{level}"</text>
+        <line x1={-gutter} x2={trace.width} y1={y} y2={y}/>
+        <text x={4.0 - gutter} y={y - 3.0}>"{level}"</text>
       }
       for run in @colored key run.span.from {
         <polyline
