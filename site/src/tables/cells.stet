@@ -29,13 +29,16 @@ fn to_grade(value: F64) -> Grade? { Grade.of(try (value * F64(grade_scale)).roun
 pub fn limit(cell: Str) -> Limit? { Limit.of(try grade(cell)) }
 
 pub fn result(cell: Str) -> Reported? {
+  if number(cell) is some(value) { return numeric_result(value) }
   code = cell.upper_ascii()
   if absent_codes.has(code) { return :absent }
   if trace_codes.has(code) { return :below(none) }
   if cell.strip_prefix("<") is some(rest) { return :below(try limit(rest)) }
   if cell.strip_prefix(">") is some(rest) { return :above(try limit(rest)) }
+  none
+}
 
-  value = try number(cell)
+fn numeric_result(value: F64) -> Reported? {
   if value <= highest_placeholder { return :absent }
   if value < 0.0 { return :negative(try Limit.of(try to_grade(-value))) }
   :number(try to_grade(value))

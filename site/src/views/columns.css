@@ -12,8 +12,7 @@
   --rule: color-mix(in srgb, var(--foreground) 22%, transparent);
 }
 .block span { position: relative; z-index: 1; padding: 0 4px }
-.thin span { display: none }
-.hairline { box-shadow: none }
+.hairline { min-height: 1px; overflow: visible; box-shadow: none }
 
 .rock { justify-content: center; box-shadow: inset -1px -1px #0005; font-weight: 600 }
 .unlogged { font-weight: 400 }
@@ -35,7 +34,6 @@
 .graded .bar { flex: none; align-self: stretch; min-width: 2px; margin: 0 auto 1px 0; background: var(--heat) }
 .graded span { position: absolute; right: 0 }
 .graded.hairline .bar { margin-bottom: 0 }
-.hairline { min-height: 1px }
 
 .unsampled { justify-content: center; color: var(--muted-foreground); font-style: italic }
 .unsampled, .absent {

@@ -13,12 +13,11 @@ import ./paint { rock_class }
 // A block that's shorter than this has no room for its words.
 const line_height = 11.0
 
-view Block(scale: Scale, span: Span, lane: Lane = Lane {}, children: view(), ...div) {
+view Block(scale: Scale, span: Span, label: Str, lane: Lane = Lane {}, children: view(), ...div) {
   live height = scale.pixels(span.length())
 
   <div
     class="block"
-    class.thin={@height < line_height}
     class.hairline={@height < 4.0}
     style.top="{scale.y(span.from)}px"
     style.height="{@height}px"
@@ -27,6 +26,7 @@ view Block(scale: Scale, span: Span, lane: Lane = Lane {}, children: view(), ...
     ...
   >
     children()
+    if @height >= line_height { <span>{label}</span> }
   </div>
 }
 
@@ -51,9 +51,8 @@ pub view LoggedRocks(scale: Scale, shown: Span) {
       lane={@lanes[i]}
       class={rock_class(Rock { code: unit.code, role: work.choices.role(unit.code) })}
       title="Line {unit.line}: {unit.code}, {figures.depths(unit.span)}"
-    >
-      <span>{unit.code}</span>
-    </Block>
+      label={unit.code}
+    />
   }
 }
 
@@ -65,9 +64,8 @@ pub view SettledRocks(recut: Recut, scale: Scale, shown: Span) {
       span={band.span}
       class={rock_class(band.value)}
       title="{name}, {figures.depths(band.span)}"
-    >
-      <span>{name}</span>
-    </Block>
+      label={name}
+    />
   }
 }
 
@@ -100,23 +98,24 @@ pub view ReportedAssays(element: Element, profile: Profile, scale: Scale, shown:
       class.unused={not @counted.has(assay.line)}
       class.absent={assay.reported == :absent}
       title="Line {assay.line}: {reported_text(assay.reported)}, {figures.depths(assay.span)}"
-    >
-      <span>{reported_text(assay.reported)}</span>
-    </Block>
+      label={reported_text(assay.reported)}
+    />
   }
 }
 
 pub view SettledAssays(profile: Profile, gauge: Gauge, scale: Scale, shown: Span) {
   for band in profile.core.bands_in(shown) key band.span.from {
     match band.value {
-      :assayed(sample) => <Block scale={scale} span={band.span} class="graded">
+      :assayed(sample) => <Block
+        scale={scale}
+        span={band.span}
+        class="graded"
+        label={figures.grade(sample.grade)}
+      >
         <Bar grade={sample.grade} gauge={gauge}/>
-        <span>{figures.grade(sample.grade)}</span>
       </Block>
-      :unsampled => <Block scale={scale} span={band.span} class="unsampled">
-        <span>"not sampled"</span>
-      </Block>
-      :lost => <Block scale={scale} span={band.span} class="lost"><span>"lost core"</span></Block>
+      :unsampled => <Block scale={scale} span={band.span} class="unsampled" label="not sampled"/>
+      :lost => <Block scale={scale} span={band.span} class="lost" label="lost core"/>
     }
   }
 }
@@ -127,14 +126,12 @@ pub view EvenIntervals(recut: Recut, profile: Profile?, gauge: Gauge, scale: Sca
   for i in first..end {
     span = recut.intervals.bands[i].span
     if profile is some(known) and known.tallies[i].grade() is some(grade) {
-      <Block scale={scale} span={span} class="graded">
+      sign = if intervals.has_over_range(known, span) { ">" } else { "" }
+      <Block scale={scale} span={span} class="graded" label="{sign}{figures.grade(grade)}">
         <Bar grade={grade} gauge={gauge}/>
-        <span>
-          if intervals.has_over_range(known, span) { ">" } {figures.grade(grade)}
-        </span>
       </Block>
     } else {
-      <Block scale={scale} span={span} class="unsampled"><span>"no grade"</span></Block>
+      <Block scale={scale} span={span} class="unsampled" label="no grade"/>
     }
   }
 }
@@ -144,18 +141,15 @@ pub view SampledShares(recut: Recut, profile: Profile, scale: Scale, shown: Span
 
   for i in first..end {
     span = recut.intervals.bands[i].span
-    share = figures.share(profile.tallies[i].sampled, span.length())
+    sampled = profile.tallies[i].sampled
     <Block
       scale={scale}
       span={span}
       class="share"
-      class.partial={profile.tallies[i].sampled < span.length()}
+      class.partial={sampled < span.length()}
+      label="{figures.share(sampled, span.length())}%"
     >
-      <i
-        class="bar"
-        style.width="{100.0 * F64(profile.tallies[i].sampled) / F64(span.length())}%"
-      ></i>
-      <span>"{share}%"</span>
+      <i class="bar" style.width="{100.0 * F64(sampled) / F64(span.length())}%"></i>
     </Block>
   }
 }

@@ -85,6 +85,7 @@ pub view Strips(recut: Recut, selected: Span) {
       <Headings gauge={@gauge}/>
       <div
         class="plot"
+        role="presentation"
         on.click={screen.select(@scale.depth_at(event.y))}
         style.height="{@scale.y(recut.whole.to)}px"
       >
