@@ -45,7 +45,8 @@ pub live all_notes = @left_out + if @recut is some(cut) { doubtful(cut) + settle
 
 // These cover every element, since the export does.
 fn doubtful(cut: Recut) -> List<Note> {
-  var found = doubts.about_tables(@texts, @tables, @drilled.name) + doubts.about_log(cut)
+  var found = doubts.about_tables(@texts, @tables, @drilled.name)
+  found.append(doubts.about_log(cut) + doubts.about_lost_core(cut))
   for i, column in @drilled.elements {
     found.append(doubts.about_element(column, cut.profiles[i], @choices))
   }

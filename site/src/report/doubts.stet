@@ -7,8 +7,10 @@ import ../tables/drilling { Kind }
 import ../tables/pasted { Pasted, example }
 import ./figures
 import ./hole { Hole, Tables }
+import ./intervals
 import ./notes { Note }
 import ../rules/span
+import ../rules/rock
 
 // Drill rods don't bend this many degrees between readings that are the usual 30 m apart.
 const sharp_turn = 10.0
@@ -29,6 +31,24 @@ pub fn about_tables(texts: Pasted, tables: Tables, name: Str) -> List<Note> {
   for kind in Kind.all {
     if tables.hole_names().size > 1 and tables.names_no_hole(kind) {
       found.push(doubt(kind, "This table names no holes, so all of it is taken to be {name}."))
+    }
+  }
+
+  if tables.collars.rows_of(name).size > 1 {
+    found.push(doubt(:collar, "This hole has several collars, and the last is used."))
+  }
+
+  found
+}
+
+// CL is core loss at one mine and clay at another. A whole sample can't come from lost core.
+pub fn about_lost_core(recut: Recut) -> List<Note> {
+  var found = List<Note>()
+  for band in recut.log.bands {
+    if not rock.is_lost(band.value) { continue }
+    if recut.profiles.any(profile => profile.tests.any(sample => band.span.contains(sample.span))) {
+      text = "{intervals.rock_name(band.value)} at {figures.depths(band.span)} is taken as lost core, so its samples don't count. If it's a rock, say so in stage 1."
+      found.push(Note { ..doubt(:rocks, text), span: band.span })
     }
   }
 

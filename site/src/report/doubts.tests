@@ -54,3 +54,10 @@ test "a table that may be another hole's is pointed out" {
     (Kind.assays, Text("This table names no holes, so all of it is taken to be A.")),
   ]
 }
+
+test "two collars for one hole are pointed out" {
+  texts = Pasted { collar: "X,Y,Z\n1,2,3\n4,5,6" }
+
+  expect about_tables(texts, hole.read(texts), "").map(note => note.text)
+    == ["This hole has several collars, and the last is used."]
+}

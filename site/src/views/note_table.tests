@@ -35,3 +35,13 @@ test "a bad row is counted on the tab, and exporting without it has to be confir
   tab.click("Export CSV")
   expect tab.downloads().size == 2
 }
+
+test "samples within what's taken as lost core are pointed out, until it's called a rock" {
+  tab = open_tables("From,To,Rock\n0,4,CL", "From,To,Au\n1,2,5", helpers.survey, helpers.collar)
+  tab.click("Notes 1 to check")
+  expect tab.texts(css("td.wrap"))[0]
+    == "CL at 0–4 m is taken as lost core, so its samples don't count. If it's a rock, say so in stage 1."
+
+  tab.type("Role of CL", "Protect")
+  expect tab.is_visible("Every row was used just as it was pasted.")
+}
