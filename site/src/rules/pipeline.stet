@@ -63,6 +63,7 @@ pub fn run(units: [Unit], elements: [Element], settings: Settings) -> Recut? {
       and elements.all(element => element.assays.all(assay => recut.whole.contains(assay.span)))
   }
 
+  claim if result is some(recut) { is_as_logged(recut.log.bands, units, settings) }
   claim if result is some(recut) {
     recut.profiles.size == elements.size
       and (every i, profile in recut.profiles { comes_from(profile, elements[i], recut.log.bands) })
@@ -78,13 +79,7 @@ pub fn run(units: [Unit], elements: [Element], settings: Settings) -> Recut? {
 
 fn settle_rocks(units: [Unit], settings: Settings, whole: Span) -> Strip<Rock?> {
   claim result.top == whole.from and result.bottom == whole.to
-  claim every band in result.bands {
-    match band.value {
-      some(shown) => shown.role == settings.role(shown.code)
-        and units.any(unit => unit.code == shown.code and unit.span.contains(band.span))
-      none => units.all(unit => not unit.span.overlaps(band.span))
-    }
-  }
+  claim is_as_logged(result.bands, units, settings)
 
   layers = units.map(unit => Layer {
     span: unit.span,
@@ -93,6 +88,17 @@ fn settle_rocks(units: [Unit], settings: Settings, whole: Span) -> Strip<Rock?> 
   })
 
   overlay.overlay(layers, whole).map(top => top?.value)
+}
+
+// Each depth has a rock that was logged there, if any was, with the role that was chosen for it.
+spec fn is_as_logged(log: [Band<Rock?>], units: [Unit], settings: Settings) -> Bool {
+  every band in log {
+    match band.value {
+      some(shown) => shown.role == settings.role(shown.code)
+        and units.any(unit => unit.code == shown.code and unit.span.contains(band.span))
+      none => units.all(unit => not unit.span.overlaps(band.span))
+    }
+  }
 }
 
 fn cut_log(log: Strip<Rock?>, settings: Settings) -> Strip<Zone> {
@@ -119,17 +125,21 @@ fn profile_of(
   Profile { name: element.name, tests, core, tallies: composite.weigh_each(core, intervals) }
 }
 
-// Core only has a grade where the lab reported a result, and never where it was lost.
 spec fn comes_from(profile: Profile, element: Element, log: [Band<Rock?>]) -> Bool {
   profile.name == element.name
-    and (every band in profile.core.bands {
-      if band.value is :assayed(_) {
-        samples.has_result(element.assays, band.span)
-          and (every unit in log {
-            not (rock.is_lost(unit.value) and unit.span.overlaps(band.span))
-          })
-      }
-    })
+    and (every band in profile.core.bands { is_as_reported(band, element.assays, log) })
+}
+
+// Core only has a grade where the lab reported a result, and never where it was lost. Nor is a
+// measured grade ever passed over as unsampled.
+spec fn is_as_reported(band: Band<Core>, assays: [Assay], log: [Band<Rock?>]) -> Bool {
+  is_in_lost_core = log.any(unit => rock.is_lost(unit.value) and unit.span.overlaps(band.span))
+  match band.value {
+    :assayed(_) => samples.has_result(assays, band.span) and not is_in_lost_core
+    :unsampled =>
+      not assays.any(assay => samples.is_measured(assay) and assay.span.overlaps(band.span))
+    :lost => log.any(unit => rock.is_lost(unit.value) and unit.span.contains(band.span))
+  }
 }
 
 // The limit for a result such as BDL. It's the geologist's, or else the column's lowest.

@@ -22,10 +22,12 @@ pub fn interpret_all(
   usual_limit: Limit?,
 ) -> List<Sample> {
   claim every sample in result { has_result(assays, sample.span) }
+  claim keeps_measured(assays, result)
 
   var samples = List<Sample>()
-  for assay in assays {
+  for i, assay in assays {
     invariant every sample in samples { has_result(assays, sample.span) }
+    invariant keeps_measured(assays[..i], samples)
 
     found = lab.interpret(assay.reported, conventions, usual_limit) else continue
     samples.push(Sample {
@@ -44,14 +46,25 @@ pub spec fn has_result(assays: [Assay], span: Span) -> Bool {
   any assay in assays { assay.span.contains(span) and assay.reported != :absent }
 }
 
+pub spec fn is_measured(assay: Assay) -> Bool { assay.reported is :number(grade) and grade > 0 }
+
+spec fn keeps_measured(assays: [Assay], samples: [Sample]) -> Bool {
+  every assay in assays {
+    if is_measured(assay) { samples.any(sample => sample.span == assay.span) }
+  }
+}
+
 // The samples that have the same depths, in the table's order.
 pub fn by_depths(samples: [Sample]) -> Map<Span, List<Sample>> {
   claim every span, tests in result {
     tests.size > 0 and samples.any(sample => sample.span == span)
   }
 
+  claim every sample in samples { result.has(sample.span) }
+
   var groups = Map<Span, List<Sample>>()
-  for sample in samples {
+  for i, sample in samples {
+    invariant every done in samples[..i] { groups.has(done.span) }
     invariant every span, tests in groups {
       tests.size > 0 and samples.any(other => other.span == span)
     }
@@ -64,6 +77,7 @@ pub fn by_depths(samples: [Sample]) -> Map<Span, List<Sample>> {
 
 pub fn settle_retests(samples: [Sample], retests: Retests) -> List<Sample> {
   claim every settled in result { samples.any(sample => sample.span == settled.span) }
+  claim every sample in samples { result.any(settled => settled.span == sample.span) }
 
   by_depths(samples).map((span, tests) => Sample { ..settle(tests, retests), span })
 }
