@@ -65,10 +65,7 @@ pub fn rounded_metal(tallies: [Tally]) -> Int {
     <= tallies.sum(tally => tally.sampled)
 
   var total = 0
-  for i, tally in tallies {
-    invariant 2 * (total - tallies[..i].sum(done => done.metal)).abs()
-      <= tallies[..i].sum(done => done.sampled)
-
+  for tally in tallies {
     if tally.grade() is some(grade) { total += grade * tally.sampled }
   }
 

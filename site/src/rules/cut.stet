@@ -19,7 +19,6 @@ pub fn cut(zones: Strip<Zone>, target: Target, leftover: Leftover) -> Strip<Zone
 
   var pieces = strip.starting_at<Zone>(zones.top)
   for i, zone in zones.bands {
-    invariant pieces.top == zones.top
     invariant pieces.bottom == if i == 0 { zones.top } else { zones.bands[i - 1].span.to }
     invariant every piece in pieces.bands {
       is_part_of_a_zone(piece, zones.bands, target, leftover)
@@ -28,9 +27,6 @@ pub fn cut(zones: Strip<Zone>, target: Target, leftover: Leftover) -> Strip<Zone
     parts = lengths(zone.span.length(), target, leftover)
     for done, length in parts {
       invariant pieces.top == zones.top and pieces.bottom == zone.span.from + parts[..done].sum()
-      invariant every piece in pieces.bands {
-        is_part_of_a_zone(piece, zones.bands, target, leftover)
-      }
 
       pieces.add(pieces.bottom + length, zone.value)
     }

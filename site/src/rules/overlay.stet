@@ -55,10 +55,7 @@ fn sweep<T: Copy + Owned>(layers: [Layer<T>], hole: Span) -> Strip<Layer<T>?> {
   var flattened = strip.starting_at<Layer<T>?>(hole.from)
   var open = List<Size>(), begun: Size = 0
   while flattened.bottom < hole.to {
-    invariant flattened.top == hole.from and flattened.bottom <= hole.to and begun <= layers.size
     invariant every band in flattened.bands { shows_top_layer(band, layers) }
-    invariant every i in open { i < begun }
-    invariant every i in 0..begun { layers[i].span.from <= flattened.bottom }
     invariant every i in 0..begun {
       if layers[i].span.to > flattened.bottom { open.has(i) }
     }

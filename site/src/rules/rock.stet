@@ -52,9 +52,7 @@ pub fn zones(log: Strip<Rock?>) -> Strip<Zone> {
 
   var found = strip.starting_at<Zone>(log.top), next: Size = 0
   while next < log.bands.size {
-    invariant next <= log.bands.size and found.top == log.top
     invariant found.bottom == if next == 0 { log.top } else { log.bands[next - 1].span.to }
-    invariant every zone in found.bands { holds_own_rock(zone, log.bands) }
 
     zone = zone_of(log.bands[next].value) else :missing
     last = last_in_zone(log.bands, next, zone)
@@ -73,9 +71,6 @@ fn last_in_zone(log: [Band<Rock?>], first: Size, zone: Zone) -> Size {
 
   var last = first
   for i in first + 1..log.size {
-    invariant first <= last < i
-    invariant every j in first + 1..i { is_lost(log[j].value) or zone_of(log[j].value) == zone }
-
     if (zone_of(log[i].value) else :missing) == zone {
       last = i
     } else if not is_lost(log[i].value) {

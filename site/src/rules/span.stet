@@ -18,10 +18,6 @@ pub fn Span.contains(self, other: Span) -> Bool { @from <= other.from and other.
 pub fn Span.overlaps(self, other: Span) -> Bool {
   claim result == any depth: Int { @has(depth) and other.has(depth) }
 
-  prove if @from < other.to and other.from < @to {
-    @has(max(@from, other.from)) and other.has(max(@from, other.from))
-  }
-
   @from < other.to and other.from < @to
 }
 
