@@ -55,7 +55,8 @@ The rest is only tested:
 - Reading the pasted text, and writing the figures on the page and in the export.
 - Which of several retests or overlapping rows counts, and what a result below detection counts as.
   The pipeline is compared with a slow model that decides each millimeter by itself.
-- That the hole isn't cut at boundaries that aren't protected.
+- That the hole isn't cut at boundaries that aren't protected, and that the cutting is given the
+  length that was typed.
 - Positions, which are compared with straight lines and arcs that were worked out by hand.
 - The notes, the drawings and the controls. Page tests read them back for a small hole.
 - A 1,500 m hole with 30 elements, which test/large_hole.py runs through the built site. At that

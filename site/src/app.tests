@@ -76,3 +76,21 @@ test "a hole of one millimeter, and one of 15 km, can be shown" {
   expect tab.texts(css(".inspector .grade")) == ["1000000.0 Au, 100% sampled"]
   expect tab.count(css("polyline")) == 1 and tab.count(css(".even .block")) > 0
 }
+
+test "the export and the copy have the positions that the page shows" {
+  tab = open_small_hole()
+  tab.click("Export CSV")
+  tab.click("Copy")
+
+  expect tab.downloads()[0].text().lines()[2].contains(",102.598,200.000,298.500,")
+  expect (tab.copied() else "").lines()[2].contains("\t102.598\t200.000\t298.500\t")
+}
+
+test "a grade that rests on an over-range result is marked wherever it's shown" {
+  tab = open_tables("", "From,To,Au\n0,1,>10\n1,4,2")
+  expect column(tab, 5) == ">6.000 | 2.000"
+
+  tab.click(role(:tab, "Strips"))
+  expect tab.texts(css(".even .block")) == [">6.000", "2.000"]
+  expect tab.texts(css(".inspector .grade b")) == [">6.000"]
+}

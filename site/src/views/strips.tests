@@ -66,3 +66,23 @@ test "a long hole is drawn as it's scrolled to, and can be seen whole" {
   expect tab.count(css(".even .block")) == 500
   expect tab.bounding_box(css(".plot")).height < tab.bounding_box(css("#strips")).height
 }
+
+test "overlapping rows are side by side, and a share's bar is as long as the share" {
+  tab = open_strips()
+  results = tab.bounding_boxes(css(".reported .block"))
+  expect results[2].x + results[2].width <= results[3].x + 0.1
+
+  full = widths(tab, ".shares .block")[0]
+  expect widths(tab, ".shares .partial .bar")[..2].map(width => (width / full).to_fixed(2))
+    == ["0.75", "0.50"]
+}
+
+test "zooming stretches the strips, and zooming out undoes that" {
+  tab = open_strips()
+  expect tab.bounding_box(css(".plot")).height == 480.0
+  tab.click("Zoom in")
+  expect tab.bounding_box(css(".plot")).height == 768.0
+  expect tops(tab, ".even .block") == "0.0 2.0 4.0 5.0 7.0"
+  tab.click("Zoom out")
+  expect tab.bounding_box(css(".plot")).height == 480.0
+}
