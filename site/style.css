@@ -42,6 +42,7 @@ body { display: flex; flex-direction: column; height: 100dvh }
 .element { display: flex; align-items: center; gap: 0.5rem }
 .element select { width: auto }
 .intervals, .notes { min-height: 0 }
+.notes .badge { margin-inline: 0 }
 
 .ledger { flex: none; grid-template-columns: repeat(4, minmax(0, 1fr)); column-gap: 1rem; margin: 0 0 0.3rem; font-variant-numeric: tabular-nums }
 .ledger > div { padding-top: 0; border-top: 0 }
