@@ -76,8 +76,10 @@ The rest is only tested:
 - **A retest** is a row with exactly the same depths as another, and the latest is the one furthest
   down the table. Other shared depths are overlaps. Each element is settled by itself, so a blank in
   a retest erases nothing. Columns such as `Au1` and `Au2` are separate elements.
-- **Below detection** is `<0.01`, `-0.01`, or a code such as `BDL` or `X`. A code takes the column's
-  lowest limit, unless you give one. If there's neither it's unsampled, unless traces count as zero.
+- **Below detection** is `<0.01`, `-0.01`, or a code such as `BDL` or `X`. A code takes the lowest
+  limit in that hole's own rows of the column, since another hole may have gone to another lab. A
+  limit that you give is used instead, for every hole. If there's neither it's unsampled, unless
+  traces count as zero.
 - **Not sampled** is a blank, a code such as `NS`, `IS` or `LNR`, or a number from -99 down. `ND` is
   refused, since labs disagree about it. A plain `0` is a result, with a note to check it.
 - **Over range,** such as `>10`, counts as its limit and is marked in the export, unless a retest has

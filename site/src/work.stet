@@ -73,7 +73,7 @@ pub fn choose(settings: Settings) { @saved_settings.set(settings) }
 
 pub fn choose_role(code: Str, role: Role) { @saved_settings.change(it => it.roles[code] = role) }
 
-// With no limit, the column's own lowest is used again.
+// With no limit, each hole's own lowest is used again.
 pub fn choose_limit(name: Str, limit: Limit?) {
   @saved_settings.change(it => if limit is some(chosen) {
     it.limits[name] = chosen

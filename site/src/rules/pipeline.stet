@@ -142,7 +142,7 @@ spec fn is_as_reported(band: Band<Core>, assays: [Assay], log: [Band<Rock?>]) ->
   }
 }
 
-// The limit for a result such as BDL. It's the geologist's, or else the column's lowest.
+// The limit for a result such as BDL. It's the geologist's, or else the lowest in this hole's rows.
 pub fn usual_limit(element: Element, settings: Settings) -> Limit? {
   if settings.limits.get(element.name) is some(chosen) { return chosen }
   element.assays.filter_map(assay => assay.reported.stated_limit(settings.conventions)).min()

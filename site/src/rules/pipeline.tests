@@ -69,7 +69,7 @@ test "samples beyond the rock log lengthen the hole, and keep their metal" {
   expect recut.profiles[0].tallies.map(tally => tally.metal) == [7000, 7000]
 }
 
-test "BDL takes the column's lowest limit, unless another has been chosen" {
+test "BDL takes the hole's lowest limit, unless another has been chosen" {
   reports: List<Reported> = [:below(50), :negative(20), :below(none), :number(3)]
   assays = reports.map(reported => Assay { line: 2, span: Span { from: 0, to: 1 }, reported })
   gold = Element { name: "Au", assays }

@@ -89,6 +89,30 @@ test "zeros, negatives and BDL each get a choice when there are any" {
   expect column(tab, 5) == "no grade | 3.000"
 }
 
+test "BDL goes by its own hole's limits, and a limit that's given is for every hole" {
+  tab = open_tables(
+    "",
+    """
+      Hole,From,To,Au
+      A,0,2,BDL
+      B,0,2,<0.01
+      B,2,4,BDL
+      C,0,2,<0.5
+      C,2,4,BDL
+      """,
+  )
+  expect column(tab, 5) == "no grade"
+  tab.type("Hole", "B")
+  expect column(tab, 5) == "0.005 | 0.005"
+  tab.type("Hole", "C")
+  expect column(tab, 5) == "0.250 | 0.250"
+
+  enter(tab, "Limit for Au", "0.2")
+  expect column(tab, 5) == "0.250 | 0.100"
+  tab.type("Hole", "A")
+  expect column(tab, 5) == "0.100"
+}
+
 test "dips can be positive downward" {
   tab = open_small_hole()
   tab.type("A downward dip", "Is positive")
