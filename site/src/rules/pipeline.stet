@@ -58,23 +58,37 @@ spec fn is_balanced(profile: Profile, intervals: [Band<Zone>]) -> Bool {
 pub fn run(units: [Unit], elements: [Element], settings: Settings) -> Recut? {
   claim (result is none)
     == (units.is_empty() and elements.all(element => element.assays.is_empty()))
-  claim if result is some(recut) {
-    units.all(unit => recut.whole.contains(unit.span))
-      and elements.all(element => element.assays.all(assay => recut.whole.contains(assay.span)))
-  }
-
+  claim if result is some(recut) { is_logged_length(recut.whole, units, elements) }
   claim if result is some(recut) { is_as_logged(recut.log.bands, units, settings) }
   claim if result is some(recut) {
     recut.profiles.size == elements.size
       and (every i, profile in recut.profiles { comes_from(profile, elements[i], recut.log.bands) })
   }
 
-  assayed = elements.flat_map(element => element.assays.map(assay => assay.span))
-  whole = try span.extent(units.map(unit => unit.span) + assayed)
+  whole = try logged_length(units, elements)
   log = settle_rocks(units, settings, whole)
   intervals = cut_log(log, settings)
   profiles = elements.map(element => profile_of(element, settings, log, intervals))
   Recut { whole, log, intervals, profiles }
+}
+
+fn logged_length(units: [Unit], elements: [Element]) -> Span? {
+  claim (result is none)
+    == (units.is_empty() and elements.all(element => element.assays.is_empty()))
+  claim if result is some(whole) { is_logged_length(whole, units, elements) }
+
+  assayed = elements.flat_map(element => element.assays.map(assay => assay.span))
+  span.extent(units.map(unit => unit.span) + assayed)
+}
+
+// It contains every row, begins where one begins, and ends where one ends.
+spec fn is_logged_length(whole: Span, units: [Unit], elements: [Element]) -> Bool {
+  units.all(unit => whole.contains(unit.span))
+    and elements.all(element => element.assays.all(assay => whole.contains(assay.span)))
+    and (units.any(unit => unit.span.from == whole.from)
+      or elements.any(element => element.assays.any(assay => assay.span.from == whole.from)))
+    and (units.any(unit => unit.span.to == whole.to)
+      or elements.any(element => element.assays.any(assay => assay.span.to == whole.to)))
 }
 
 fn settle_rocks(units: [Unit], settings: Settings, whole: Span) -> Strip<Rock?> {

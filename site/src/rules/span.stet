@@ -12,7 +12,11 @@ pub fn Span.length(self) -> Int { @to - @from }
 
 pub fn Span.has(self, depth: Int) -> Bool { @from <= depth < @to }
 
-pub fn Span.contains(self, other: Span) -> Bool { @from <= other.from and other.to <= @to }
+pub fn Span.contains(self, other: Span) -> Bool {
+  claim result == every depth in other.from..other.to { @has(depth) }
+
+  @from <= other.from and other.to <= @to
+}
 
 // Spans that only meet at an end don't overlap.
 pub fn Span.overlaps(self, other: Span) -> Bool {
@@ -23,6 +27,16 @@ pub fn Span.overlaps(self, other: Span) -> Bool {
 
 pub fn Span.shared_length(self, other: Span) -> Int {
   max(0, min(@to, other.to) - max(@from, other.from))
+}
+
+// The claims about grades weigh by `shared_length`, as the code does, so this says what it means.
+pub proof fn shared_length_counts_millimeters(span: Span, other: Span) {
+  decreases span.length()
+  claim span.shared_length(other) == range_list(span.from, span.to).count(depth => other.has(depth))
+
+  if span.length() > 1 {
+    shared_length_counts_millimeters(Span { from: span.from, to: span.to - 1 }, other)
+  }
 }
 
 // The shortest span that contains them all.
