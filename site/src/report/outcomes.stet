@@ -4,11 +4,10 @@ import ../rules/samples { Retests }
 import ../rules/survey { Course }
 import ./figures
 import ./notes
-import ../rules/rock
 
 // The depths where one zone ends and the next begins.
 pub fn boundaries(recut: Recut) -> List<Int> {
-  rock.zones(recut.log).bands[1..].map(zone => Int(zone.span.from))
+  recut.zones.bands[1..].map(zone => Int(zone.span.from))
 }
 
 pub fn of_rocks(units: [Unit], recut: Recut) -> Text {

@@ -45,7 +45,30 @@ pub spec fn is_part_of_a_zone(
     zone.span.contains(piece.span)
       and zone.value == piece.value
       and is_regular(piece.span.length(), zone.span.length(), target, leftover)
+      and is_as_asked(
+        piece.span.length(),
+        zone.span.to - piece.span.from,
+        zone.span.length(),
+        target,
+        leftover,
+      )
   }
+}
+
+// The length of an interval that begins with `rest` still to be cut, of a zone that's `whole` long.
+spec fn is_as_asked(length: Int, rest: Int, whole: Int, target: Int, leftover: Leftover) -> Bool {
+  match leftover {
+    :keep => length == min(rest, target)
+    :join => length == if 2 * (rest - target) < target { rest } else { target }
+    :spread => any count in 1..=whole {
+      is_nearest_count(count, whole, target) and (length * count - whole).abs() < count
+    }
+  }
+}
+
+// A zone has as many intervals as it has lengths, to the nearest one, and always has one.
+spec fn is_nearest_count(count: Int, whole: Int, target: Int) -> Bool {
+  2 * (whole - count * target) < target and (count == 1 or 2 * (count * target - whole) <= target)
 }
 
 // A length is from half the target to one and a half times it, unless its whole zone is shorter or
@@ -58,6 +81,10 @@ pub spec fn is_regular(length: Int, whole: Int, target: Int, leftover: Leftover)
 fn lengths(whole: Target, target: Target, leftover: Leftover) -> List<Int> {
   claim result.sum() == whole
   claim every length in result { is_regular(length, whole, target, leftover) }
+  claim every i, length in result {
+    is_as_asked(length, whole - result[..i].sum(), whole, target, leftover)
+  }
+
   claim if leftover == :spread {
     every a in result {
       every b in result { a - b <= 1 }

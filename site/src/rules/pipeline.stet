@@ -24,6 +24,7 @@ pub data Profile { name: Text, tests: List<Sample>, core: Strip<Core>, tallies: 
 pub type Recut {
   pub readonly whole: Span,
   pub readonly log: Strip<Rock?>,
+  pub readonly zones: Strip<Zone>,
   pub readonly intervals: Strip<Zone>,
   pub readonly profiles: List<Profile>,
 }
@@ -31,6 +32,9 @@ pub type Recut {
   claim @log.top == @whole.from and @log.bottom == @whole.to
   claim @intervals.top == @whole.from and @intervals.bottom == @whole.to
   claim @intervals.bands.sum(interval => interval.span.length()) == @whole.length()
+  // The zones run from each protected boundary to the next.
+  claim @zones.top == @whole.from and @zones.bottom == @whole.to
+  claim rock.are_zones_of(@zones.bands, @log.bands)
   // No interval crosses a protected boundary.
   claim every interval in @intervals.bands { keeps_protected_rock_apart(interval.span, @log.bands) }
   // Each interval has just the metal that lies within it, and the total is what it was.
@@ -61,15 +65,20 @@ pub fn run(units: [Unit], elements: [Element], settings: Settings) -> Recut? {
   claim if result is some(recut) { is_logged_length(recut.whole, units, elements) }
   claim if result is some(recut) { is_as_logged(recut.log.bands, units, settings) }
   claim if result is some(recut) {
+    is_cut_as_asked(recut.intervals.bands, recut.zones.bands, settings)
+  }
+
+  claim if result is some(recut) {
     recut.profiles.size == elements.size
       and (every i, profile in recut.profiles { comes_from(profile, elements[i], recut.log.bands) })
   }
 
   whole = try logged_length(units, elements)
   log = settle_rocks(units, settings, whole)
-  intervals = cut_log(log, settings)
+  zones = rock.zones(log)
+  intervals = cut_log(log, zones, settings)
   profiles = elements.map(element => profile_of(element, settings, log, intervals))
-  Recut { whole, log, intervals, profiles }
+  Recut { whole, log, zones, intervals, profiles }
 }
 
 fn logged_length(units: [Unit], elements: [Element]) -> Span? {
@@ -115,11 +124,20 @@ spec fn is_as_logged(log: [Band<Rock?>], units: [Unit], settings: Settings) -> B
   }
 }
 
-fn cut_log(log: Strip<Rock?>, settings: Settings) -> Strip<Zone> {
-  claim result.top == log.top and result.bottom == log.bottom
+fn cut_log(log: Strip<Rock?>, zones: Strip<Zone>, settings: Settings) -> Strip<Zone> {
+  proved require rock.are_zones_of(zones.bands, log.bands)
+  claim result.top == zones.top and result.bottom == zones.bottom
   claim every interval in result.bands { keeps_protected_rock_apart(interval.span, log.bands) }
+  claim is_cut_as_asked(result.bands, zones.bands, settings)
 
-  cut.cut(rock.zones(log), settings.length, settings.leftover)
+  cut.cut(zones, settings.length, settings.leftover)
+}
+
+// Each interval lies in one zone, and has the length that the geologist's choices give it there.
+spec fn is_cut_as_asked(intervals: [Band<Zone>], zones: [Band<Zone>], settings: Settings) -> Bool {
+  every interval in intervals {
+    cut.is_part_of_a_zone(interval, zones, settings.length, settings.leftover)
+  }
 }
 
 fn profile_of(
