@@ -30,9 +30,37 @@ pub Conventions is Json
 
 pub data Finding { grade: Grade, basis: Basis }
 
+// What a cell counts as, in README.md's terms. It's for claims, and shares nothing with
+// `interpret`.
+pub spec fn finding_for(
+  reported: Reported,
+  conventions: Conventions,
+  usual_limit: Limit?,
+) -> Finding? {
+  if reported is :number(grade) and (grade > 0 or conventions.is_zero_a_result) {
+    return Finding { grade, basis: :measured }
+  }
+
+  if reported is :above(limit) { return Finding { grade: limit, basis: :over_range } }
+  limit: Limit? = match reported {
+    :below(some(stated)) => stated
+    :below(none) => usual_limit
+    :negative(stated) if conventions.is_negative_below_detection => stated
+    else => return none
+  }
+
+  match (conventions.substitute, limit) {
+    (:zero, _) => Finding { grade: 0, basis: :below_detection }
+    (:half, some(known)) => Finding { grade: known - known / 2, basis: :below_detection }
+    (:limit, some(known)) => Finding { grade: known, basis: :below_detection }
+    (_, none) => none
+  }
+}
+
 // Returns none if the cell leaves its core unsampled. `usual_limit` is for a result that's below
 // detection and doesn't say of what.
 pub fn interpret(reported: Reported, conventions: Conventions, usual_limit: Limit?) -> Finding? {
+  claim identical(result, finding_for(reported, conventions, usual_limit))
   claim if reported is :absent { result is none }
   claim if reported is :number(grade) and grade > 0 {
     result == Finding { grade, basis: :measured }
@@ -71,6 +99,12 @@ fn trace_under(limit: Limit?, substitute: Substitute) -> Finding? {
 
 // The detection limit that a cell gives, if it does.
 pub fn Reported.stated_limit(self, conventions: Conventions) -> Limit? {
+  claim every limit: Limit {
+    (result == limit)
+      == (self == :below(limit)
+        or (self == :negative(limit) and conventions.is_negative_below_detection))
+  }
+
   match self {
     :below(limit) => limit
     :negative(limit) if conventions.is_negative_below_detection => limit

@@ -1,9 +1,10 @@
 // Runs the stages in order. The page's rules are claims on `Recut`, which is what it shows and
 // exports.
+import ./audit
 import ./composite { are_weights_of, total_metal, total_sampled }
 import ./core { Core, Sample, Tally }
 import ./cut
-import ./lab { Limit }
+import ./lab { Conventions, Limit }
 import ./overlay { Layer }
 import ./rock { Rock, Zone }
 import ./samples { Assay }
@@ -17,9 +18,15 @@ pub data Unit { line: Size, span: Span, code: Text }
 // A grade column of the assay table.
 pub data Element { name: Text, assays: List<Assay> }
 
-// One element, all the way down the hole. `tests` are the results before retests and overlaps are
-// settled, and there's a tally for each of the hole's intervals.
-pub data Profile { name: Text, tests: List<Sample>, core: Strip<Core>, tallies: List<Tally> }
+// One element, all the way down the hole. `tests` are the rows' results, `settled` has one for each
+// set of retests, and there's a tally for each of the hole's intervals.
+pub data Profile {
+  name: Text,
+  tests: List<Sample>,
+  settled: List<Sample>,
+  core: Strip<Core>,
+  tallies: List<Tally>,
+}
 
 pub type Recut {
   pub readonly whole: Span,
@@ -70,7 +77,9 @@ pub fn run(units: [Unit], elements: [Element], settings: Settings) -> Recut? {
 
   claim if result is some(recut) {
     recut.profiles.size == elements.size
-      and (every i, profile in recut.profiles { comes_from(profile, elements[i], recut.log.bands) })
+      and (every i, profile in recut.profiles {
+        comes_from(profile, elements[i], settings, recut.log.bands)
+      })
   }
 
   whole = try logged_length(units, elements)
@@ -147,35 +156,59 @@ fn profile_of(
   intervals: Strip<Zone>,
 ) -> Profile {
   require intervals.top == log.top and intervals.bottom == log.bottom and log.top < log.bottom
-  claim is_balanced(result, intervals.bands) and comes_from(result, element, log.bands)
+  claim is_balanced(result, intervals.bands)
+  claim comes_from(result, element, settings, log.bands)
 
   limit = usual_limit(element, settings)
   tests = samples.interpret_all(element.assays, settings.conventions, limit)
   settled = samples.settle_retests(tests, settings.retests)
   core =
     samples.lay_out(settled, settings.sample_overlaps, log, Span { from: log.top, to: log.bottom })
-  Profile { name: element.name, tests, core, tallies: composite.weigh_each(core, intervals) }
-}
-
-spec fn comes_from(profile: Profile, element: Element, log: [Band<Rock?>]) -> Bool {
-  profile.name == element.name
-    and (every band in profile.core.bands { is_as_reported(band, element.assays, log) })
-}
-
-// Core only has a grade where the lab reported a result, and never where it was lost. Nor is a
-// measured grade ever passed over as unsampled.
-spec fn is_as_reported(band: Band<Core>, assays: [Assay], log: [Band<Rock?>]) -> Bool {
-  is_in_lost_core = log.any(unit => rock.is_lost(unit.value) and unit.span.overlaps(band.span))
-  match band.value {
-    :assayed(_) => samples.has_result(assays, band.span) and not is_in_lost_core
-    :unsampled =>
-      not assays.any(assay => samples.is_measured(assay) and assay.span.overlaps(band.span))
-    :lost => log.any(unit => rock.is_lost(unit.value) and unit.span.contains(band.span))
+  spec rows = audit.rows_of(element.assays, settings.conventions, limit)
+  proof audit.results_are_tests(tests, element.assays, settings.conventions, limit)
+  proof audit.core_is_as_reported(core.bands, settled, tests, rows, log.bands)
+  Profile {
+    name: element.name,
+    tests,
+    settled,
+    core,
+    tallies: composite.weigh_each(core, intervals),
   }
+}
+
+// Follows an element from the lab's rows to the core, a stage at a time.
+spec fn comes_from(
+  profile: Profile,
+  element: Element,
+  settings: Settings,
+  log: [Band<Rock?>],
+) -> Bool {
+  limit = usual_limit(element, settings)
+  rows = audit.rows_of(element.assays, settings.conventions, limit)
+  profile.name == element.name
+    and samples.are_results_of(profile.tests, element.assays, settings.conventions, limit)
+    and samples.are_settled_from(profile.settled, profile.tests, settings.retests)
+    and (every band in profile.core.bands { samples.is_accounted_for(band, profile.settled, log) })
+    and audit.is_as_reported(profile.core.bands, rows, log)
 }
 
 // The limit for a result such as BDL. It's the geologist's, or else the lowest in this hole's rows.
 pub fn usual_limit(element: Element, settings: Settings) -> Limit? {
+  claim if settings.limits.has(element.name) {
+    result == settings.limits.get(element.name)
+  } else {
+    is_lowest_limit(result, element.assays, settings.conventions)
+  }
+
   if settings.limits.get(element.name) is some(chosen) { return chosen }
   element.assays.filter_map(assay => assay.reported.stated_limit(settings.conventions)).min()
+}
+
+spec fn is_lowest_limit(lowest: Limit?, assays: [Assay], conventions: Conventions) -> Bool {
+  (lowest is none or assays.any(assay => assay.reported.stated_limit(conventions) == lowest))
+    and (every assay in assays {
+      if assay.reported.stated_limit(conventions) is some(stated) {
+        lowest is some(limit) and limit <= stated
+      }
+    })
 }

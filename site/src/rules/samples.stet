@@ -1,6 +1,6 @@
 // Gets from one element's column of the assay table to the grade of each millimeter of core.
 import ./core { Core, Grade, Sample }
-import ./lab { Conventions, Limit, Reported }
+import ./lab { Conventions, Finding, Limit, Reported }
 import ./overlay { Layer, Precedence }
 import ./rock { Rock }
 import ./span { Span }
@@ -21,11 +21,12 @@ pub fn interpret_all(
   conventions: Conventions,
   usual_limit: Limit?,
 ) -> List<Sample> {
-  claim every sample in result { has_result(assays, sample.span) }
-  claim keeps_measured(assays, result)
+  claim are_results_of(result, assays, conventions, usual_limit)
 
   var samples = List<Sample>()
-  for assay in assays {
+  for done, assay in assays {
+    invariant are_results_of(samples, assays[..done], conventions, usual_limit)
+
     found = lab.interpret(assay.reported, conventions, usual_limit) else continue
     samples.push(Sample {
       span: assay.span,
@@ -38,17 +39,29 @@ pub fn interpret_all(
   samples
 }
 
-// The lab reported something for a row that contains `span`.
-pub spec fn has_result(assays: [Assay], span: Span) -> Bool {
-  any assay in assays { assay.span.contains(span) and assay.reported != :absent }
+// There's a test for each row that has a result, in the table's order, and no other.
+pub spec fn are_results_of(
+  tests: [Sample],
+  assays: [Assay],
+  conventions: Conventions,
+  usual_limit: Limit?,
+) -> Bool {
+  rows =
+    assays.filter(assay => lab.finding_for(assay.reported, conventions, usual_limit) is not none)
+  tests.size == rows.size
+    and (every i, sample in tests { is_result_of(sample, rows[i], conventions, usual_limit) })
 }
 
-pub spec fn is_measured(assay: Assay) -> Bool { assay.reported is :number(grade) and grade > 0 }
-
-spec fn keeps_measured(assays: [Assay], samples: [Sample]) -> Bool {
-  every assay in assays {
-    if is_measured(assay) { samples.any(sample => sample.span == assay.span) }
-  }
+pub spec fn is_result_of(
+  sample: Sample,
+  assay: Assay,
+  conventions: Conventions,
+  usual_limit: Limit?,
+) -> Bool {
+  sample.span == assay.span
+    and sample.lines == [assay.line]
+    and lab.finding_for(assay.reported, conventions, usual_limit)
+      == Finding { grade: sample.grade, basis: sample.basis }
 }
 
 // The samples that have the same depths, in the table's order.
@@ -58,30 +71,69 @@ pub fn by_depths(samples: [Sample]) -> Map<Span, List<Sample>> {
   }
 
   claim every sample in samples { result.has(sample.span) }
-
-  var groups = Map<Span, List<Sample>>()
-  for i, sample in samples {
-    invariant every done in samples[..i] { groups.has(done.span) }
-    invariant every span, tests in groups {
-      tests.size > 0 and samples.any(other => other.span == span)
-    }
-
-    groups.get_or_insert(sample.span, []).push(sample)
+  claim every span, tests in result {
+    identical(tests, samples.filter(sample => sample.span == span))
   }
 
-  groups
+  samples.group_by(sample => sample.span)
 }
 
 pub fn settle_retests(samples: [Sample], retests: Retests) -> List<Sample> {
-  claim every settled in result { samples.any(sample => sample.span == settled.span) }
-  claim every sample in samples { result.any(settled => settled.span == sample.span) }
+  claim are_settled_from(result, samples, retests)
+  claim stay_within(result, samples)
 
-  by_depths(samples).map((span, tests) => Sample { ..settle(tests, retests), span })
+  by_depths(samples).map((_, tests) => settle(tests, retests))
+}
+
+// Settling drops no depths, and makes up no grade beyond those that were found there.
+pub spec fn stay_within(settled: [Sample], tests: [Sample]) -> Bool {
+  (every tested in tests { settled.any(sample => sample.span == tested.span) })
+    and (every sample in settled { is_within(sample, tests) })
+}
+
+spec fn is_within(sample: Sample, tests: [Sample]) -> Bool {
+  tests.any(tested => tested.span == sample.span and tested.grade <= sample.grade)
+    and tests.any(tested => tested.span == sample.span and tested.grade >= sample.grade)
+}
+
+// Each pair of depths that was tested has a sample, which comes from the tests of just those
+// depths.
+pub spec fn are_settled_from(settled: [Sample], tests: [Sample], retests: Retests) -> Bool {
+  (every tested in tests { settled.any(sample => sample.span == tested.span) })
+    and (every sample in settled {
+      is_chosen_from(sample, tests.filter(tested => tested.span == sample.span), retests)
+    })
+}
+
+spec fn is_chosen_from(sample: Sample, tests: [Sample], retests: Retests) -> Bool {
+  answers = tests.filter(tested => tested.basis != :over_range)
+  if answers.is_empty() {
+    return tests.has(sample) and tests.all(tested => tested.grade <= sample.grade)
+  }
+
+  match retests {
+    :latest => sample == answers[answers.size - 1]
+    :first => sample == answers[0]
+    :average => is_mean_of(sample, answers)
+  }
+}
+
+// The mean is to the nearest step, and is only a trace if all of its tests were.
+spec fn is_mean_of(sample: Sample, tests: [Sample]) -> Bool {
+  excess = sample.grade * tests.size - tests.sum(tested => tested.grade)
+  -tests.size < 2 * excess <= tests.size
+    and sample.basis != :over_range
+    and (sample.basis == :below_detection) == tests.all(tested => tested.basis == :below_detection)
+    and sample.lines == tests.flat_map(tested => tested.lines)
 }
 
 // An over-range result is only a floor, so it gives way to any test that has a real answer.
 pub fn settle(tests: [Sample], retests: Retests) -> Sample {
   require tests.size > 0
+  claim is_chosen_from(result, tests, retests)
+  claim tests.any(tested => tested.span == result.span)
+  claim tests.any(tested => tested.grade <= result.grade)
+    and tests.any(tested => tested.grade >= result.grade)
 
   definite = tests.filter(sample => sample.basis != :over_range)
   if definite.is_empty() {
@@ -97,6 +149,9 @@ pub fn settle(tests: [Sample], retests: Retests) -> Sample {
 
 fn average(tests: [Sample]) -> Sample {
   require tests.size > 0
+  claim is_mean_of(result, tests) and result.span == tests[0].span
+  claim tests.any(tested => tested.grade <= result.grade)
+    and tests.any(tested => tested.grade >= result.grade)
 
   total = tests.sum(sample => sample.grade)
   is_trace = tests.all(sample => sample.basis == :below_detection)
