@@ -29,7 +29,7 @@ spec fn agrees_with_rows(band: Band<Core>, rows: [Row], log: [Band<Rock?>]) -> B
   match band.value {
     :assayed(sample) => sample.span.contains(band.span)
       and is_within_its_rows(sample, rows)
-      and not log.any(unit => rock.is_lost(unit.value) and unit.span.overlaps(band.span))
+      and not rock.has_lost_core(log, band.span)
     :unsampled => rows.all(row => row.grade is none or not row.span.overlaps(band.span))
     :lost => log.any(unit => rock.is_lost(unit.value) and unit.span.contains(band.span))
   }

@@ -17,6 +17,9 @@ pub type Basis = measured | below_detection | over_range
 // `lines` are the rows of the assay table that gave the grade. There are several for an average.
 pub data Sample { span: Span, grade: Grade, basis: Basis, lines: List<Size> }
 
+// An average stands where its last test does in the table.
+pub fn Sample.line(self) -> Size { @lines.last() else 0 }
+
 // Only assayed core has a grade, so there's no zero to count by mistake.
 pub type Core = assayed(Sample) | unsampled | lost
 

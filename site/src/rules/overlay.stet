@@ -24,6 +24,22 @@ pub fn Precedence.rank(self, span: Span, line: Size) -> Rank {
   }
 }
 
+// Whether one row counts in place of another. It's for claims, and says what the ranks are for.
+pub spec fn Precedence.prefers(
+  self,
+  span: Span,
+  line: Size,
+  other: Span,
+  other_line: Size,
+) -> Bool {
+  match self {
+    :later => line > other_line
+    :earlier => line < other_line
+    :shorter =>
+      span.length() < other.length() or (span.length() == other.length() and line > other_line)
+  }
+}
+
 pub data Layer<T> { span: Span, rank: Rank, value: T }
 
 // A band is empty only if no layer reaches it. Otherwise it lies within one of the layers, and

@@ -5,7 +5,7 @@ import ./composite { are_weights_of, total_metal, total_sampled }
 import ./core { Core, Sample, Tally }
 import ./cut
 import ./lab { Conventions, Limit }
-import ./overlay { Layer }
+import ./overlay { Layer, Precedence }
 import ./rock { Rock, Zone }
 import ./samples { Assay }
 import ./settings { Settings }
@@ -122,15 +122,27 @@ fn settle_rocks(units: [Unit], settings: Settings, whole: Span) -> Strip<Rock?> 
   overlay.overlay(layers, whole).map(top => top?.value)
 }
 
-// Each depth has a rock that was logged there, if any was, with the role that was chosen for it.
+// Each depth has the rock that counts there, if any was logged, with the role that was chosen for
+// it.
 spec fn is_as_logged(log: [Band<Rock?>], units: [Unit], settings: Settings) -> Bool {
   every band in log {
     match band.value {
       some(shown) => shown.role == settings.role(shown.code)
-        and units.any(unit => unit.code == shown.code and unit.span.contains(band.span))
+        and units.any(
+          unit => unit.code == shown.code
+            and counts_over(band.span, unit, units, settings.rock_overlaps)
+        )
       none => units.all(unit => not unit.span.overlaps(band.span))
     }
   }
+}
+
+spec fn counts_over(span: Span, unit: Unit, units: [Unit], precedence: Precedence) -> Bool {
+  unit.span.contains(span)
+    and (every other in units {
+      not (other.span.overlaps(span)
+        and precedence.prefers(other.span, other.line, unit.span, unit.line))
+    })
 }
 
 fn cut_log(log: Strip<Rock?>, zones: Strip<Zone>, settings: Settings) -> Strip<Zone> {
@@ -189,6 +201,7 @@ spec fn comes_from(
     and samples.are_results_of(profile.tests, element.assays, settings.conventions, limit)
     and samples.are_settled_from(profile.settled, profile.tests, settings.retests)
     and (every band in profile.core.bands { samples.is_accounted_for(band, profile.settled, log) })
+    and samples.follows_precedence(profile.core.bands, profile.settled, settings.sample_overlaps)
     and audit.is_as_reported(profile.core.bands, rows, log)
 }
 

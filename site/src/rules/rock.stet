@@ -1,5 +1,6 @@
 // Turns a rock log into zones. Each zone is recut by itself, so its ends are the protected
 // boundaries.
+import ./span { Span }
 import ./strip { Band, Strip }
 
 // What the geologist has said about a rock code.
@@ -28,6 +29,10 @@ pub fn usual_role(code: Str) -> Role {
 }
 
 pub fn is_lost(rock: Rock?) -> Bool { rock?.role == :lost }
+
+pub spec fn has_lost_core(log: [Band<Rock?>], span: Span) -> Bool {
+  any unit in log { is_lost(unit.value) and unit.span.overlaps(span) }
+}
 
 // The zone that a rock belongs in. It's none for lost core, which can go in any.
 pub fn zone_of(rock: Rock?) -> Zone? {

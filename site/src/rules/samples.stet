@@ -172,10 +172,11 @@ pub fn lay_out(
 ) -> Strip<Core> {
   claim result.top == hole.from and result.bottom == hole.to
   claim every band in result.bands { is_accounted_for(band, samples, log.bands) }
+  claim follows_precedence(result.bands, samples, precedence)
 
   sampled = samples.map(sample => Layer {
     span: sample.span,
-    rank: precedence.rank(sample.span, sample.lines.last() else 0),
+    rank: precedence.rank(sample.span, sample.line()),
     value: Core.assayed(sample),
   })
 
@@ -190,10 +191,24 @@ pub spec fn is_accounted_for(band: Band<Core>, samples: [Sample], log: [Band<Roc
   match band.value {
     :assayed(sample) => samples.has(sample)
       and sample.span.contains(band.span)
-      and (every unit in log {
-        not (rock.is_lost(unit.value) and unit.span.overlaps(band.span))
-      })
-    :unsampled => every sample in samples { not sample.span.overlaps(band.span) }
+      and not rock.has_lost_core(log, band.span)
+    :unsampled => (every sample in samples { not sample.span.overlaps(band.span) })
+      and not rock.has_lost_core(log, band.span)
     :lost => any unit in log { rock.is_lost(unit.value) and unit.span.contains(band.span) }
+  }
+}
+
+// Where samples overlap, the core has the one that the geologist's choice prefers.
+pub spec fn follows_precedence(
+  core: [Band<Core>],
+  samples: [Sample],
+  precedence: Precedence,
+) -> Bool {
+  every band in core {
+    every other in samples {
+      if band.value is :assayed(shown) and other.span.overlaps(band.span) {
+        not precedence.prefers(other.span, other.line(), shown.span, shown.line())
+      }
+    }
   }
 }

@@ -23,4 +23,9 @@ pub data Settings {
 
 pub Settings is Json
 
-pub fn Settings.role(self, code: Str) -> Role { @roles.get(code) else rock.usual_role(code) }
+// A rock is never blended until the geologist says so.
+pub fn Settings.role(self, code: Str) -> Role {
+  claim if @roles.has(code) { result == @roles.get(code) } else { result != :blended }
+
+  @roles.get(code) else rock.usual_role(code)
+}
