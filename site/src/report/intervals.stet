@@ -13,10 +13,18 @@ pub fn rocks_in(recut: Recut, span: Span) -> Text {
   if names.is_empty() { "Lost core" } else { Set.of(names).keys().join(" + ") }
 }
 
+// A hole with no assays has no tallies, so this goes by the rock log. Recut claims that they agree.
 pub fn lost_in(recut: Recut, span: Span) -> Int {
-  recut.log.bands_in(span)
-    .filter(unit => rock.is_lost(unit.value))
-    .sum(unit => unit.span.shared_length(span))
+  claim result == rock.lost_length(recut.log.bands, span)
+
+  log = recut.log.bands
+  (first, end) = recut.log.positions_in(span)
+  prove rock.lost_length(log[..first], span) == 0 and rock.lost_length(log[end..], span) == 0
+  log[first..end].sum(unit => if rock.is_lost(unit.value) {
+    unit.span.shared_length(span)
+  } else {
+    0
+  })
 }
 
 // If so, the span's true grade is higher than the one that's given.

@@ -1,5 +1,5 @@
 // Weighs every interval, and shows that nothing is made or lost on the way.
-import ./core { Core, Tally, metal_in, parts_add_up, sampled_in, weigh }
+import ./core { Core, Tally, lost_in, metal_in, parts_add_up, sampled_in, weigh }
 import ./rock { Zone }
 import ./span { Span }
 import ./strip { Band, Strip }
@@ -35,6 +35,7 @@ pub spec fn are_weights_of(tallies: [Tally], core: [Band<Core>], intervals: [Ban
     and (every i, tally in tallies {
       tally.metal == metal_in(core, intervals[i].span)
         and tally.sampled == sampled_in(core, intervals[i].span)
+        and tally.lost == lost_in(core, intervals[i].span)
         and tally.sampled + tally.lost <= intervals[i].span.length()
     })
 }

@@ -31,6 +31,10 @@ pub spec fn sampled_in(core: [Band<Core>], span: Span) -> Int {
   core.sum(band => if band.value is :assayed(_) { band.span.shared_length(span) } else { 0 })
 }
 
+pub spec fn lost_in(core: [Band<Core>], span: Span) -> Int {
+  core.sum(band => if band.value is :lost { band.span.shared_length(span) } else { 0 })
+}
+
 // The total of grade times length within `span`.
 pub spec fn metal_in(core: [Band<Core>], span: Span) -> Int {
   core.sum(band => if band.value is :assayed(sample) {
@@ -42,6 +46,7 @@ pub spec fn metal_in(core: [Band<Core>], span: Span) -> Int {
 
 pub fn weigh(core: Strip<Core>, span: Span) -> Tally {
   claim result.sampled == sampled_in(core.bands, span)
+  claim result.lost == lost_in(core.bands, span)
   claim result.metal == metal_in(core.bands, span)
   claim result.sampled + result.lost <= span.length()
 
@@ -49,6 +54,7 @@ pub fn weigh(core: Strip<Core>, span: Span) -> Tally {
   var sampled = 0, lost = 0, metal = 0
   for i in first..end {
     invariant sampled == sampled_in(core.bands[..i], span)
+      and lost == lost_in(core.bands[..i], span)
       and metal == metal_in(core.bands[..i], span)
     invariant 0 <= sampled and 0 <= lost and 0 <= metal <= richest * sampled
     invariant sampled + lost
@@ -67,7 +73,9 @@ pub fn weigh(core: Strip<Core>, span: Span) -> Tally {
 
   // The bands further down add nothing.
   prove every i in end..=core.bands.size {
-    metal_in(core.bands[..i], span) == metal and sampled_in(core.bands[..i], span) == sampled
+    metal_in(core.bands[..i], span) == metal
+      and sampled_in(core.bands[..i], span) == sampled
+      and lost_in(core.bands[..i], span) == lost
   }
 
   Tally { sampled, lost, metal }

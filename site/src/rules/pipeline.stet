@@ -2,9 +2,10 @@
 // exports.
 import ./audit
 import ./composite { are_weights_of, total_metal, total_sampled }
-import ./core { Core, Sample, Tally }
+import ./core { Core, Sample, Tally, lost_in }
 import ./cut
 import ./lab { Conventions, Limit }
+import ./losses
 import ./overlay { Layer, Precedence }
 import ./rock { Rock, Zone }
 import ./samples { Assay }
@@ -46,6 +47,10 @@ pub type Recut {
   claim every interval in @intervals.bands { keeps_protected_rock_apart(interval.span, @log.bands) }
   // Each interval has just the metal that lies within it, and the total is what it was.
   claim every profile in @profiles { is_balanced(profile, @intervals.bands) }
+  // Every element has the same lost core, which is the rock log's.
+  claim every profile in @profiles {
+    has_logged_losses(profile.tallies, @intervals.bands, @log.bands)
+  }
 
 // If a span has any of a protected rock, then all the core in it is that rock.
 spec fn keeps_protected_rock_apart(span: Span, log: [Band<Rock?>]) -> Bool {
@@ -62,6 +67,11 @@ spec fn is_balanced(profile: Profile, intervals: [Band<Zone>]) -> Bool {
   are_weights_of(profile.tallies, profile.core.bands, intervals)
     and profile.tallies.sum(tally => tally.metal) == total_metal(profile.core.bands)
     and profile.tallies.sum(tally => tally.sampled) == total_sampled(profile.core.bands)
+}
+
+spec fn has_logged_losses(tallies: [Tally], intervals: [Band<Zone>], log: [Band<Rock?>]) -> Bool {
+  tallies.size == intervals.size
+    and every i, tally in tallies { tally.lost == rock.lost_length(log, intervals[i].span) }
 }
 
 // The logged length runs from the shallowest depth in either table to the deepest, so no sample is
@@ -169,6 +179,7 @@ fn profile_of(
 ) -> Profile {
   require intervals.top == log.top and intervals.bottom == log.bottom and log.top < log.bottom
   claim is_balanced(result, intervals.bands)
+  claim has_logged_losses(result.tallies, intervals.bands, log.bands)
   claim comes_from(result, element, settings, log.bands)
 
   limit = usual_limit(element, settings)
@@ -179,6 +190,13 @@ fn profile_of(
   spec rows = audit.rows_of(element.assays, settings.conventions, limit)
   proof audit.results_are_tests(tests, element.assays, settings.conventions, limit)
   proof audit.core_is_as_reported(core.bands, settled, tests, rows, log.bands)
+  prove losses.is_lost_where_logged(core.bands, log.bands)
+  prove every interval in intervals.bands {
+    lost_in(core.bands, interval.span) == rock.lost_length(log.bands, interval.span)
+  } by {
+    losses.lost_core_is_as_logged(core, log, interval.span)
+  }
+
   Profile {
     name: element.name,
     tests,

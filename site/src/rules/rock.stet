@@ -34,6 +34,11 @@ pub spec fn has_lost_core(log: [Band<Rock?>], span: Span) -> Bool {
   any unit in log { is_lost(unit.value) and unit.span.overlaps(span) }
 }
 
+// The millimeters within `span` that were logged as lost.
+pub spec fn lost_length(log: [Band<Rock?>], span: Span) -> Int {
+  log.sum(unit => if is_lost(unit.value) { unit.span.shared_length(span) } else { 0 })
+}
+
 // The zone that a rock belongs in. It's none for lost core, which can go in any.
 pub fn zone_of(rock: Rock?) -> Zone? {
   logged = rock else return :open

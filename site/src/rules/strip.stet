@@ -65,6 +65,17 @@ pub fn Strip.bands_in(self, span: Span) -> [Band<T>] {
   @bands[first..end]
 }
 
+// The bands share out any stretch of the strip, with nothing left over and nothing counted twice.
+pub proof fn shares_out<T>(strip: Strip<T>, span: Span) {
+  require strip.top <= span.from and span.to <= strip.bottom
+  claim strip.bands.sum(band => band.span.shared_length(span)) == span.length()
+
+  prove every count in 1..=strip.bands.size {
+    strip.bands[..count].sum(band => band.span.shared_length(span))
+      == max(0, min(strip.bands[count - 1].span.to, span.to) - span.from)
+  }
+}
+
 test "a span finds the bands that it overlaps, and not those that it only meets" {
   var strip = starting_at<Int>(10)
   for number in 1..=4 { strip.add(10 + number * 10, number) }
