@@ -178,6 +178,10 @@ fn profile_of(
   intervals: Strip<Zone>,
 ) -> Profile {
   require intervals.top == log.top and intervals.bottom == log.bottom and log.top < log.bottom
+  proved require every assay in element.assays {
+    log.top <= assay.span.from and assay.span.to <= log.bottom
+  }
+
   claim is_balanced(result, intervals.bands)
   claim has_logged_losses(result.tallies, intervals.bands, log.bands)
   claim comes_from(result, element, settings, log.bands)
@@ -191,6 +195,7 @@ fn profile_of(
   proof audit.results_are_tests(tests, element.assays, settings.conventions, limit)
   proof audit.core_is_as_reported(core.bands, settled, tests, rows, log.bands)
   prove losses.is_lost_where_logged(core.bands, log.bands)
+  proof if audit.are_apart(rows) { audit.total_is_as_reported(core, rows, log) }
   prove every interval in intervals.bands {
     lost_in(core.bands, interval.span) == rock.lost_length(log.bands, interval.span)
   } by {
@@ -221,6 +226,9 @@ spec fn comes_from(
     and (every band in profile.core.bands { samples.is_accounted_for(band, profile.settled, log) })
     and samples.follows_precedence(profile.core.bands, profile.settled, settings.sample_overlaps)
     and audit.is_as_reported(profile.core.bands, rows, log)
+    and if audit.are_apart(rows) {
+      profile.tallies.sum(tally => tally.metal) == audit.reported_metal(rows, log)
+    }
 }
 
 // The limit for a result such as BDL. It's the geologist's, or else the lowest in this hole's rows.
