@@ -1,60 +1,38 @@
-// Compares the pipeline with a slow model that decides one millimeter at a time.
 import ./lab { Reported }
+import ./model { Choices, Drawn, Row }
 
-type Step = Int where 0 <= it <= 9
-type Code = shale | vein | loss
-data Row<T> { start: Step, extra: Step, value: T }
+fn span_of<T>(row: Row<T>) -> Span { Span { from: row.from, to: row.to } }
 
-// Depths are in steps of 70 mm, so that they seldom line up with the intervals.
-fn Row.span(self) -> Span { Span { from: @start * 70, to: (@start + @extra + 1) * 70 } }
+fn recut_of(drawn: Drawn, choices: Choices) -> Recut? {
+  units =
+    drawn.rock_rows().map(row => Unit { line: row.line, span: span_of(row), code: row.value.text })
+  elements = model.elements.map(name => Element {
+    name,
+    assays: drawn.assay_rows(name)
+      .map(row => Assay { line: row.line, span: span_of(row), reported: row.value.reported() }),
+  })
 
-// The code of the shortest row that has this depth, or of the last of those.
-fn code_at(rocks: [Row<Code>], depth: Int) -> Code? {
-  rocks.reversed().filter(row => row.span().has(depth)).min_by(row => row.extra)?.value
+  run(units, elements, choices.settings())
 }
 
-// The last result that has this depth.
-fn grade_at(rocks: [Row<Code>], grades: [Row<u8?>], depth: Int) -> u8? {
-  if code_at(rocks, depth) == :loss { return none }
-  grades.filter(row => row.span().has(depth)).filter_map(row => row.value).last()
-}
-
-test "every interval agrees with the model" (
-  rocks: List<Row<Code>>,
-  grades: List<Row<u8?>>,
-  leftover: cut.Leftover,
-  extra_length: u8,
-) {
+test "every cut and every tally agrees with the model" (drawn: Drawn, choices: Choices) {
   set_time_limit(120s)
-  var settings = Settings { length: 100 + Int(extra_length), leftover }
-  settings.roles["shale"] = :blended
-  settings.roles["loss"] = :lost
-  units = List.filled_by(rocks.size, i => Unit {
-    line: i,
-    span: rocks[i].span(),
-    code: rocks[i].value.name,
-  })
+  expected = model.intervals(drawn, choices)
+  recut = recut_of(drawn, choices) else {
+    expect expected.is_empty()
+    return
+  }
 
-  assays = List.filled_by(grades.size, i => {
-    reported: Reported = if grades[i].value is some(grade) { :number(grade) } else { :absent }
-    Assay { line: i, span: grades[i].span(), reported }
-  })
-
-  recut = run(units, [Element { name: "Au", assays }], settings) else return
-
-  for i, interval in recut.intervals.bands {
-    var sampled = 0, lost = 0, metal = 0, vein = 0
-    for depth in interval.span.from..interval.span.to {
-      if code_at(rocks, depth) == :loss { lost += 1 }
-      if code_at(rocks, depth) == :vein { vein += 1 }
-      if grade_at(rocks, grades, depth) is some(grade) {
-        sampled += 1
-        metal += grade
-      }
+  expect recut.intervals.bands.map(band => (Int(band.span.from), Int(band.span.to)))
+    == expected.map(interval => (interval.from, interval.to))
+  expect recut.profiles.map(profile => profile.name) == model.elements
+  for i, interval in expected {
+    for element, weight in interval.weights {
+      expect recut.profiles[element].tallies[i]
+        == Tally { sampled: weight.sampled, lost: interval.lost(), metal: weight.metal }
     }
 
-    expect recut.profiles[0].tallies[i] == Tally { sampled, lost, metal }
-    expect vein == 0 or vein + lost == interval.span.length()
+    expect model.keeps_protected_rock_apart(interval.codes)
   }
 }
 
