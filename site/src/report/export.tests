@@ -1,4 +1,5 @@
 import ../rules/cut
+import ../rules/model { Cell, Choices, Drawn, Interval }
 import ../rules/settings { Settings }
 import ../rules/survey { Vector }
 import ../tables/cells
@@ -60,4 +61,134 @@ test "the file's own figures add up, however the example is cut" (
   // These totals were worked out from the example's tables, a millimeter at a time.
   expect (bottom, sampled) == (120_400, 100_450)
   expect (metal - 10_696_250_000).abs() <= sampled / 2
+}
+
+fn written(count: Int, places: Int) -> Text {
+  "{count / 10.pow(places)}.{(count % 10.pow(places)).zero_pad(places)}"
+}
+
+// Reads a figure exactly, as a count of its last decimal place, without the page's own reader.
+fn counted(figure: Str, places: Int) -> Int {
+  (whole, fraction) = figure.cut('.')
+  expect (fraction else "").size <= places
+  "{whole}{(fraction else "").pad_end(places, '0')}".to_int() else panic("it's a number")
+}
+
+fn cell_text(cell: Cell) -> Text {
+  match cell {
+    :number(amount) => written(amount, 5)
+    :zero => "0"
+    :below(limit) => "<{written(limit, 5)}"
+    :bdl => "BDL"
+    :negative(limit) => "-{written(limit, 5)}"
+    :above(limit) => ">{written(limit, 5)}"
+    :blank => ""
+  }
+}
+
+// The holes are A and B. Each heads east from its collar, and drops half a meter in each meter.
+fn pasted_holes(first: Drawn, second: Drawn) -> Pasted {
+  var tables = Pasted {
+    rocks: "Hole,From,To,Rock",
+    assays: "Hole,From,To,Au,Cu",
+    survey: "Hole,Depth,Azimuth,Dip\nA,0,90,-30\nB,0,90,-30",
+    collar: "Hole,East,North,RL\nA,-1,200,0\nB,-1,300,0",
+  }
+
+  for (name, drawn) in [("A", first), ("B", second)] {
+    for row in drawn.rock_rows() {
+      tables.rocks.add("\n{name},{written(row.from, 3)},{written(row.to, 3)},{row.value.text}")
+    }
+
+    copper = drawn.assay_rows("Cu")
+    for i, row in drawn.assay_rows("Au") {
+      results = "{cell_text(row.value)},{cell_text(copper[i].value)}"
+      tables.assays.add("\n{name},{written(row.from, 3)},{written(row.to, 3)},{results}")
+    }
+  }
+
+  tables
+}
+
+// A row of the file, by its headings.
+data Line { cells: Map<Text, Text> }
+
+fn Line.text(self, heading: Str) -> Text { @cells.get(heading) else panic("it has that column") }
+
+fn Line.millimeters(self, heading: Str) -> Int { counted(@text(heading), 3) }
+
+fn lines_of(file: Str) -> List<Line> {
+  rows = csv.rows(file, ',')
+  rows[1..].map(row => {
+    expect row.size == rows[0].size
+    Line { cells: Map.of(List.filled_by(row.size, i => (rows[0][i], row[i])), pair => pair) }
+  })
+}
+
+fn check_rock(line: Line, interval: Interval) {
+  expect (line.millimeters("From"), line.millimeters("To")) == (interval.from, interval.to)
+  expect line.millimeters("Length") == interval.codes.size
+  expect line.millimeters("Lost_m") == interval.lost()
+
+  // The depths are the file's, so this is the rule about boundaries as a reader would check it.
+  expect model.keeps_protected_rock_apart(interval.codes)
+  names = interval.codes
+    .filter(code => not model.is_lost(code))
+    .map(code => Text(code?.text else "Not logged"))
+  expect line.text("Rock")
+    == if names.is_empty() { "Lost core" } else { Set.of(names).keys().join(" + ") }
+}
+
+fn check_grades(line: Line, interval: Interval) {
+  length = interval.codes.size
+  var over_range = List<Text>()
+  for i, name in model.elements {
+    weight = interval.weights[i]
+    if weight.is_over_range { over_range.push(name) }
+    expect line.millimeters("{name}_sampled_m") == weight.sampled
+
+    // The hole is too short for a share to be rounded to 0 or 100.
+    tenths = counted(line.text("{name}_sampled_pct"), 1)
+    expect 2 * (tenths * length - 1000 * weight.sampled).abs() <= length
+    if weight.sampled == 0 {
+      expect line.text(name) == ""
+    } else {
+      expect 2 * (counted(line.text(name), 5) * weight.sampled - weight.metal).abs()
+        <= weight.sampled
+    }
+  }
+
+  expect line.text("Over_range") == over_range.join(" ")
+}
+
+fn check_positions(line: Line, interval: Interval, north: Int) {
+  (top, base) = (F64(interval.from), F64(interval.to))
+  for (point, depth) in [("Top", top), ("Mid", (top + base) / 2.0), ("Base", base)] {
+    east = depth * 0.75.sqrt() - 1000.0
+    expect (F64(line.millimeters("{point}_East")) - east).abs() < 0.501
+    expect line.millimeters("{point}_North") == north
+    expect (F64(line.millimeters("{point}_RL")) + depth / 2.0).abs() < 0.501
+  }
+}
+
+test "every cell of the file agrees with the model, whatever the other hole has" (
+  first: Drawn,
+  second: Drawn,
+  choices: Choices,
+) {
+  set_time_limit(120s)
+  tables = pasted_holes(first, second)
+  for (name, drawn, north) in [("A", first, 200_000), ("B", second, 300_000)] {
+    expected = model.intervals(drawn, choices)
+    if expected.is_empty() { continue }
+    lines = lines_of(exported(tables, name, choices.settings()))
+
+    expect lines.size == expected.size
+    for i, line in lines {
+      expect line.text("HoleID") == name
+      check_rock(line, expected[i])
+      check_grades(line, expected[i])
+      check_positions(line, expected[i], north)
+    }
+  }
 }
