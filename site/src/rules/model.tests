@@ -38,9 +38,14 @@ pub table Code | text: Str {
 
 pub const elements: List<Text> = ["Au", "Cu"]
 
-type Few<T> = List<T> where it.size <= 10
+// Generated lists are mostly too short for the stages to have much to settle. So a table is drawn
+// full, and then loses some of its rows, or all of them.
+type Dropped = Int where 0 <= it <= 12
+data Table<T> { drawn: [T; 12], dropped: Dropped }
 
-pub data Drawn { rocks: Few<(Place, Code)>, assays: Few<(Place, Cell, Cell)> }
+fn Table.rows(self) -> [T] { @drawn[@dropped..] }
+
+pub data Drawn { rocks: Table<(Place, Code)>, assays: Table<(Place, Cell, Cell)> }
 
 pub data Choices {
   rock_overlaps: Precedence,
@@ -88,11 +93,12 @@ fn placed<T: Copy>(drawn: [(Place, T)]) -> List<Row<T>> {
   rows
 }
 
-pub fn Drawn.rock_rows(self) -> List<Row<Code>> { placed(@rocks) }
+pub fn Drawn.rock_rows(self) -> List<Row<Code>> { placed(@rocks.rows()) }
 
 pub fn Drawn.assay_rows(self, element: Str) -> List<Row<Cell>> {
   placed(
-    @assays.map(((place, gold, copper)) => (place, if element == "Au" { gold } else { copper }))
+    @assays.rows()
+      .map(((place, gold, copper)) => (place, if element == "Au" { gold } else { copper }))
   )
 }
 

@@ -18,12 +18,12 @@ expect retested([:above(10), :number(14)], each(Retests.all)) == [14]
 expect retested([:above(100), :above(10)], each(Retests.all)) == [100]
 
 // The hole is 10 mm long, and the core from 7 to 8 was lost.
-fn laid_out(assays: [Assay], precedence: Precedence) -> Text {
+fn laid_out(assays: [Assay], precedence: Precedence, retests: Retests = :latest) -> Text {
   var log = strip.starting_at<Rock?>(0)
   log.add(7, none)
   log.add(8, Rock { code: "CL", role: :lost })
   log.add(10, none)
-  samples = settle_retests(interpret_all(assays, Conventions {}, none), :latest)
+  samples = settle_retests(interpret_all(assays, Conventions {}, none), retests)
   lay_out(samples, precedence, log, Span { from: 0, to: 10 }).bands
     .map(band => match band.value {
       :assayed(sample) => "{sample.grade}".repeat(band.span.length())
@@ -36,6 +36,15 @@ fn laid_out(assays: [Assay], precedence: Precedence) -> Text {
 expect laid_out([assay(2, 5, 10, :number(3))], each(Precedence.all)) == ".....33_33"
 expect laid_out([assay(2, 0, 3, :number(1)), assay(3, 2, 6, :number(2))], :later) == "112222._.."
 expect laid_out([assay(2, 0, 3, :number(1)), assay(3, 2, 6, :number(2))], :shorter) == "111222._.."
+
+test "an average stands where its last test does, when it overlaps another sample" {
+  assays: List<Assay> = [
+    assay(2, 0, 3, :number(1)), assay(3, 2, 6, :number(5)), assay(4, 0, 3, :number(3)),
+  ]
+
+  expect laid_out(assays, :later, retests: :average) == "222555._.."
+  expect laid_out(assays, :earlier, retests: :average) == "225555._.."
+}
 
 // A row with no result doesn't hide one that has a result.
 expect laid_out([assay(2, 0, 3, :number(1)), assay(3, 2, 6, :absent)], :later) == "111...._.."
