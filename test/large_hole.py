@@ -48,10 +48,33 @@ def tables():
     return {"rocks": "\n".join(rocks), "assays": "\n".join(assays)}
 
 
+def check_grade(row, top, base, element):
+    name, sampled, metal = f"E{element}_ppm", 0, 0
+    for sample in range(top // 1000, min(base // 1000 + 1, SAMPLES)):
+        if result(sample, element) != "NS":
+            length = min(base, sample * 1000 + 1000) - max(top, sample * 1000)
+            sampled += length
+            metal += Fraction(result(sample, element)) * length
+    assert Fraction(row[f"{name}_sampled_m"]) * 1000 == sampled, (name, top)
+    if sampled == 0:
+        assert row[name] == "", (name, top)
+    else:
+        assert abs(Fraction(row[name]) - metal / sampled) <= Fraction("0.000005"), (name, top)
+
+
 def check(exported):
     rows = list(csv.DictReader(io.StringIO(exported)))
     assert sum(Fraction(row["Length"]) for row in rows) == SAMPLES + Fraction("0.3")
+    # Every 5 m rock is cut in three, below 0.3 m that has samples and no rock.
+    cuts = [300 + 5000 * rock + part for rock in range(SAMPLES // 5) for part in (0, 1667, 3334)]
+    depths = [0] + cuts + [SAMPLES * 1000 + 300]
+    spans = [(Fraction(row["From"]) * 1000, Fraction(row["To"]) * 1000) for row in rows]
+    assert spans == list(zip(depths, depths[1:]))
+    rocks = [f"R{rock * 7 % 12}" for rock in range(SAMPLES // 5) for _ in range(3)]
+    assert [row["Rock"] for row in rows] == ["Not logged"] + rocks
     for element in range(ELEMENTS):
+        for row, top, base in zip(rows, depths, depths[1:]):
+            check_grade(row, top, base, element)
         name = f"E{element}_ppm"
         grades = [Fraction(result(i, element)) for i in range(SAMPLES) if result(i, element) != "NS"]
         graded = [(Fraction(row[name]), Fraction(row[f"{name}_sampled_m"])) for row in rows if row[name]]

@@ -54,6 +54,8 @@ fn headings(drilled: Hole, recut: Recut) -> List<Text> {
 
 // An interval that wasn't sampled has a blank for its grade.
 fn grade_cells(tally: Tally, span: Span) -> List<Text> {
+  claim result.size == 3 and result[0].is_empty() == (tally.sampled == 0)
+
   [
     tally.grade().map(grade => figures.exact_grade(grade)) else "",
     figures.meters(tally.sampled),

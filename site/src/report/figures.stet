@@ -40,6 +40,7 @@ pub fn metal(total: Int) -> Text { decimal(total, grade_places + 3, 3).with_comm
 // A percentage that's only 0 or 100 if it's exactly that.
 pub fn share(part: Int, whole: Int) -> Text {
   require 0 <= part <= whole and whole > 0
+  claim (result == "0") == (part == 0) and (result == "100") == (part == whole)
 
   if part == 0 { return "0" }
   if part == whole { return "100" }
