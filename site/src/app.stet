@@ -2,6 +2,7 @@
 import widgets/dialog
 import widgets/tabs
 import widgets/toasts
+import ./report/export
 import ./rules/pipeline { Recut }
 import ./screen { Panel }
 import ./views/editor { Editor }
@@ -14,6 +15,9 @@ import ./views/stages { Stages }
 import ./views/strips { Strips }
 import ./views/underground { Underground }
 import ./work
+
+// However the table leaves the page, the person has agreed to go on without what couldn't be read.
+claim before export.write(_, _, _, _) { header.agrees_to_go_on returned true }
 
 view Page() {
   <Header/>

@@ -52,3 +52,38 @@ test "a centimeter down the hole is a centimeter underground" (
   step = found.position(depth).plus(found.position(depth - 10.0), -1.0)
   expect (step.length() - 0.01).abs() < 0.00001
 }
+
+// The textbook's minimum curvature, in angles from straight down. It shares nothing with the arcs.
+fn textbook_step(upper: Reading, lower: Reading) -> Vector {
+  (i1, i2) = ((90.0 + upper.dip).to_radians(), (90.0 + lower.dip).to_radians())
+  (a1, a2) = (upper.azimuth.to_radians(), lower.azimuth.to_radians())
+  dogleg = ((i2 - i1).cos() - i1.sin() * i2.sin() * (1.0 - (a2 - a1).cos())).clamp(-1.0, 1.0).acos()
+  ratio = if dogleg < 1e-6 { 1.0 } else { 2.0 / dogleg * (dogleg / 2.0).tan() }
+  half = F64(lower.depth - upper.depth) / 2000.0 * ratio
+  Vector {
+    east: half * (i1.sin() * a1.sin() + i2.sin() * a2.sin()),
+    north: half * (i1.sin() * a1.cos() + i2.sin() * a2.cos()),
+    up: -half * (i1.cos() + i2.cos()),
+  }
+}
+
+// Two readings can't then be opposite, where the textbook has no answer.
+type Downward = Int where -90 <= it <= -1
+
+test "each reading is where the textbook's formula puts it" (drawn: [(u8, Azimuth, Downward); 5]) {
+  var readings = List<Reading>(), meters = 0
+  for (gap, azimuth, dip) in drawn {
+    readings.push(reading(meters, F64(azimuth), F64(dip)))
+    meters += Int(gap) + 1
+  }
+
+  found = course(readings.reversed(), Vector {}, true) else panic("there are readings")
+  for i in 1..readings.size {
+    (upper, lower) =
+      (found.position(F64(readings[i - 1].depth)), found.position(F64(readings[i].depth)))
+    step = textbook_step(readings[i - 1], readings[i])
+    expect (lower.east - upper.east - step.east).abs() < 0.0001
+    expect (lower.north - upper.north - step.north).abs() < 0.0001
+    expect (lower.up - upper.up - step.up).abs() < 0.0001
+  }
+}

@@ -8,7 +8,7 @@ import ../work
 import ./welcome { Welcome }
 
 // A row that was left out changes the answer, and the exported table wouldn't show that.
-fn agrees_to_go_on() -> Bool {
+pub fn agrees_to_go_on() -> Bool {
   if work.left_out.is_empty() { return true }
   await dialog.confirm(
     "Some of what you pasted was left out",

@@ -36,6 +36,19 @@ test "a bad row is counted on the tab, and exporting without it has to be confir
   expect tab.downloads().size == 2
 }
 
+test "copying without a bad result has to be confirmed too, and its core has no grade" {
+  tab = open_tables("", "From,To,Au\n0,1,ND\n1,2,4")
+
+  tab.click("Copy")
+  tab.click("Cancel")
+  expect tab.copied() is none
+  tab.click("Copy")
+  tab.click("Go on anyway")
+  expect (tab.copied() else "").contains(
+    "\t0.000\t2.000\t2.000\tNot logged\t0.000\t4\t1.000\t50.0\t"
+  )
+}
+
 test "samples within what's taken as lost core are pointed out, until it's called a rock" {
   tab = open_tables("From,To,Rock\n0,4,CL", "From,To,Au\n1,2,5", helpers.survey, helpers.collar)
   tab.click("Notes 1 to check")
