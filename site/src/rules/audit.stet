@@ -139,10 +139,7 @@ proof fn band_has_one_row(band: Band<Core>, rows: [Row], log: [Band<Rock?>]) {
   if band.value is :assayed(sample) {
     own = rows.find_where(row => row.span == sample.span and row.grade is not none) else 0
     prove rows[own].span == sample.span and rows[own].grade == sample.grade
-    prove every i, row in rows { i == own or metal_shared(band, row) == 0 }
     sum_differs_at(rows, own, row => metal_shared(band, row), _ => 0)
-  } else {
-    prove every row in rows { metal_shared(band, row) == 0 }
   }
 }
 

@@ -192,6 +192,8 @@ fn profile_of(
   core =
     samples.lay_out(settled, settings.sample_overlaps, log, Span { from: log.top, to: log.bottom })
   spec rows = audit.rows_of(element.assays, settings.conventions, limit)
+
+  // The proof goes from the lab's rows to the tests, then to the core, and then to the totals.
   proof audit.results_are_tests(tests, element.assays, settings.conventions, limit)
   proof audit.core_is_as_reported(core.bands, settled, tests, rows, log.bands)
   prove losses.is_lost_where_logged(core.bands, log.bands)

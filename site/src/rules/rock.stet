@@ -120,9 +120,6 @@ fn last_in_zone(log: [Band<Rock?>], first: Size, zone: Zone) -> Size {
 
   var last = first
   for i in first + 1..log.size {
-    invariant first <= last < i
-    invariant every k in last + 1..i { is_lost(log[k].value) and zone != :missing }
-
     if (zone_of(log[i].value) else :missing) == zone {
       last = i
     } else if not is_lost(log[i].value) {

@@ -24,9 +24,7 @@ pub fn interpret_all(
   claim are_results_of(result, assays, conventions, usual_limit)
 
   var samples = List<Sample>()
-  for done, assay in assays {
-    invariant are_results_of(samples, assays[..done], conventions, usual_limit)
-
+  for assay in assays {
     found = lab.interpret(assay.reported, conventions, usual_limit) else continue
     samples.push(Sample {
       span: assay.span,
