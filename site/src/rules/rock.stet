@@ -49,10 +49,10 @@ pub fn zone_of(rock: Rock?) -> Zone? {
   }
 }
 
-// The claims about zones go by `zone_of`, so this says which rocks it may put together.
+// The claims about zones go by `zone_of` and `is_lost`, so this says what those mean.
 pub proof fn only_blended_rocks_share_a_zone(a: Rock?, b: Rock?) {
   claim (zone_of(a) is none) == (a is some(logged) and logged.role == :lost)
-  claim zone_of(a) != :missing
+  claim is_lost(a) == (zone_of(a) is none) and zone_of(a) != :missing
   claim if not is_lost(a) and not is_lost(b) {
     (zone_of(a) == zone_of(b)) == (a == b or (a?.role != :protected and b?.role != :protected))
   }
