@@ -32,35 +32,58 @@ reading. With a `HoleID` column, the tables can hold many holes, which are expor
 ## The rules
 
 These are proved for all rows and all choices. They're the claims in site/src/rules/, and most are
-on `Recut` and `run` in pipeline.stet.
+on `Recut` and `run` in pipeline.stet. The proofs start from one hole's rows, once they've been
+read, and stop at the intervals' numbers, before those are written as text.
 
 - **No interval crosses a protected boundary.** If an interval has any of a protected rock, then
   apart from lost core it has nothing else. That's once overlaps in the rock log are settled.
 - **Lengths add up.** The intervals lie end to end over the logged length, in whole millimeters,
-  with no gap or overlap.
-- **Unsampled core never counts as zero.** Core has a grade only where the lab reported a result,
-  and never where it was lost. An interval's grade is the length-weighted mean of that core alone,
-  and an interval with none has no grade.
+  with no gap or overlap. They begin at the shallowest row's top, and end at the deepest's base.
+- **Grades are the lab's.** What a cell counts as, which limit BDL takes, and which retest or
+  overlapping row counts all follow the choices, as the next section describes. A sample's grade
+  is never outside the range of what its own rows count as.
+- **Unsampled core never counts as zero.** Core has a grade only where a row has a result under
+  those choices, and never where it was lost. An interval's grade is the length-weighted mean of
+  that core alone, and an interval with none has no grade.
+- **No result is passed over.** Core that has a result, and wasn't lost, always has a grade.
 - **Recutting preserves grade times length.** The total for the settled samples equals the total for
-  the intervals exactly. Grades are then rounded to five decimals, which moves the total by at most
-  0.000005 for each sampled meter.
-- **No measured grade is passed over.** Core with a measured result above zero is never called
-  unsampled.
-- **Lengths are regular.** An interval is from half to one and a half times the length asked for, to
-  the millimeter, unless the stretch between two boundaries is shorter. If leftovers are kept, it's
-  at most that length.
+  the intervals exactly. If no two results share any depth, that's the sum of each row's grade
+  times its length, less any lost core in it. Grades are then rounded to five decimals, which moves
+  the total by at most 0.000005 for each sampled meter.
+- **Lengths are regular.** The cutting starts again at each protected boundary, and on each side of
+  lost core that has intervals of its own, and nowhere else. In each stretch between those:
+  - If leftovers are spread, each interval is within a millimeter of an equal share. The shares are
+    as many as the length asked for goes into the stretch, to the nearest one, and at least one.
+  - If they're joined, each has that length but the last, which takes in a leftover of under half.
+  - Either way, an interval is from half to one and a half times that length, to the millimeter,
+    unless its whole stretch is shorter.
+  - If they're kept, each has that length but the last, which may be shorter.
+- **Lost core is the rock log's.** Each interval has the same length of it for every element, and
+  that's the length that is worked out for Lost_m.
+
+Three things are proved beyond the pipeline. A grade is written as a blank just when it has no
+sampled core, and a share as 0 or 100 only if it's exactly that. Putting those in the right row and
+column is only tested. And every export and copy first passes the check for rows that were left out,
+though that rests on Stet's experimental model of pages, and the check itself is only tested.
 
 The rest is only tested:
 
-- Reading the pasted text, and writing the figures on the page and in the export.
-- Which of several retests or overlapping rows counts, and what a result below detection counts as.
-  The pipeline is compared with a slow model that decides each millimeter by itself.
-- That the hole isn't cut at boundaries that aren't protected, and that the cutting is given the
-  length that was typed.
-- Positions, which are compared with straight lines and arcs that were worked out by hand.
-- The notes, the drawings and the controls. Page tests read them back for a small hole.
-- A 1,500 m hole with 30 elements, which test/large_hole.py runs through the built site. At that
-  size, an edit to the assays takes about half a second.
+- Reading the pasted text, picking out one hole's rows, and writing the rest of the export. Drawn
+  tables of two holes and two elements are exported under drawn choices, and every cell is compared
+  with a slow model that decides each millimeter by itself (rules/model.tests).
+- Which codes start out as lost core, that an average stands at its last test's line, and which
+  intervals are marked as over range.
+- That the pipeline is given the choices that were made on the page.
+- Positions, which are compared with the textbook's formula at each reading, and with straight lines
+  and arcs that were worked out by hand.
+- The notes, the drawings, the controls and the figures on the page. Page tests read them back for a
+  small hole.
+- A 1,500 m hole with 30 elements, which test/large_hole.py runs through the built site, checking
+  each interval's depths, rock and grades. At that size, an edit to the assays takes about half a
+  second.
+
+It isn't proved that the page never panics. Indexes, sums and ranges that the compiler can't prove
+safe are checked as it runs, and the proofs are about the calls that return.
 
 ## What the brief left open
 
@@ -76,25 +99,29 @@ The rest is only tested:
 - **A retest** is a row with exactly the same depths as another, and the latest is the one furthest
   down the table. Other shared depths are overlaps. Each element is settled by itself, so a blank in
   a retest erases nothing. Columns such as `Au1` and `Au2` are separate elements.
+- **Overlaps** between samples are settled after retests, so a sample is as late as the test that
+  counts, and an average is as late as its last test. Of two rows that are equally short, the later
+  wins.
 - **Below detection** is `<0.01`, `-0.01`, or a code such as `BDL` or `X`. A code takes the lowest
   limit in that hole's own rows of the column, since another hole may have gone to another lab. A
   limit that you give is used instead, for every hole. If there's neither it's unsampled, unless
-  traces count as zero.
+  traces count as zero. Half a limit is rounded up to five decimals.
 - **Not sampled** is a blank, a code such as `NS`, `IS` or `LNR`, or a number from -99 down. `ND` is
   refused, since labs disagree about it. A plain `0` is a result, with a note to check it.
 - **Over range,** such as `>10`, counts as its limit and is marked in the export, unless a retest has
-  a real answer.
+  a real answer. If every test is over range, the highest counts.
 - **Positions** are by minimum curvature, and the hole is straight above its first reading and below
   its last. Azimuths are taken to be on the collar's grid.
 - **Numbers** have a decimal point, and may have commas between thousands. Depths are meters up to
-  15,000, and are rounded to the millimeter. Grades go up to 1,000,000, to five decimals.
+  15,000, and are rounded to the millimeter. Grades go up to 1,000,000, and are rounded to five
+  decimals as they're read, so one under 0.000005 is a plain `0`.
 - **A row that can't be read** is left out and listed, and exporting without it has to be confirmed.
 
 ## The code
 
 In site/src/, rules/ has the pipeline, tables/ reads what's pasted, and report/ works out the export,
 the notes and the drawings' geometry. None of those knows about the page. work.stet and screen.stet
-have its state, and views/ draws it.
+have its state, and views/ draws it. In rules/, audit.stet and losses.stet have only proofs.
 
 It uses Stet's look, data table, code field, tabs, dialog, toasts, uploads and icons. It leaves out
 these parts:
