@@ -47,3 +47,11 @@ test "no row goes missing without a word" (rows: List<(Text, Text)>) {
 
   expect found.entries.size + found.problems.size == rows.size
 }
+
+test "ditto marks can't hide the rows between them" {
+  text = "From\tTo\tNote\n0\t2\tbasalt\n2\t4\t\"\n4\t5\tvein\n5\t7\t\"\n7\t8\tend"
+
+  expect spans(text).rows_of("") == [(0, 2000), (7000, 8000)]
+  expect problems(text)
+    == ["3: A quote here runs on over other rows, so they're left out. Take out any ditto marks."]
+}
