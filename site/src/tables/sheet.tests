@@ -55,3 +55,35 @@ test "ditto marks can't hide the rows between them" {
   expect problems(text)
     == ["3: A quote here runs on over other rows, so they're left out. Take out any ditto marks."]
 }
+
+// What a logger might write, as it arrives. The last two are quoted as a spreadsheet would.
+table Remark | text: Str           | opens_a_quote: Bool {
+  plain      | "basalt"            | false
+  inches     | "vein of 2\""       | false
+  ditto      | "\""                | true
+  unclosed   | "\"bucky"           | true
+  with_comma | "\"1,2,3\""         | false
+  two_lines  | "\"1, 2\n3, 4, 5\"" | false
+}
+
+type RemarkColumn = Int where 0 <= it <= 3
+
+test "whatever its remarks, a table is read just as it was written, or says that it wasn't" (
+  remarks: List<Remark>,
+  column: RemarkColumn,
+  has_tabs: Bool,
+) {
+  var rows: List<List<Text>> = [["From", "To", "Au"]]
+  rows[0].insert(column, "Note")
+  for i, remark in remarks {
+    rows.push(["{i}", "{i + 1}", "0.5"])
+    rows[i + 1].insert(column, remark.text)
+  }
+
+  found = spans(rows.map(row => row.join(if has_tabs { "\t" } else { "," })).join("\n"))
+  written = List.filled_by(remarks.size, i => (i * 1000, i * 1000 + 1000))
+
+  expect found.rows_of("").all(span => written.has(span))
+  expect (found.rows_of("") == written) == found.problems.is_empty()
+  if not remarks.any(remark => remark.opens_a_quote) { expect found.problems.is_empty() }
+}
