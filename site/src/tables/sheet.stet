@@ -34,13 +34,13 @@ pub data Table<T> {
 
 // If one of the `needed` columns is missing, the sheet has no rows, and a problem says why.
 pub fn open(text: Str, needed: [Field]) -> Sheet {
-  lines = split(text) catch error {
+  (lines, problems) = split(text) catch error {
     return refused(error.line, "The table can't be read, because {error.kind.message()}.")
   }
 
-  first = lines.first() else return Sheet {}
+  first = lines.first() else return Sheet { problems }
 
-  var sheet = Sheet { headings: first.cells, heading_line: first.line }
+  var sheet = Sheet { headings: first.cells, heading_line: first.line, problems }
   for field in [Field.hole] + needed {
     if headings.find(field, first.cells) is some(column) { sheet.columns[field] = column }
   }
@@ -59,13 +59,22 @@ pub fn open(text: Str, needed: [Field]) -> Sheet {
 
 pub fn refused(line: Size, text: Str) -> Sheet { Sheet { problems: [Problem { line, text }] } }
 
-fn split(text: Str) -> List<Row> {
+fn split(text: Str) -> (List<Row>, List<Problem>) {
   separator = csv.guess_separator(text)
 
   // Descriptions have bare quotes in them, as in `2" vein`.
   repaired = csv.repair(text, separator, csv.Leniency { quotes: :allow_bare })
-  var reader = csv.reader(repaired, separator), rows = List<Row>()
+  var reader = csv.reader(repaired, separator), rows = List<Row>(), problems = List<Problem>()
   while reader.next() {
+    if reader.row.any(cell => holds_a_row(cell, separator)) {
+      problems.push(Problem {
+        line: reader.line,
+        text: "A quote here runs on over other rows, so they're left out. Take out any ditto marks.",
+      })
+
+      continue
+    }
+
     // Where semicolons separate the cells, a comma is likely to be a decimal mark.
     row = reader.row.map(cell => if separator == ';' {
       Text(unicode.trim(cell))
@@ -78,7 +87,15 @@ fn split(text: Str) -> List<Row> {
     }
   }
 
-  rows
+  (rows, problems)
+}
+
+// Two ditto marks read as the quotes around one cell, which takes in the rows between them. Every
+// row has two numbers or more. A description may list numbers too, but has spaces after its commas.
+fn holds_a_row(cell: Str, separator: csv.Separator) -> Bool {
+  if not cell.has('\n') { return false }
+  parts = cell.replace(", ", " ").lines().flat_map(line => line.split(separator).list())
+  parts.count(part => cells.number(cells.without_thousands_marks(part)) is not none) >= 2
 }
 
 fn Sheet.add(edit self, row: Row) {
