@@ -87,3 +87,10 @@ test "whatever its remarks, a table is read just as it was written, or says that
   expect (found.rows_of("") == written) == found.problems.is_empty()
   if not remarks.any(remark => remark.opens_a_quote) { expect found.problems.is_empty() }
 }
+
+test "a table with tabs is split at them, however many commas its remarks have" {
+  row = "\t\"1, 2\n3, 4, 5\"\t"
+
+  expect spans("From\tNote\tTo\n0{row}1\n1{row}2\n2{row}3").rows_of("")
+    == [(0, 1000), (1000, 2000), (2000, 3000)]
+}
