@@ -60,7 +60,7 @@ pub fn open(text: Str, needed: [Field]) -> Sheet {
 pub fn refused(line: Size, text: Str) -> Sheet { Sheet { problems: [Problem { line, text }] } }
 
 fn split(text: Str) -> (List<Row>, List<Problem>) {
-  separator = csv.guess_separator(text)
+  separator = separator_of(text)
 
   // Descriptions have bare quotes in them, as in `2" vein`.
   repaired = csv.repair(text, separator, csv.Leniency { quotes: :allow_bare })
@@ -88,6 +88,18 @@ fn split(text: Str) -> (List<Row>, List<Problem>) {
   }
 
   (rows, problems)
+}
+
+// The punctuation in remarks of several lines can outvote the real separator, so the headings have
+// the first say.
+fn separator_of(text: Str) -> csv.Separator {
+  (first_line, _) = text.trim().cut('\n')
+  candidates: List<csv.Separator> = ['\t', ',', ';', '|']
+  if candidates.filter(it => first_line.has(it)) is [only] {
+    only
+  } else {
+    csv.guess_separator(text)
+  }
 }
 
 // Two ditto marks read as the quotes around one cell, which takes in the rows between them. Every

@@ -94,3 +94,6 @@ test "a table with tabs is split at them, however many commas its remarks have" 
   expect spans("From\tNote\tTo\n0{row}1\n1{row}2\n2{row}3").rows_of("")
     == [(0, 1000), (1000, 2000), (2000, 3000)]
 }
+
+expect problems("From,To,Note\n0,1,\"\t\n\t\n\t\n\ta\"\n1,2,b").is_empty()
+expect spans("\"Hole\nID\"\tFrom\tTo\nA\t1\t2").rows_of("A") == [(1000, 2000)]
