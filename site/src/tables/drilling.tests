@@ -29,3 +29,13 @@ test "an azimuth and a dip are found by name, and have to be angles" {
 
 expect read_collars("RL\tNorthing\tEasting\n-3\t6,500,000.5\t1").rows_of("")
   == [Vector { east: 1.0, north: 6_500_000.5, up: -3.0 }]
+
+test "a second batch whose columns are in another order isn't read by the first one's headings" {
+  assays = read_assays("Hole,From,To,Au,Cu\nA,0,2,1,500\nHole,From,To,Cu,Au\nA,2,4,600,2")
+
+  expect assays.elements_of("A")[0].assays.map(assay => assay.reported) == [:number(100_000)]
+  expect assays.rows.problems == [
+    Problem { line: 3, text: "These headings aren't the first row's, so the row is left out." },
+    Problem { line: 4, text: "The headings changed at line 3, so the row is left out." },
+  ]
+}
