@@ -39,3 +39,35 @@ test "a second batch whose columns are in another order isn't read by the first 
     Problem { line: 4, text: "The headings changed at line 3, so the row is left out." },
   ]
 }
+
+// What each column holds, in one of a batch's rows.
+table Column | heading: Str | cell: Str {
+  hole       | "Hole"       | "A"
+  from       | "From"       | "1"
+  to         | "To"         | "2"
+  gold       | "Au"         | "3"
+  copper     | "Cu"         | "4"
+}
+
+// The columns that are `leading` come first.
+fn batch(leading: [Column]) -> Text {
+  columns = Set.of(leading + Column.all).keys()
+  "{columns.map(column => column.heading).join(",")}\n{columns.map(column => column.cell).join(",")}"
+}
+
+test "however batches are stacked, a cell is only read as what its own heading says" (
+  first: List<Column>,
+  more: List<List<Column>?>,
+) {
+  batches = [batch(first)] + more.map(leading => batch(leading else first))
+  assays = read_assays(batches.join("\n"))
+  for element in assays.elements_of("A") {
+    own = Reported.number(if element.name == "Au" { 300_000 } else { 400_000 })
+    expect element.assays.all(it => it.span == Span { from: 1000, to: 2000 } and it.reported == own)
+  }
+
+  are_alike = batches.all(text => text == batches[0])
+  expect (assays.rows.rows_of("A").size == batches.size) == are_alike
+  expect assays.rows.problems.is_empty() == are_alike
+  expect assays.rows.problems.all(problem => problem.hole.is_empty())
+}
