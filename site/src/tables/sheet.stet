@@ -53,8 +53,25 @@ pub fn open(text: Str, needed: [Field]) -> Sheet {
     )
   }
 
-  for row in lines[1..] { sheet.add(row) }
+  var changed_at: Size? = none
+  for row in lines[1..] {
+    if changed_at is some(line) {
+      sheet.problems.push(left_out(row.line, "", "The headings changed at line {line}"))
+    } else if not row.is_headings(needed) {
+      sheet.add(row)
+    } else if row.cells != first.cells {
+      sheet.problems.push(left_out(row.line, "", "These headings aren't the first row's"))
+      changed_at = row.line
+    }
+  }
+
   sheet
+}
+
+// Batches that are pasted one under another each bring their own headings.
+fn Row.is_headings(self, needed: [Field]) -> Bool {
+  @cells.all(cell => cells.number(cell) is none)
+    and needed.all(field => headings.find(field, @cells) is not none)
 }
 
 pub fn refused(line: Size, text: Str) -> Sheet { Sheet { problems: [Problem { line, text }] } }
