@@ -36,6 +36,14 @@ test "a bad row is counted on the tab, and exporting without it has to be confir
   expect tab.downloads().size == 2
 }
 
+test "a bad row isn't taken for another hole's because its cells have slipped" {
+  tab = open_tables("From,To,Rock,Note,Hole\n0,2,BAS,fine,A\n2,3,QV,white, bucky,A", "")
+
+  expect tab.is_visible("1 left out")
+  tab.click("Export CSV")
+  expect tab.is_visible("Go on anyway") and tab.downloads().is_empty()
+}
+
 test "copying without a bad result has to be confirmed too, and its core has no grade" {
   tab = open_tables("", "From,To,Au\n0,1,ND\n1,2,4")
 
