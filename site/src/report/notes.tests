@@ -1,0 +1,45 @@
+import ../tables/pasted { Pasted }
+
+type Place = Int where 0 <= it <= 4
+
+// What can go wrong with one cell of a row.
+type Slip = extra(Place) | missing(Place) | garbled(Place) | blank(Place)
+
+test "however a row has slipped, some hole that can be chosen has it or says that it's left out" (
+  hole_column: Place,
+  slips: List<Slip>,
+) {
+  var headings: List<Text> = ["From", "To", "Note", "Rock"]
+  headings.insert(hole_column, "Hole")
+  var good: List<Text> = ["0", "1", "white", "QV"]
+  good.insert(hole_column, "A")
+  var slipped = copy good
+  for slip in slips {
+    match slip {
+      :extra(place) => slipped.insert(place % slipped.size, "bucky")
+      :missing(place) => if slipped.size > 1 { slipped.remove(place % slipped.size) }
+      :garbled(place) => slipped[place % slipped.size] = "?"
+      :blank(place) => slipped[place % slipped.size] = ""
+    }
+  }
+
+  tables =
+    hole.read(Pasted { rocks: [headings, good, slipped].map(row => row.join(",")).join("\n") })
+  is_accounted_for = tables.hole_names().any(
+    name => tables.hole(name).units.any(unit => unit.line == 3)
+      or left_out(tables, name).any(note => note.line == 3)
+  )
+
+  expect is_accounted_for == slipped.any(cell => not cell.is_empty())
+}
+
+test "a bad row isn't held against other holes, if any table has a good row of its own hole" {
+  tables = hole.read(Pasted {
+    rocks: "Hole,From,To,Rock\nA,0,1,QV\nB,0,x,QV",
+    survey: "Hole,Depth,Azimuth,Dip\nC,0,90,-60\nC,30,90,",
+    assays: "Hole,From,To,Au\nB,0,1,5",
+  })
+
+  expect left_out(tables, "A").is_empty()
+  expect left_out(tables, "B").map(note => (note.source, note.line)) == [(Kind.rocks, some(3))]
+}
