@@ -37,6 +37,12 @@ pub fn Tables.hole_names(self) -> List<Text> {
   Set.of(names).keys()
 }
 
+// The other holes that any table has a good row for.
+pub fn Tables.holes_besides(self, name: Str) -> Set<Text> {
+  named = @rocks.holes() + @assays.rows.holes() + @survey.holes() + @collars.holes()
+  Set.of(named.filter(other => other != name))
+}
+
 // Whether a table has rows that would be taken for any hole's.
 pub fn Tables.names_no_hole(self, kind: drilling.Kind) -> Bool {
   match kind {

@@ -17,17 +17,19 @@ pub table Level | label: Str {
 // `line` is a line of the `source` table, and `span` is where in the hole the note is about.
 pub data Note { level: Level, source: Kind, text: Text, line: Size? = none, span: Span? = none }
 
-// What couldn't be read, apart from rows that are known to be another hole's.
+// What couldn't be read, apart from rows that are known to be another hole's. A bad row's cells may
+// have slipped, so the hole that it names is only believed if a good row names it too.
 pub fn left_out(tables: Tables, name: Str) -> List<Note> {
-  about(:rocks, tables.rocks.problems, name)
-    + about(:assays, tables.assays.rows.problems, name)
-    + about(:survey, tables.survey.problems, name)
-    + about(:collar, tables.collars.problems, name)
+  others = tables.holes_besides(name)
+  about(:rocks, tables.rocks.problems, others)
+    + about(:assays, tables.assays.rows.problems, others)
+    + about(:survey, tables.survey.problems, others)
+    + about(:collar, tables.collars.problems, others)
 }
 
-fn about(source: Kind, problems: [Problem], name: Str) -> List<Note> {
+fn about(source: Kind, problems: [Problem], other_holes: Set<Text>) -> List<Note> {
   problems
-    .filter(problem => problem.hole.is_empty() or name.is_empty() or problem.hole == name)
+    .filter(problem => not other_holes.has(problem.hole))
     .map(problem => Note { level: :left_out, source, line: problem.line, text: problem.text })
 }
 
