@@ -75,3 +75,9 @@ test "one hole never gets another's rows" {
   expect tables.hole("B").elements[0].assays.is_empty() and tables.hole("B").collar is none
   expect tables.hole("A").collar?.east == 4.0
 }
+
+test "holes under the heading Drillhole_ID aren't run together" {
+  tables = read(Pasted { assays: "Drillhole_ID,From,To,Au\nA,0,2,1\nB,0,2,50" })
+
+  expect tables.hole_names() == ["A", "B"]
+}
