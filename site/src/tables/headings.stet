@@ -73,3 +73,15 @@ expect is_grade(
 )
 
 expect not is_grade(each("", "SampleID", "Weight_kg", "Au_Method", "Recovery %", "Length", "SG"))
+
+test "a hole's column is found by any usual word for a hole, with any usual word for its name" {
+  hole = each("Hole", "Drillhole", "Drill Hole", "Borehole", "DH", "BH", "DDH")
+  gap = each("", "_", " ", "\u{a0}")
+  name = each("", "ID", "Name", "No.", "Number", "#")
+
+  expect find(:hole, ["Hole_Depth", "Sample_ID", "{hole}{gap}{name}"]) == 2
+}
+
+// A spreadsheet's headings aren't always plain ASCII.
+expect find(:dip, ["Azimuth (°)", "Dip (°)"]) == 1
+expect is_grade("Au\u{a0}ppm")
