@@ -20,6 +20,8 @@ fn words_in(heading: Str) -> List<Text> {
   heading.lower_ascii()
     .replace("g/t", "gpt")
     .replace("%", " pct")
+    .replace("°", " deg")
+    .replace("\u{a0}", " ")
     .split_in(separators)
     .filter(word => not word.is_empty())
     .map(word => Text(word))
@@ -33,7 +35,15 @@ pub fn find(field: Field, headings: [Text]) -> Size? {
     if found is not none { return found }
   }
 
-  none
+  if field == :hole { keys.find_where(key => is_hole_name(key)) } else { none }
+}
+
+const hole_words = "hole drillhole borehole dh bh ddh"
+
+// A table without its column of holes is still read, as one hole, so this one mustn't be missed.
+fn is_hole_name(key: Str) -> Bool {
+  hole_words.words().list()
+    .any(word => key.strip_prefix(word) is some("" | "id" | "name" | "no" | "number"))
 }
 
 const analytes = """
