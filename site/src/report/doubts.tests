@@ -61,3 +61,10 @@ test "two collars for one hole are pointed out" {
   expect about_tables(texts, hole.read(texts), "").map(note => note.text)
     == ["This hole has several collars, and the last is used."]
 }
+
+test "the example's rock log isn't used for someone's own assays without a word" {
+  texts = Pasted { ..example, assays: "From,To,Au\n0,30,1" }
+
+  expect about_tables(texts, hole.read(texts), "KGD042").map(note => note.source)
+    == [Kind.rocks, :survey, :collar]
+}
