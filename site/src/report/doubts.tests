@@ -68,3 +68,26 @@ test "the example's rock log isn't used for someone's own assays without a word"
   expect about_tables(texts, hole.read(texts), "KGD042").map(note => note.source)
     == [Kind.rocks, :survey, :collar]
 }
+
+test "whichever tables are someone's own, the example's others are pointed out" (
+  replaced: List<Kind>,
+) {
+  own = Pasted {
+    rocks: "From,To,Rock\n0,1,QV",
+    assays: "From,To,Au\n0,1,1",
+    survey: "Depth,Azimuth,Dip\n0,90,-60",
+    collar: "East,North,RL\n1,2,3",
+  }
+
+  var texts = copy example
+  for kind in replaced { texts.text_of(kind) = own.text_of(kind) }
+  expect about_tables(texts, hole.read(texts), "KGD042").map(note => note.source)
+    == Kind.all.filter(kind => not replaced.is_empty() and not replaced.has(kind))
+}
+
+test "trying a change to one of the example's tables doesn't make it someone's own" {
+  var texts = copy example
+  texts.text_of(each(Kind.all)).add("\n")
+
+  expect about_tables(texts, hole.read(texts), "KGD042").is_empty()
+}
