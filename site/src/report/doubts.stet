@@ -21,8 +21,11 @@ fn doubt(source: Kind, text: Str) -> Note { Note { level: :check, source, text }
 // Tables that may belong to another hole.
 pub fn about_tables(texts: Pasted, tables: Tables, name: Str) -> List<Note> {
   var found = List<Note>()
-  is_own_hole = texts.rocks != example.rocks and texts.assays != example.assays
-  for kind in [Kind.survey, Kind.collar] {
+
+  // The example's tables all name its hole, so one that names none is someone's own.
+  is_own_hole = Kind.all.any(kind => tables.names_no_hole(kind))
+    or (texts.rocks != example.rocks and texts.assays != example.assays)
+  for kind in Kind.all {
     if is_own_hole and texts.text_of(kind) == example.text_of(kind) {
       found.push(doubt(kind, "This table is still the example's."))
     }
