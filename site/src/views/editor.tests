@@ -68,3 +68,15 @@ test "the Tab key types a tab, so a table can be written by hand" {
 
   expect column(tab, 2) == "2.000" and column(tab, 4) == "Q"
 }
+
+test "a note's link goes to its line in a file from Excel, whose lines end in CR LF" {
+  tab = open_small_hole()
+  rows = List.filled_by(40, i => "{i},{i + 1},{if i == 25 { "oops" } else { "1" }}")
+  tab.add_file("lab.csv", "text/csv", "From,To,Au\r\n{rows.join("\r\n")}".bytes)
+  tab.drop_files("Assays", ["lab.csv"])
+  tab.click(role(:tab, "Notes 1 left out"))
+  tab.click("Assays, line 27")
+  tab.press("z")
+
+  expect tab.value("Assays").lines().filter(line => line.has('z')) == ["z25,26,oops"]
+}
