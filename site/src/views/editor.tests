@@ -80,3 +80,19 @@ test "a note's link goes to its line in a file from Excel, whose lines end in CR
 
   expect tab.value("Assays").lines().filter(line => line.has('z')) == ["z25,26,oops"]
 }
+
+test "however a file's lines end, its problems, links and field agree on each line" {
+  lines: List<Text> = [
+    "From,To,Au,Note", "0,1,1,\"two", "lines\"", "", "1,2,oops", "2,3,1,\"", "3,4,1,\"",
+  ]
+  ending = each("\n", "\r\n", "\r", "\r\r\n")
+  tab = open_small_hole()
+  tab.add_file("lab.csv", "text/csv", lines.join(ending).bytes)
+  tab.drop_files("Assays", ["lab.csv"])
+  expect tab.texts(css(".problems b")) == ["Line 5:", "Line 6:"]
+
+  tab.click(role(:tab, "Notes 2 left out"))
+  tab.click("Assays, line 5")
+  tab.press("z")
+  expect tab.value("Assays") == lines.join("\n").replace("1,2,oops", "z1,2,oops")
+}
