@@ -19,7 +19,7 @@ live saved_settings = storage.slot("drill-logs.settings", Settings {})
 var chosen_hole = ""
 var chosen_element = ""
 
-pub live texts = @saved_tables.value
+pub live texts = @saved_tables.value.with_plain_line_ends()
 pub live choices = @saved_settings.value
 pub live is_example = @texts == pasted.example
 

@@ -27,6 +27,16 @@ pub fn Pasted.text_of(self, kind: Kind) -> edit Text {
   }
 }
 
+// A text field ends every line in LF, whatever its file had, and lines are counted as it shows them.
+pub fn Pasted.with_plain_line_ends(self) -> Pasted {
+  var plain = Pasted {}
+  for kind in Kind.all {
+    plain.text_of(kind) = @text_of(kind).replace("\r\r\n", "\n").replace("\r\n", "\n").replace("\r", "\n")
+  }
+
+  plain
+}
+
 test "all of the example can be read" {
   expect drilling.read_rocks(example.rocks).problems.is_empty()
   expect drilling.read_assays(example.assays).rows.problems.is_empty()
