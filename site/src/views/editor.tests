@@ -96,3 +96,23 @@ test "however a file's lines end, its problems, links and field agree on each li
   tab.press("z")
   expect tab.value("Assays") == lines.join("\n").replace("1,2,oops", "z1,2,oops")
 }
+
+test "two files dropped on one table are turned down, since it can only hold one" {
+  tab = open_small_hole()
+  tab.add_file("first.csv", "text/csv", "From,To,Au\n0,2,1".bytes)
+  tab.add_file("second.csv", "text/csv", "From,To,Au\n2,4,2".bytes)
+  tab.drop_files("Assays", ["first.csv", "second.csv"])
+
+  expect tab.value("Assays") == helpers.assays
+  expect tab.is_visible("Drop one file at a time. To join two, paste one under the other.")
+}
+
+test "your tables can be brought back after loading the example and clearing it" {
+  tab = open_small_hole()
+  tab.click("Load the example")
+  tab.click("Paste your own")
+  tab.click("Undo")
+  tab.click("Undo")
+
+  expect tab.value("Assays") == helpers.assays and not tab.is_visible("Undo")
+}
