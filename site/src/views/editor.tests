@@ -1,4 +1,4 @@
-import test_tabs { css, open_tab, role }
+import test_tabs { css, open_tab, role, wait }
 import ../helpers { column, open_small_hole, open_tables }
 
 with test_tabs
@@ -115,4 +115,37 @@ test "your tables can be brought back after loading the example and clearing it"
   tab.click("Undo")
 
   expect tab.value("Assays") == helpers.assays and not tab.is_visible("Undo")
+}
+
+type Replacement = clear | example | file
+
+test "whatever replaces the tables, Undo goes back a step at a time to what was typed" {
+  set_time_limit(120s)
+  steps = [each(Replacement.all), each(Replacement.all), :file]
+  tab = open_small_hole()
+  tab.add_file("lab.csv", "text/csv", "From,To,Au\n0,2,1".bytes)
+  var before = List<Text>()
+  for step in steps {
+    button = if step == :clear { "Clear all" } else { "Load the example" }
+    if step != :file and tab.is_disabled(button) { continue }
+    before.push(tab.value("Assays"))
+    if step == :file { tab.drop_files("Assays", ["lab.csv"]) } else { tab.click(button) }
+  }
+
+  for text in reverse before {
+    tab.click("Undo")
+    expect tab.value("Assays") == text
+  }
+
+  expect tab.value("Rock log") == helpers.rocks and not tab.is_visible("Undo")
+}
+
+test "an Undo that has lapsed doesn't come back after a later one" {
+  tab = open_small_hole()
+  tab.click("Load the example")
+  wait(11s)
+  tab.click("Clear all")
+  tab.click("Undo")
+
+  expect tab.is_disabled("Load the example") and not tab.is_visible("Undo")
 }
