@@ -13,11 +13,15 @@ import ./tables/drilling { Kind }
 import ./tables/pasted { Pasted }
 
 live saved_tables =
-  storage.slot("drill-logs.tables", pasted.example, on.outside_change: replace_tables.stop())
+  storage.slot("drill-logs.tables", pasted.example, on.outside_change: withdraw_undo())
 
 live saved_settings = storage.slot("drill-logs.settings", Settings {})
 var chosen_hole = ""
 var chosen_element = ""
+
+// The tables as they were before each replacement that can still be undone, with the latest last.
+data Replaced { before: Pasted, message: Text }
+var replaced = List<Replaced>()
 
 pub live texts = @saved_tables.value.with_plain_line_ends()
 pub live choices = @saved_settings.value
@@ -83,16 +87,30 @@ pub fn choose_limit(name: Str, limit: Limit?) {
 }
 
 pub fn set_text(kind: Kind, text: Str) {
-  // An Undo that's still on offer would throw this edit away.
-  replace_tables.stop()
+  withdraw_undo()
   @saved_tables.change(it => it.text_of(kind) = text)
 }
 
 // Replaces the tables, and offers to bring back what was there.
-pub action replace_tables(next: Pasted, message: Text) {
+pub fn replace_tables(next: Pasted, message: Str) {
+  @replaced.push(Replaced { before: @texts, message })
+  @saved_tables.set(next)
+  offer_undo()
+}
+
+action offer_undo() {
   restart if running
 
-  before = copy @texts
-  @saved_tables.set(next)
-  if await toasts.show_with_button(message, "Undo") { @saved_tables.set(before) }
+  while @replaced.last()?.message is some(message) and await toasts.show_with_button(message, "Undo") {
+    latest = @replaced.pop() else panic("whatever changes the list stops this action")
+    @saved_tables.set(latest.before)
+  }
+
+  @replaced.clear()
+}
+
+// An Undo that's still on offer would throw a newer edit away.
+fn withdraw_undo() {
+  offer_undo.stop()
+  @replaced.clear()
 }

@@ -19,9 +19,15 @@ table hint(kind: Kind) -> Str {
   :collar => "East\tNorth\tRL\n356420.5\t6594180.2\t372.8"
 }
 
-action open_file(kind: Kind, file: File) {
+action open_file(kind: Kind, files: List<File>) {
   queue if running
 
+  if files.size > 1 {
+    toasts.show("Drop one file at a time. To join two, paste one under the other.", kind: :error)
+    return
+  }
+
+  file = files.first() else return
   name = Files.name(file)
   if await Files.read_text(file) is some(text) {
     var next = copy work.texts
@@ -88,7 +94,7 @@ view TableField<T: Copy + Owned>(kind: Kind, found: Table<T>) {
   }
 
   <section class="table-field {kind.name}" aria-label="{kind.label} table">
-    <uploads.DropZone on.files={for file in value { open_file(kind, file) }}>
+    <uploads.DropZone on.files={open_file(kind, value)}>
       <header class="row">
         <h2>{kind.label}</h2>
         <span class="count muted">{found.entries.size.with_noun("row", "rows")}</span>
@@ -97,7 +103,7 @@ view TableField<T: Copy + Owned>(kind: Kind, found: Table<T>) {
           aria-label="Open a file for {kind.label}"
           accept=".csv,.tsv,.txt"
           multiple={false}
-          on.files={for file in value { open_file(kind, file) }}
+          on.files={open_file(kind, value)}
         >
           <Icon name={icons.folder_open}/>"Open file"
         </uploads.FileButton>
