@@ -1,4 +1,4 @@
-import test_tabs { BrowserTab, css, role }
+import test_tabs { BrowserTab, css, open_tab, role }
 import ../helpers { column, open_small_hole, open_tables }
 
 with test_tabs
@@ -60,6 +60,27 @@ test "the choices about assays change the grades, and are kept until they're res
 
   tab.click("Reset the stages")
   expect column(tab, 5) == "1.050 | 5.333 | 6.500 | 1.000 | no grade"
+}
+
+test "resetting the stages can be undone, until another choice is made here or in another tab" {
+  tab = open_small_hole()
+  tab.type("Role of QV", "Blend")
+  enter(tab, "Length in metres", "3")
+  tab.click("Reset the stages")
+  tab.click("Undo")
+  expect tab.value("Role of QV") == "blended" and tab.value("Length in metres") == "3"
+
+  tab.click("Reset the stages")
+  tab.type("Role of BAS", "Blend")
+  expect not tab.is_visible("Undo")
+
+  tab.click("Reset the stages")
+  tab.type("Retests", "Use the first")
+  expect not tab.is_visible("Undo")
+
+  tab.click("Reset the stages")
+  open_tab("/").type("Retests", "Use the first")
+  expect not tab.is_visible("Undo")
 }
 
 test "a length is used once it's entered, and a bad one is turned down" {
