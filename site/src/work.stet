@@ -15,7 +15,9 @@ import ./tables/pasted { Pasted }
 live saved_tables =
   storage.slot("drill-logs.tables", pasted.example, on.outside_change: withdraw_undo())
 
-live saved_settings = storage.slot("drill-logs.settings", Settings {})
+live saved_settings =
+  storage.slot("drill-logs.settings", Settings {}, on.outside_change: reset_choices.stop())
+
 var chosen_hole = ""
 var chosen_element = ""
 
@@ -73,17 +75,31 @@ pub fn choose_hole(name: Str) { @chosen_hole = name }
 
 pub fn choose_element(name: Str) { @chosen_element = name }
 
-pub fn choose(settings: Settings) { @saved_settings.set(settings) }
+pub fn choose(settings: Settings) { change_choices(it => it = copy settings) }
 
-pub fn choose_role(code: Str, role: Role) { @saved_settings.change(it => it.roles[code] = role) }
+pub fn choose_role(code: Str, role: Role) { change_choices(it => it.roles[code] = role) }
 
 // With no limit, each hole's own lowest is used again.
 pub fn choose_limit(name: Str, limit: Limit?) {
-  @saved_settings.change(it => if limit is some(chosen) {
+  change_choices(it => if limit is some(chosen) {
     it.limits[name] = chosen
   } else {
     _ = it.limits.swap_remove(name)
   })
+}
+
+fn change_choices(change: pure fn(edit Settings)) {
+  // An Undo that's still on offer would throw this choice away.
+  reset_choices.stop()
+  @saved_settings.change(change)
+}
+
+pub action reset_choices() {
+  restart if running
+
+  before = copy @choices
+  @saved_settings.set(Settings {})
+  if await toasts.show_with_button("Reset the stages.", "Undo") { @saved_settings.set(before) }
 }
 
 pub fn set_text(kind: Kind, text: Str) {

@@ -23,7 +23,7 @@ pub view Stages() {
       <PlaceStage/>
     </ol>
     if work.choices != Settings {} {
-      <button class="ghost small" on.click={work.choose(Settings {})}>"Reset the stages"</button>
+      <button class="ghost small" on.click={work.reset_choices()}>"Reset the stages"</button>
     }
   </aside>
 }
