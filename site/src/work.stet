@@ -117,7 +117,8 @@ pub fn replace_tables(next: Pasted, message: Str) {
 action offer_undo() {
   restart if running
 
-  while @replaced.last()?.message is some(message) and await toasts.show_with_button(message, "Undo") {
+  while @replaced.last()?.message is some(message)
+      and await toasts.show_with_button(message, "Undo") {
     latest = @replaced.pop() else panic("whatever changes the list stops this action")
     @saved_tables.set(latest.before)
   }

@@ -42,7 +42,8 @@ const hole_words = "hole drillhole borehole dh bh ddh"
 
 // A table without its column of holes is still read, as one hole, so this one mustn't be missed.
 fn is_hole_name(key: Str) -> Bool {
-  hole_words.words().list()
+  hole_words.words()
+    .list()
     .any(word => key.strip_prefix(word) is some("" | "id" | "name" | "no" | "number"))
 }
 

@@ -27,11 +27,13 @@ pub fn Pasted.text_of(self, kind: Kind) -> edit Text {
   }
 }
 
-// A text field ends every line in LF, whatever its file had, and lines are counted as it shows them.
+// A text field ends every line in LF, whatever its file had, and lines are counted as it shows
+// them.
 pub fn Pasted.with_plain_line_ends(self) -> Pasted {
   var plain = Pasted {}
   for kind in Kind.all {
-    plain.text_of(kind) = @text_of(kind).replace("\r\r\n", "\n").replace("\r\n", "\n").replace("\r", "\n")
+    plain.text_of(kind) =
+      @text_of(kind).replace("\r\r\n", "\n").replace("\r\n", "\n").replace("\r", "\n")
   }
 
   plain

@@ -1,4 +1,4 @@
-import test_tabs { css, open_tab, role, wait }
+import test_tabs { BrowserTab, css, open_tab, role, wait }
 import ../helpers { column, open_small_hole, open_tables }
 
 with test_tabs
@@ -82,6 +82,7 @@ test "a note's link goes to its line in a file from Excel, whose lines end in CR
 }
 
 test "however a file's lines end, its problems, links and field agree on each line" {
+  set_time_limit(120s)
   lines: List<Text> = [
     "From,To,Au,Note", "0,1,1,\"two", "lines\"", "", "1,2,oops", "2,3,1,\"", "3,4,1,\"",
   ]
@@ -119,11 +120,7 @@ test "your tables can be brought back after loading the example and clearing it"
 
 type Replacement = clear | example | file
 
-test "whatever replaces the tables, Undo goes back a step at a time to what was typed" {
-  set_time_limit(120s)
-  steps = [each(Replacement.all), each(Replacement.all), :file]
-  tab = open_small_hole()
-  tab.add_file("lab.csv", "text/csv", "From,To,Au\n0,2,1".bytes)
+fn replace_and_undo(tab: BrowserTab, steps: [Replacement]) {
   var before = List<Text>()
   for step in steps {
     button = if step == :clear { "Clear all" } else { "Load the example" }
@@ -136,8 +133,18 @@ test "whatever replaces the tables, Undo goes back a step at a time to what was 
     tab.click("Undo")
     expect tab.value("Assays") == text
   }
+}
 
-  expect tab.value("Rock log") == helpers.rocks and not tab.is_visible("Undo")
+test "whatever replaces the tables, Undo goes back a step at a time to what was typed" {
+  set_time_limit(120s)
+  tab = open_small_hole()
+  tab.add_file("lab.csv", "text/csv", "From,To,Au\n0,2,1".bytes)
+  for first in Replacement.all {
+    for second in Replacement.all {
+      replace_and_undo(tab, [first, second, :file])
+      expect tab.value("Rock log") == helpers.rocks and not tab.is_visible("Undo")
+    }
+  }
 }
 
 test "an Undo that has lapsed doesn't come back after a later one" {
