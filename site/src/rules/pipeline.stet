@@ -45,6 +45,10 @@ pub type Recut {
   claim rock.are_zones_of(@zones.bands, @log.bands)
   // No interval crosses a protected boundary.
   claim every interval in @intervals.bands { keeps_protected_rock_apart(interval.span, @log.bands) }
+  // Each element's core runs the whole way, so what's claimed of its bands is true of every depth.
+  claim every profile in @profiles {
+    profile.core.top == @whole.from and profile.core.bottom == @whole.to
+  }
   // Each interval has just the metal that lies within it, and the total is what it was.
   claim every profile in @profiles { is_balanced(profile, @intervals.bands) }
   // Every element has the same lost core, which is the rock log's.
@@ -182,6 +186,7 @@ fn profile_of(
     log.top <= assay.span.from and assay.span.to <= log.bottom
   }
 
+  claim result.core.top == log.top and result.core.bottom == log.bottom
   claim is_balanced(result, intervals.bands)
   claim has_logged_losses(result.tallies, intervals.bands, log.bands)
   claim comes_from(result, element, settings, log.bands)
