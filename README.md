@@ -12,12 +12,40 @@ It's written in Stet, whose pages are experimental. It has only been tried in Ch
     stet test --scripts # runs the tests, some of them in Chromium
     stet release        # writes the site to site/dist
 
+## Questions for the owner
+
+The brief doesn't settle these, and each can change a grade. The worst come first.
+
+1. **Should an over-range retest count?** A sample that was `0.8`, and then `>100`, is exported as
+   0.8 with no mark, even under "Use the latest". Only a Settled note shows it. A floor that's above
+   the other result could count instead.
+2. **Should a sample across lost core keep its metal?** 2 m at 10 g/t, of which 1 m was lost, counts
+   as 10 gram-meters and not 20. The same goes for a clay that's logged as `CL`, until it's set to
+   Protect, and that's only marked to check if a whole sample lies inside one of its rows.
+3. **Are your rock codes case-sensitive?** `Mb` and `MB` are one rock here, so an interval can cross
+   from one to the other, and `Cl` is lost core. Codes and holes' names are exported in capitals.
+4. **What are your codes for a missing result?** `-9` is read as below a limit of 9, so it counts as
+   4.5, and is only marked to check if 9 is above most results. `-100` is unsampled, though it may
+   mean `<100`.
+5. **Should the page doubt a hole's name?** A row of `DD1` that's mistyped as `DD01` becomes a hole
+   of its own, and leaves DD1 unsampled there. If the column of holes has a heading that isn't
+   known, such as `Name`, all the holes are run together. Neither is marked to check.
+6. **Which should win where a 4 m sample was split again into meters?** "Later row wins" is the
+   default, so in a table that's sorted by depth the 4 m row beats its first meter. "Shorter row
+   wins" doesn't.
+7. **Where does an averaged retest stand?** It's at its last test's line, so under "Earlier row
+   wins" it can lose to a row between its tests.
+8. **Should a limit that's typed for BDL be for one hole?** It's for every hole, and is kept when
+   other tables are pasted.
+
 ## Using it
 
 The page opens on a made-up gold hole. Press **Paste your own**, and paste each table from a
 spreadsheet with its headings, or drop a CSV file on it. Set the five stages on the left. **Strips**
 shows the hole before and after, and a click on it shows the working behind an interval. **Notes**
-lists what was left out, what looks doubtful and what was settled. Then **Export CSV**, or **Copy**.
+lists what was left out, what looks doubtful, and what was settled for the element that's showing.
+Then **Export CSV**, or **Copy**. Clearing or replacing the tables, and resetting the stages, can be
+undone for ten seconds.
 
 | Table | Columns |
 |-|-|
@@ -28,12 +56,15 @@ lists what was left out, what looks doubtful and what was settled. Then **Export
 
 Common spellings such as `Depth_From` and `Lith` work, and each table says which columns it's
 reading. With a `HoleID` column, the tables can hold many holes, which are exported one at a time.
+Batches can be pasted one under another if their headings are the same. Rows under other headings
+are left out.
 
 ## The rules
 
 These are proved for all rows and all choices. They're the claims in site/src/rules/, and most are
 on `Recut` and `run` in pipeline.stet. The proofs start from one hole's rows, once they've been
-read, and stop at the intervals' numbers, before those are written as text.
+read, so they can't tell if a row was misread or missed. They stop at the intervals' numbers, before
+those are written as text.
 
 - **No interval crosses a protected boundary.** If an interval has any of a protected rock, then
   apart from lost core it has nothing else. That's once overlaps in the rock log are settled.
@@ -70,7 +101,8 @@ The rest is only tested:
 
 - Reading the pasted text, picking out one hole's rows, and writing the rest of the export. Drawn
   tables of two holes and two elements are exported under drawn choices, and every cell is compared
-  with a slow model that decides each millimeter by itself (rules/model.tests).
+  with a slow model that decides each millimeter by itself (rules/model.tests). Others have stray
+  quotes, slipped cells or several rows of headings, to see that no row vanishes without a word.
 - Which codes start out as lost core, that an average stands at its last test's line, and which
   intervals are marked as over range.
 - That the pipeline is given the choices that were made on the page.
@@ -80,7 +112,7 @@ The rest is only tested:
   small hole.
 - A 1,500 m hole with 30 elements, which test/large_hole.py runs through the built site, checking
   each interval's depths, rock and grades. At that size, an edit to the assays takes about half a
-  second.
+  second. With 50 holes of 300 m, it takes two or three.
 
 It isn't proved that the page never panics. Indexes, sums and ranges that the compiler can't prove
 safe are checked as it runs, and the proofs are about the calls that return.
@@ -108,14 +140,18 @@ safe are checked as it runs, and the proofs are about the calls that return.
   traces count as zero. Half a limit is rounded up to five decimals.
 - **Not sampled** is a blank, a code such as `NS`, `IS` or `LNR`, or a number from -99 down. `ND` is
   refused, since labs disagree about it. A plain `0` is a result, with a note to check it.
-- **Over range,** such as `>10`, counts as its limit and is marked in the export, unless a retest has
-  a real answer. If every test is over range, the highest counts.
+- **Over range,** such as `>10`, counts as its limit and is marked in the export, unless an earlier
+  or later test has a real answer. If every test is over range, the highest counts.
 - **Positions** are by minimum curvature, and the hole is straight above its first reading and below
   its last. Azimuths are taken to be on the collar's grid.
 - **Numbers** have a decimal point, and may have commas between thousands. Depths are meters up to
   15,000, and are rounded to the millimeter. Grades go up to 1,000,000, and are rounded to five
   decimals as they're read, so one under 0.000005 is a plain `0`.
 - **A row that can't be read** is left out and listed, and exporting without it has to be confirmed.
+  That goes for every hole, unless the row names one that some good row names too.
+- **Ditto marks** read as quotes. The rows from one to the next are left out and listed, and one
+  with no partner makes its table unreadable. A cell of several lines that lists numbers, with no
+  spaces after its commas, can be taken for the same thing.
 
 ## The code
 
