@@ -1,4 +1,5 @@
 // A small hole for page tests, whose answers are easy to work out by hand.
+import csv
 import test_tabs { BrowserTab, css, open_tab, role }
 
 // The vein overlaps the basalt, which has half a meter of lost core.
@@ -35,4 +36,26 @@ pub fn open_small_hole() -> BrowserTab { open_tables(rocks, assays, survey, coll
 pub fn column(tab: BrowserTab, number: Int) -> Text {
   tab.click(role(:tab, "Intervals"))
   tab.texts(css("tbody td:nth-child({number})")).filter(cell => not cell.is_empty()).join(" | ")
+}
+
+// Exports the hole, and gives these columns of each row.
+pub fn exported(tab: BrowserTab, headings: [Text]) -> List<Text> {
+  before = tab.downloads().size
+  tab.click("Export CSV")
+  var reader = csv.named_reader(tab.downloads()[before].text(), ','), rows = List<Text>()
+  while reader.next() {
+    rows.push(headings.map(name => Text(reader.get(name) else panic("it has that column"))).join("|"))
+  }
+
+  rows
+}
+
+pub fn notes_to_check(tab: BrowserTab) -> List<Text> {
+  tab.click(css("[role=tab]", showing: "Notes"))
+  tab.texts(css("tr:has(.badge.warning) td.wrap"))
+}
+
+pub fn retype(tab: BrowserTab, table: Str, text: Str) {
+  tab.click(role(:tab, "Tables"))
+  tab.type(table, text)
 }

@@ -1,5 +1,5 @@
 import test_tabs { BrowserTab, css, open_tab, role }
-import ../helpers { column, open_small_hole, open_tables }
+import ../helpers { column, exported, notes_to_check, open_small_hole, open_tables, retype }
 
 with test_tabs
 
@@ -140,4 +140,29 @@ test "dips can be positive downward" {
 
   expect column(tab, 9) == "300.50 | 301.50 | 302.25 | 303.00 | 303.75"
   expect tab.is_visible("Ends 4.0 m up and 6.9 m across")
+}
+
+// The tests of one sample, and its grade and mark under the latest, the first and the average.
+table Retested | results: Str  | exports: Str             | has_note: Bool {
+  raised       | "0.8 >100"    | "100|Au 0.8| 50.4|Au"    | true
+  lowered      | ">10 <0.01"   | "0.005| 10|Au 5.0025|Au" | true
+  between      | ">10 >100 40" | "40| 100|Au 70|Au"       | true
+  answered     | ">10 25"      | "25| 25| 25|"            | false
+  equaled      | "10 >10"      | "10| 10| 10|"            | false
+  outranked    | ">100 >10"    | "100|Au 100|Au 100|Au"   | false
+}
+
+test "an over-range retest counts unless another test reaches its limit, and a lower one is noted" {
+  set_time_limit(120s)
+  tab = open_tables("From,To,Rock\n0,1,QV", "")
+  for sample in Retested.all {
+    rows = sample.results.words().list().map(result => "0,1,{result}")
+    retype(tab, "Assays", "From,To,Au\n{rows.join("\n")}")
+    for i, choice in ["Use the latest", "Use the first", "Use the average"] {
+      tab.type("Retests", choice)
+
+      expect exported(tab, ["Au", "Over_range"]) == [sample.exports.words().list()[i]]
+      expect notes_to_check(tab).any(note => note.contains("lower result")) == sample.has_note
+    }
+  }
 }
