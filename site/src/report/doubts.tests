@@ -1,3 +1,5 @@
+import ../rules/core
+import ../rules/samples { Retests }
 import ../rules/survey { Vector }
 
 fn about_gold(results: [Text], settings: Settings = Settings {}) -> List<Text> {
@@ -21,6 +23,34 @@ expect about_gold(["0.2", "-9"]) == [
 ]
 
 expect about_gold([">10"]) == ["Au at 0–1 m is over range. It counts as 10, which is too low."]
+
+// There are few grades, so that tests often tie.
+type Amount = Int where 1 <= it <= 4
+type Retest = number(Amount) | below(Amount) | above(Amount)
+
+test "an over-range test never gives way to a lower one without a note to check" (
+  tests: List<Retest>,
+  retests: Retests,
+) {
+  rows = tests.map(retest => match retest {
+    :number(grade) => "0,1,{grade}"
+    :below(limit) => "0,1,<{2 * limit}"
+    :above(limit) => "0,1,>{limit}"
+  })
+
+  elements = hole.read(Pasted { assays: "From,To,Au\n{rows.join("\n")}" }).hole("").elements
+  settings = Settings { retests }
+  profile = (pipeline.run([], elements, settings) else return).profiles[0]
+  is_noted = about_element(elements[0], profile, settings)
+    .any(note => note.level == :check and note.text.contains("lower result"))
+
+  limit =
+    tests.filter_map(it => if it is :above(floor) { some(Int(floor)) } else { none }).max() else 0
+  is_reached = tests.any(it => it is :number(grade) and grade >= limit)
+  has_lower = tests.any(it => it is :number(grade) | :below(grade) and grade < limit)
+  has_given_way = profile.settled[0].grade < limit * core.grade_scale
+  expect is_noted == (has_given_way or (has_lower and not is_reached))
+}
 
 fn about_readings(rows: Str) -> List<Text> {
   drilled =

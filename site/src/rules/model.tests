@@ -124,7 +124,7 @@ fn winner<T: Copy>(rows: [Row<T>], depth: Int, precedence: Precedence) -> Row<T>
   }
 }
 
-data Value { grade: Int, is_over_range: Bool = false }
+data Value { grade: Int, is_plain: Bool = false, is_over_range: Bool = false }
 
 fn limit_in(cell: Cell, conventions: Conventions) -> Int? {
   match cell {
@@ -135,8 +135,8 @@ fn limit_in(cell: Cell, conventions: Conventions) -> Int? {
 }
 
 fn value_of(cell: Cell, conventions: Conventions, bdl_limit: Int?) -> Value? {
-  if cell is :number(grade) { return Value { grade } }
-  if cell is :zero and conventions.is_zero_a_result { return Value { grade: 0 } }
+  if cell is :number(grade) { return Value { grade, is_plain: true } }
+  if cell is :zero and conventions.is_zero_a_result { return Value { grade: 0, is_plain: true } }
   if cell is :above(grade) { return Value { grade, is_over_range: true } }
   limit = if cell is :bdl { bdl_limit } else { try limit_in(cell, conventions) }
   match conventions.substitute {
@@ -146,17 +146,26 @@ fn value_of(cell: Cell, conventions: Conventions, bdl_limit: Int?) -> Value? {
   }
 }
 
+fn is_passed_over(value: Value, tests: [Value]) -> Bool {
+  highest_number = tests.filter(it => it.is_plain).map(it => it.grade).max() else -1
+  highest_limit = tests.filter(it => it.is_over_range).map(it => it.grade).max() else -1
+  value.is_over_range and (highest_number >= value.grade or highest_limit > value.grade)
+}
+
 // One row stands for all that have the same depths.
 fn after_retests(tests: [Row<Value>], retests: Retests) -> Row<Value> {
-  answers = tests.filter(row => not row.value.is_over_range)
-  last = answers.last() else return tests.sorted_by(row => -row.value.grade)[0]
+  answers = tests.filter(row => not is_passed_over(row.value, tests.map(other => other.value)))
+  last = answers.last() else panic("the highest test is never passed over")
   mean = F64(answers.sum(row => row.value.grade)) / F64(answers.size)
   match retests {
     :first => answers[0]
     :latest => last
     :average => Row {
       ..last,
-      value: Value { grade: mean.round().to_int() else panic("it's small") },
+      value: Value {
+        grade: mean.round().to_int() else panic("it's small"),
+        is_over_range: answers.any(row => row.value.is_over_range),
+      },
     }
   }
 }

@@ -104,23 +104,27 @@ pub spec fn are_settled_from(settled: [Sample], tests: [Sample], retests: Retest
 }
 
 spec fn is_chosen_from(sample: Sample, tests: [Sample], retests: Retests) -> Bool {
-  answers = tests.filter(tested => tested.basis != :over_range)
-  if answers.is_empty() {
-    return tests.has(sample) and tests.all(tested => tested.grade <= sample.grade)
-  }
-
-  match retests {
-    :latest => sample == answers[answers.size - 1]
-    :first => sample == answers[0]
-    :average => is_mean_of(sample, answers)
+  counted = tests.filter(tested => not is_passed_over(tested, tests))
+  counted.size > 0 and match retests {
+    :latest => sample == counted[counted.size - 1]
+    :first => sample == counted[0]
+    :average => is_mean_of(sample, counted)
   }
 }
 
-// The mean is to the nearest step, and is only a trace if all of its tests were.
+// In README.md's terms. It's for claims, and shares nothing with the code.
+spec fn is_passed_over(tested: Sample, tests: [Sample]) -> Bool {
+  tested.basis == :over_range
+    and (tests.any(other => other.basis == :measured and other.grade >= tested.grade)
+      or tests.any(other => other.basis == :over_range and other.grade > tested.grade))
+}
+
+// The mean is to the nearest step. It's over range if any of its tests was, and only a trace if all
+// of them were.
 spec fn is_mean_of(sample: Sample, tests: [Sample]) -> Bool {
   excess = sample.grade * tests.size - tests.sum(tested => tested.grade)
   -tests.size < 2 * excess <= tests.size
-    and sample.basis != :over_range
+    and (sample.basis == :over_range) == tests.any(tested => tested.basis == :over_range)
     and (sample.basis == :below_detection) == tests.all(tested => tested.basis == :below_detection)
     and sample.lines == tests.flat_map(tested => tested.lines)
 }
@@ -130,6 +134,14 @@ pub fn settle(tests: [Sample], retests: Retests) -> Sample {
   require tests.size > 0
   claim is_chosen_from(result, tests, retests)
   claim tests.any(tested => tested.span == result.span)
+
+  // Ore isn't taken for waste: the richest test of all counts, if it's the one that was asked for.
+  spec asked_for = if retests == :first { tests[0] } else { tests[tests.size - 1] }
+  claim if retests != :average
+      and tests.all(tested => tested == asked_for or tested.grade < asked_for.grade) {
+    result == asked_for
+  }
+
   claim tests.any(tested => tested.grade <= result.grade)
     and tests.any(tested => tested.grade >= result.grade)
 
