@@ -16,9 +16,6 @@ It's written in Stet, whose pages are experimental. It has only been tried in Ch
 
 The brief doesn't settle these, and each can change a grade. The worst come first.
 
-1. **Should an over-range retest count?** A sample that was `0.8`, and then `>100`, is exported as
-   0.8 with no mark, even under "Use the latest". Only a Settled note shows it. A floor that's above
-   the other result could count instead.
 2. **Should a sample across lost core keep its metal?** 2 m at 10 g/t, of which 1 m was lost, counts
    as 10 gram-meters and not 20. The same goes for a clay that's logged as `CL`, until it's set to
    Protect, and that's only marked to check if a whole sample lies inside one of its rows.
@@ -140,8 +137,11 @@ safe are checked as it runs, and the proofs are about the calls that return.
   traces count as zero. Half a limit is rounded up to five decimals.
 - **Not sampled** is a blank, a code such as `NS`, `IS` or `LNR`, or a number from -99 down. `ND` is
   refused, since labs disagree about it. A plain `0` is a result, with a note to check it.
-- **Over range,** such as `>10`, counts as its limit and is marked in the export, unless an earlier
-  or later test has a real answer. If every test is over range, the highest counts.
+- **Over range,** such as `>10`, is passed over only if another test of that sample is a plain
+  number at or above its limit, or is over a higher limit. Otherwise it's a test like any other,
+  worth its limit, and a grade that it goes into is marked as over range, even by an average. If it
+  stands beside a lower result, there's a note to check, whichever of them counts. So there is if it
+  was passed over and the sample still counts as less, as the latest of `>10`, `25` and `5` does.
 - **Positions** are by minimum curvature, and the hole is straight above its first reading and below
   its last. Azimuths are taken to be on the collar's grid.
 - **Numbers** have a decimal point, and may have commas between thousands. Depths are meters up to

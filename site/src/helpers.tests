@@ -38,11 +38,13 @@ pub fn column(tab: BrowserTab, number: Int) -> Text {
   tab.texts(css("tbody td:nth-child({number})")).filter(cell => not cell.is_empty()).join(" | ")
 }
 
-// Exports the hole, and gives these columns of each row.
+// These columns of each row of the export. It's copied, since Chromium drops a burst of downloads
+// after the tenth.
 pub fn exported(tab: BrowserTab, headings: [Text]) -> List<Text> {
-  before = tab.downloads().size
-  tab.click("Export CSV")
-  var reader = csv.named_reader(tab.downloads()[before].text(), ','), rows = List<Text>()
+  tab.set_clipboard("")
+  tab.click("Copy")
+  copied = tab.copied() else ""
+  var reader = csv.named_reader(copied, '\t'), rows = List<Text>()
   while reader.next() {
     rows.push(headings.map(name => Text(reader.get(name) else panic("it has that column"))).join("|"))
   }

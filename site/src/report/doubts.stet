@@ -66,6 +66,8 @@ pub fn about_log(recut: Recut) -> List<Note> {
 }
 
 pub fn about_element(element: Element, profile: Profile, settings: Settings) -> List<Note> {
+  claim notes_what_gave_way(result, profile)
+
   name = element.name
   var found = List<Note>()
   if settings.conventions.is_zero_a_result {
@@ -97,6 +99,7 @@ pub fn about_element(element: Element, profile: Profile, settings: Settings) -> 
       "Is that a code for something else?",
     )
   )
+  found.append(about_retests(profile))
   for band in profile.core.bands {
     if band.value is :assayed(sample) and sample.basis == :over_range {
       text = "{name} at {figures.depths(band.span)} is over range. It counts as {figures.exact_grade(sample.grade)}, which is too low."
@@ -105,6 +108,32 @@ pub fn about_element(element: Element, profile: Profile, settings: Settings) -> 
   }
 
   found
+}
+
+fn about_retests(profile: Profile) -> List<Note> {
+  claim notes_what_gave_way(result, profile)
+
+  if profile.tests.all(sample => sample.basis != :over_range) { return [] }
+  tested = samples.by_depths(profile.tests)
+  profile.settled.filter_map(counted => {
+    tests = try tested.get(counted.span)
+    if not samples.is_disputed(tests, counted) { return none }
+    text = "{profile.name} at {figures.depths(counted.span)} has a lower result beside one that's over range: {notes.results_text(tests)}. It counts as {figures.exact_grade(counted.grade)}."
+    Note { ..doubt(:assays, text), line: tests[0].line(), span: counted.span }
+  })
+}
+
+// An over-range test never gives way to a lower test of its sample without a note to check.
+spec fn notes_what_gave_way(found: [Note], profile: Profile) -> Bool {
+  every counted in profile.settled {
+    every tested in profile.tests {
+      if tested.span == counted.span
+          and tested.basis == :over_range
+          and counted.grade < tested.grade {
+        found.any(note => note.level == :check and note.span == counted.span)
+      }
+    }
+  }
 }
 
 // A -9 that stands for "not sampled" would otherwise pass for a rich trace.

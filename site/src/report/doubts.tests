@@ -24,6 +24,22 @@ expect about_gold(["0.2", "-9"]) == [
 
 expect about_gold([">10"]) == ["Au at 0–1 m is over range. It counts as 10, which is too low."]
 
+fn about_one_sample(results: [Text], retests: Retests) -> List<Text> {
+  rows = results.map(result => "0,1,{result}").join("\n")
+  elements = hole.read(Pasted { assays: "From,To,Au\n{rows}" }).hole("").elements
+  recut = pipeline.run([], elements, Settings { retests }) else panic("it has rows")
+  about_retests(recut.profiles[0]).map(note => note.text)
+}
+
+expect about_one_sample(["0.8", ">100"], :first) == [
+  "Au at 0–1 m has a lower result beside one that's over range: 0.8, then >100. It counts as 0.8.",
+]
+
+test "a test that was passed over is still noted, if the sample ends up under its limit" {
+  expect about_one_sample([">10", "25", "5"], :latest).size == 1
+  expect about_one_sample([">10", "25", "5"], :first).is_empty()
+}
+
 // There are few grades, so that tests often tie.
 type Amount = Int where 1 <= it <= 4
 type Retest = number(Amount) | below(Amount) | above(Amount)

@@ -48,12 +48,15 @@ pub fn rock_overlaps(units: [Unit], recut: Recut) -> List<Note> {
 pub fn retests(profile: Profile, rule: Retests) -> List<Note> {
   samples.by_depths(profile.tests).values().filter(tests => tests.size > 1).map(tests => {
     counted = samples.settle(tests, rule)
-    results = tests.map(sample => result_text(sample)).join(", then ")
     sample_note(
       tests[tests.size - 1],
-      "{profile.name} at {figures.depths(counted.span)} was {results}. It counts as {figures.exact_grade(counted.grade)}.",
+      "{profile.name} at {figures.depths(counted.span)} was {results_text(tests)}. It counts as {figures.exact_grade(counted.grade)}.",
     )
   })
+}
+
+pub fn results_text(tests: [Sample]) -> Text {
+  tests.map(sample => result_text(sample)).join(", then ")
 }
 
 fn result_text(sample: Sample) -> Text {

@@ -1,5 +1,5 @@
 // Gets from one element's column of the assay table to the grade of each millimeter of core.
-import ./core { Core, Grade, Sample }
+import ./core { Basis, Core, Grade, Sample }
 import ./lab { Conventions, Finding, Limit, Reported }
 import ./overlay { Layer, Precedence }
 import ./rock { Rock }
@@ -129,7 +129,6 @@ spec fn is_mean_of(sample: Sample, tests: [Sample]) -> Bool {
     and sample.lines == tests.flat_map(tested => tested.lines)
 }
 
-// An over-range result is only a floor, so it gives way to any test that has a real answer.
 pub fn settle(tests: [Sample], retests: Retests) -> Sample {
   require tests.size > 0
   claim is_chosen_from(result, tests, retests)
@@ -145,16 +144,44 @@ pub fn settle(tests: [Sample], retests: Retests) -> Sample {
   claim tests.any(tested => tested.grade <= result.grade)
     and tests.any(tested => tested.grade >= result.grade)
 
-  definite = tests.filter(sample => sample.basis != :over_range)
-  if definite.is_empty() {
-    return tests.max_by(sample => sample.grade) else panic("there's a test")
+  floor = standing_floor(tests)
+  counted = tests.filter(sample => sample.basis != :over_range or sample.grade == floor)
+  match retests {
+    :latest => counted[counted.size - 1]
+    :first => counted[0]
+    :average => average(counted)
+  }
+}
+
+// An over-range result is only a floor. So just the highest stands, and only until a plain number
+// reaches it.
+fn standing_floor(tests: [Sample]) -> Grade? {
+  claim every tested in tests {
+    if tested.basis == :over_range { is_passed_over(tested, tests) == (result != tested.grade) }
   }
 
-  match retests {
-    :latest => definite[definite.size - 1]
-    :first => definite[0]
-    :average => average(definite)
+  claim if result is some(floor) {
+    tests.any(tested => tested.basis == :over_range and tested.grade == floor)
   }
+
+  highest = try tests.filter(sample => sample.basis == :over_range).max_by(sample => sample.grade)
+  is_reached = tests.any(sample => sample.basis == :measured and sample.grade >= highest.grade)
+  if is_reached { none } else { highest.grade }
+}
+
+// Whether an over-range test stands beside a lower result, or the sample counts as less than the
+// limit of one that was passed over.
+pub fn is_disputed(tests: [Sample], counted: Sample) -> Bool {
+  claim result == any tested in tests {
+    tested.basis == :over_range
+      and (counted.grade < tested.grade
+        or (not is_passed_over(tested, tests)
+          and tests.any(other => other.basis != :over_range and other.grade < tested.grade)))
+  }
+
+  tests.any(sample => sample.basis == :over_range and counted.grade < sample.grade)
+    or (standing_floor(tests) is some(floor)
+      and tests.any(sample => sample.basis != :over_range and sample.grade < floor))
 }
 
 fn average(tests: [Sample]) -> Sample {
@@ -164,11 +191,18 @@ fn average(tests: [Sample]) -> Sample {
     and tests.any(tested => tested.grade >= result.grade)
 
   total = tests.sum(sample => sample.grade)
-  is_trace = tests.all(sample => sample.basis == :below_detection)
+  basis: Basis = if tests.any(sample => sample.basis == :over_range) {
+    :over_range
+  } else if tests.all(sample => sample.basis == :below_detection) {
+    :below_detection
+  } else {
+    :measured
+  }
+
   Sample {
     span: tests[0].span,
     grade: (2 * total + tests.size) / (2 * tests.size),
-    basis: if is_trace { :below_detection } else { :measured },
+    basis,
     lines: tests.flat_map(sample => sample.lines),
   }
 }
