@@ -166,3 +166,12 @@ test "an over-range retest counts unless another test reaches its limit, and a l
     }
   }
 }
+
+test "-9 is not sampled, and isn't the limit that BDL takes" {
+  others = "1,2,BDL\n2,3,-9.00\n3,4,12"
+  tab = open_tables("From,To,Rock\n0,4,BAS", "From,To,Au\n0,1,-9\n{others}")
+  expect exported(tab, ["Au", "Au_sampled_pct"]) == ["|0", "12|50.0"]
+
+  tab.type("Assays", "From,To,Au\n0,1,<9\n{others}")
+  expect exported(tab, ["Au", "Au_sampled_pct"]) == ["4.5|100", "12|50.0"]
+}
