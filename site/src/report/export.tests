@@ -83,6 +83,7 @@ fn cell_text(cell: Cell) -> Text {
     :negative(limit) => "-{written(limit, 5)}"
     :above(limit) => ">{written(limit, 5)}"
     :blank => ""
+    :missing => "-9"
   }
 }
 

@@ -17,14 +17,18 @@ type Place = at(Start, Extra) | repeat | next(Extra)
 // A negative from -99 down would be read as not sampled.
 type Amount = Int where 1 <= it <= 9_800_000
 
+// So would -9, which is drawn as `missing`.
+type Negative = Amount where it != 900_000
+
 pub type Cell =
   | number(Amount)
   | zero
   | below(Amount)
   | bdl
-  | negative(Amount)
+  | negative(Negative)
   | above(Amount)
   | blank
+  | missing
 
 // SHL and SST are blended, QV and BIF are protected, and CL and GAP are lost.
 pub table Code | text: Str {
@@ -110,7 +114,7 @@ pub fn Cell.reported(self) -> Reported {
     :bdl => :below(none)
     :negative(limit) => :negative(limit)
     :above(limit) => :above(limit)
-    :blank => :absent
+    :blank | :missing => :absent
   }
 }
 

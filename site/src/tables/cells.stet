@@ -29,6 +29,9 @@ fn to_grade(value: F64) -> Grade? { Grade.of(try (value * F64(grade_scale)).roun
 pub fn limit(cell: Str) -> Limit? { Limit.of(try grade(cell)) }
 
 pub fn result(cell: Str) -> Reported? {
+  // A code for a missing result never becomes a grade, or a limit.
+  claim if number(cell) is some(value) and (value == -9.0 or value <= -99.0) { result == :absent }
+
   if number(cell) is some(value) { return numeric_result(value) }
   code = cell.upper_ascii()
   if absent_codes.has(code) { return :absent }
@@ -79,4 +82,21 @@ expect without_thousands_marks("12,5") == "12,5"
 
 test "any whole number of millimeters reads back exactly" (millimeters: Depth) {
   expect depth("{millimeters / 1000}.{(millimeters % 1000).zero_pad(3)}") == millimeters
+}
+
+type Zeros = Int where 0 <= it <= 8
+
+test "a code for a missing result is never a grade or a limit, however it's written" (
+  leading: Zeros,
+  trailing: Zeros,
+  power: Zeros,
+) {
+  code = each("9", "99", "100", "999", "5555")
+  (before, after) = ("0".repeat(leading), "0".repeat(trailing))
+
+  expect result("-{before}{code}") == :absent
+  expect result("-{before}{code}.{after}0") == :absent
+  expect result("-{code}.00000{after}1") == :absent
+  expect result("-{code}{"0".repeat(power)}E-{power}") == :absent
+  expect result("<{before}{code}") is some(:below(some(_)))
 }
