@@ -21,9 +21,6 @@ The brief doesn't settle these, and each can change a grade. The worst come firs
    Protect, and that's only marked to check if a whole sample lies inside one of its rows.
 3. **Are your rock codes case-sensitive?** `Mb` and `MB` are one rock here, so an interval can cross
    from one to the other, and `Cl` is lost core. Codes and holes' names are exported in capitals.
-4. **What are your codes for a missing result?** `-9` is read as below a limit of 9, so it counts as
-   4.5, and is only marked to check if 9 is above most results. `-100` is unsampled, though it may
-   mean `<100`.
 5. **Should the page doubt a hole's name?** A row of `DD1` that's mistyped as `DD01` becomes a hole
    of its own, and leaves DD1 unsampled there. If the column of holes has a heading that isn't
    known, such as `Name`, all the holes are run together. Neither is marked to check.
@@ -135,8 +132,10 @@ safe are checked as it runs, and the proofs are about the calls that return.
   limit in that hole's own rows of the column, since another hole may have gone to another lab. A
   limit that you give is used instead, for every hole. If there's neither it's unsampled, unless
   traces count as zero. Half a limit is rounded up to five decimals.
-- **Not sampled** is a blank, a code such as `NS`, `IS` or `LNR`, or a number from -99 down. `ND` is
-  refused, since labs disagree about it. A plain `0` is a result, with a note to check it.
+- **Not sampled** is a blank, a code such as `NS`, `IS` or `LNR`, the number -9 however it's
+  written, or a number from -99 down. None of those is ever the limit that BDL takes, but `<9` is a
+  limit. `ND` is refused, since labs disagree about it. A plain `0` is a result, with a note to
+  check it.
 - **Over range,** such as `>10`, is passed over only if another test of that sample is a plain
   number at or above its limit, or is over a higher limit. Otherwise it's a test like any other,
   worth its limit, and a grade that it goes into is marked as over range, even by an average. If it

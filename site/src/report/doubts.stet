@@ -136,7 +136,7 @@ spec fn notes_what_gave_way(found: [Note], profile: Profile) -> Bool {
   }
 }
 
-// A -9 that stands for "not sampled" would otherwise pass for a rich trace.
+// A code such as -5 that stands for "not sampled" would otherwise pass for a rich trace.
 fn high_limits(element: Element, profile: Profile, settings: Settings) -> List<Assay> {
   measured =
     profile.tests.filter(sample => sample.basis == :measured).map(sample => sample.grade).sorted()

@@ -18,7 +18,7 @@ expect about_gold(["BDL"]) == [
   "Au is below an unknown limit in 1 row. That counts as unsampled until you give the limit in stage 2.",
 ]
 
-expect about_gold(["0.2", "-9"]) == [
+expect about_gold(["0.2", each("-5", "<9")]) == [
   "Au has a detection limit above most of its results in 1 row. Is that a code for something else?",
 ]
 

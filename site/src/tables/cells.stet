@@ -14,6 +14,9 @@ const trace_codes: List<Text> = ["BDL", "BD", "BLD", "X", "<DL", "<LOD"]
 // Databases write a missing result as -99, -999, -5555 and the like.
 const highest_placeholder = -99.0
 
+// This mine writes one as -9, so that isn't a limit of 9.
+const missing_code = 9 * grade_scale
+
 pub fn number(cell: Str) -> F64? {
   value = try cell.trim().to_float()
   if value.is_finite() { value } else { none }
@@ -43,8 +46,9 @@ pub fn result(cell: Str) -> Reported? {
 
 fn numeric_result(value: F64) -> Reported? {
   if value <= highest_placeholder { return :absent }
-  if value < 0.0 { return :negative(try Limit.of(try to_grade(-value))) }
-  :number(try to_grade(value))
+  if value >= 0.0 { return :number(try to_grade(value)) }
+  size = try Limit.of(try to_grade(-value))
+  if size == missing_code { :absent } else { :negative(size) }
 }
 
 // A spreadsheet copies 6543210.5 as it shows it, which may be 6,543,210.5. Other text is left
