@@ -175,3 +175,17 @@ test "-9 is not sampled, and isn't the limit that BDL takes" {
   tab.type("Assays", "From,To,Au\n0,1,<9\n{others}")
   expect exported(tab, ["Au", "Au_sampled_pct"]) == ["4.5|100", "12|50.0"]
 }
+
+const resplit = "From,To,Au\n0,1,0.1\n0,4,2\n1,2,7\n2,3,0.5\n3,4,0.4"
+
+test "resplits beat the sample that they came from, at first and after a reset" {
+  tab = open_tables("From,To,Rock\n0,4,BAS", resplit)
+  expect column(tab, 5) == "3.550 | 0.450"
+
+  tab.type("Sample overlaps", "Later row wins")
+  tab.reload()
+  expect column(tab, 5) == "4.500 | 0.450"
+
+  tab.click("Reset the stages")
+  expect column(tab, 5) == "3.550 | 0.450" and not tab.is_visible("Reset the stages")
+}
