@@ -46,7 +46,9 @@ pub fn exported(tab: BrowserTab, headings: [Text]) -> List<Text> {
   copied = tab.copied() else ""
   var reader = csv.named_reader(copied, '\t'), rows = List<Text>()
   while reader.next() {
-    rows.push(headings.map(name => Text(reader.get(name) else panic("it has that column"))).join("|"))
+    rows.push(
+      headings.map(name => Text(reader.get(name) else panic("it has that column"))).join("|")
+    )
   }
 
   rows

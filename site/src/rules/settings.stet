@@ -5,6 +5,7 @@ import ./lab { Conventions, Limit }
 import ./overlay { Precedence }
 import ./rock { Role }
 import ./samples { Retests }
+import ./span { Span }
 
 // Anything finer than 10 cm is shorter than the samples, and would swamp the page with rows.
 pub type Length = Int where 100 <= it <= 1_000_000
@@ -28,4 +29,11 @@ pub fn Settings.role(self, code: Str) -> Role {
   claim if @roles.has(code) { result == @roles.get(code) } else { result != :blended }
 
   @roles.get(code) else rock.usual_role(code)
+}
+
+// As the stages start, a resplit counts in place of the sample that it came from, wherever their
+// rows are in the table.
+pub proof fn resplits_count(part: Span, part_line: Size, whole: Span, whole_line: Size) {
+  require whole.contains(part) and part != whole
+  claim Settings {}.sample_overlaps.prefers(part, part_line, whole, whole_line)
 }
