@@ -24,9 +24,6 @@ The brief doesn't settle these, and each can change a grade. The worst come firs
 5. **Should the page doubt a hole's name?** A row of `DD1` that's mistyped as `DD01` becomes a hole
    of its own, and leaves DD1 unsampled there. If the column of holes has a heading that isn't
    known, such as `Name`, all the holes are run together. Neither is marked to check.
-6. **Which should win where a 4 m sample was split again into meters?** "Later row wins" is the
-   default, so in a table that's sorted by depth the 4 m row beats its first meter. "Shorter row
-   wins" doesn't.
 7. **Where does an averaged retest stand?** It's at its last test's line, so under "Earlier row
    wins" it can lose to a row between its tests.
 8. **Should a limit that's typed for BDL be for one hole?** It's for every hole, and is kept when
@@ -126,8 +123,9 @@ safe are checked as it runs, and the proofs are about the calls that return.
   down the table. Other shared depths are overlaps. Each element is settled by itself, so a blank in
   a retest erases nothing. Columns such as `Au1` and `Au2` are separate elements.
 - **Overlaps** between samples are settled after retests, so a sample is as late as the test that
-  counts, and an average is as late as its last test. Of two rows that are equally short, the later
-  wins.
+  counts, and an average is as late as its last test. They start at "Shorter row wins", so resplits
+  beat the sample that they came from, and of two rows that are equally short, the later wins. A
+  browser that has kept another choice has that until the stages are reset.
 - **Below detection** is `<0.01`, `-0.01`, or a code such as `BDL` or `X`. A code takes the lowest
   limit in that hole's own rows of the column, since another hole may have gone to another lab. A
   limit that you give is used instead, for every hole. If there's neither it's unsampled, unless

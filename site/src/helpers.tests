@@ -19,6 +19,9 @@ pub const assays = """
 pub const survey = "Depth,Azimuth,Dip\n0,90,-30"
 pub const collar = "East,North,RL\n100,200,300"
 
+// What the first release saved, once MB had been set to Blend.
+pub const kept_choices = `{"rock_overlaps":"shorter","roles":{"MB":"blended"},"conventions":{"substitute":"half","is_negative_below_detection":true,"is_zero_a_result":true},"limits":{},"retests":"latest","sample_overlaps":"later","length":2000,"leftover":"spread","is_down_negative":true}`
+
 pub fn open_tables(rock_log: Str, results: Str, readings: Str = "", start: Str = "") -> BrowserTab {
   tab = open_tab("/")
   tab.click(role(:tab, "Tables"))

@@ -16,7 +16,7 @@ live saved_tables =
   storage.slot("drill-logs.tables", pasted.example, on.outside_change: withdraw_undo())
 
 live saved_settings =
-  storage.slot("drill-logs.settings", Settings {}, on.outside_change: reset_choices.stop())
+  storage.slot("drill-logs.settings", settings.starting, on.outside_change: reset_choices.stop())
 
 var chosen_hole = ""
 var chosen_element = ""
@@ -75,7 +75,7 @@ pub fn choose_hole(name: Str) { @chosen_hole = name }
 
 pub fn choose_element(name: Str) { @chosen_element = name }
 
-pub fn choose(settings: Settings) { change_choices(it => it = copy settings) }
+pub fn choose(chosen: Settings) { change_choices(it => it = copy chosen) }
 
 pub fn choose_role(code: Str, role: Role) { change_choices(it => it.roles[code] = role) }
 
@@ -98,7 +98,7 @@ pub action reset_choices() {
   restart if running
 
   before = copy @choices
-  @saved_settings.set(Settings {})
+  @saved_settings.set(settings.starting)
   if await toasts.show_with_button("Reset the stages.", "Undo") { @saved_settings.set(before) }
 }
 

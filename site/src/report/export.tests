@@ -1,5 +1,6 @@
 import ../rules/cut
 import ../rules/model { Cell, Choices, Drawn, Interval }
+import ../rules/overlay { Precedence }
 import ../rules/settings { Settings }
 import ../rules/survey { Vector }
 import ../tables/cells
@@ -45,8 +46,12 @@ test "the file's own figures add up, however the example is cut" (
   length: Usual,
   leftover: cut.Leftover,
 ) {
-  var reader =
-    csv.named_reader(exported(pasted.example, "KGD042", Settings { length, leftover }), ',')
+  // The totals were worked out from the example's tables, a millimeter at a time. The last row is
+  // 1.2 m of 1.35, over two shorter samples that average 0.34 there.
+  (sample_overlaps, total) =
+    each((Precedence.later, 10_696_250_000), (Precedence.shorter, 10_575_050_000))
+  settings = Settings { length, leftover, sample_overlaps }
+  var reader = csv.named_reader(exported(pasted.example, "KGD042", settings), ',')
   var bottom = 0, sampled = 0, metal = 0
   while reader.next() {
     expect cells.depth(reader.get("From") else "") == bottom
@@ -58,9 +63,8 @@ test "the file's own figures add up, however the example is cut" (
     metal += Int(with_grade) * (grade else 0)
   }
 
-  // These totals were worked out from the example's tables, a millimeter at a time.
   expect (bottom, sampled) == (120_400, 100_450)
-  expect (metal - 10_696_250_000).abs() <= sampled / 2
+  expect (metal - total).abs() <= sampled / 2
 }
 
 fn written(count: Int, places: Int) -> Text {

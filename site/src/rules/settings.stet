@@ -24,6 +24,10 @@ pub data Settings {
 
 pub Settings is Json
 
+// How the stages start. The fields' own defaults say what saved choices mean if they leave a field
+// out, so those can't change.
+pub const starting = Settings { sample_overlaps: :shorter }
+
 // A rock is never blended until the geologist says so.
 pub fn Settings.role(self, code: Str) -> Role {
   claim if @roles.has(code) { result == @roles.get(code) } else { result != :blended }
@@ -35,5 +39,5 @@ pub fn Settings.role(self, code: Str) -> Role {
 // rows are in the table.
 pub proof fn resplits_count(part: Span, part_line: Size, whole: Span, whole_line: Size) {
   require whole.contains(part) and part != whole
-  claim Settings {}.sample_overlaps.prefers(part, part_line, whole, whole_line)
+  claim starting.sample_overlaps.prefers(part, part_line, whole, whole_line)
 }

@@ -22,7 +22,7 @@ pub view Stages() {
       <CutStage/>
       <PlaceStage/>
     </ol>
-    if work.choices != Settings {} {
+    if work.choices != settings.starting {
       <button class="ghost small" on.click={work.reset_choices()}>"Reset the stages"</button>
     }
   </aside>

@@ -187,5 +187,13 @@ test "resplits beat the sample that they came from, at first and after a reset" 
   expect column(tab, 5) == "4.500 | 0.450"
 
   tab.click("Reset the stages")
-  expect column(tab, 5) == "3.550 | 0.450" and not tab.is_visible("Reset the stages")
+  expect column(tab, 5) == "3.550 | 0.450" and not tab.is_visible(role(:button, "Reset the stages"))
+}
+
+test "a browser that kept Later row wins, when the stages started there, still has it" {
+  tab = open_tables("From,To,Rock\n0,4,BAS", resplit)
+  tab.store(:local, "drill-logs.settings", helpers.kept_choices)
+  tab.reload()
+
+  expect column(tab, 5) == "4.500 | 0.450"
 }
