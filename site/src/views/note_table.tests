@@ -1,5 +1,5 @@
 import test_tabs { css, role }
-import ../helpers { open_small_hole, open_tables }
+import ../helpers { exported, notes_to_check, open_small_hole, open_tables, retype }
 
 with test_tabs
 
@@ -65,4 +65,34 @@ test "samples within what's taken as lost core are pointed out, until it's calle
 
   tab.type("Role of CL", "Protect")
   expect tab.is_visible("Every row was used just as it was pasted.")
+}
+
+test "a slip in a hole's name is pointed out on every hole, and no row is changed" {
+  set_time_limit(120s)
+  tab = open_tables(
+    "Hole,From,To,Rock\nDD1,0,4,BAS\nDD-002,0,4,BAS",
+    "Hole,From,To,Au\nDD1,0,1,1\nDD01,1,2,50\nDD1,2,4,1\nDD002,0,4,3",
+  )
+  expect exported(tab, ["Au", "Au_sampled_pct"]) == ["1|50.0", "1|100"]
+
+  for name in ["DD1", "DD-002", "DD01", "DD002"] {
+    tab.type("Hole", name)
+    notes = notes_to_check(tab)
+
+    expect notes.filter(note => note.contains("in the rock log"))
+      == ["2 holes of the assays aren't in the rock log: DD01, DD002. Is a name mistyped?"]
+    expect notes.has("This hole has no rows of assays.") == (name == "DD-002")
+    expect tab.is_visible("Assays, line 3")
+  }
+}
+
+test "a rock log whose column of holes isn't known is pointed out" {
+  rows = "From,To,Rock\nDD1,0,2,BAS\nDD2,0,2,QV"
+  tab = open_tables("Name,{rows}", "From,To,Au\n0,2,1", helpers.survey, helpers.collar)
+  expect notes_to_check(tab) == [
+    "2 rows begin at 0 m, so this table may hold several holes. A column headed HoleID would tell them apart.",
+  ]
+
+  retype(tab, "Rock log", "HoleID,{rows}")
+  expect not notes_to_check(tab).any(note => note.contains("several holes"))
 }
