@@ -137,3 +137,49 @@ test "trying a change to one of the example's tables doesn't make it someone's o
 
   expect about_tables(texts, hole.read(texts), "KGD042").is_empty()
 }
+
+type Number = Int where 1 <= it <= 8
+
+fn rows_for(holes: [Number], rest: Str) -> Text {
+  holes.map(number => "\nDD{number},{rest}").join("")
+}
+
+test "wherever the rock log and the assays disagree about the holes, a note says so" (
+  logged: List<Number>,
+  assayed: List<Number>,
+) {
+  texts = Pasted {
+    rocks: "Hole,From,To,Rock{rows_for(logged, "0,1,QV")}",
+    assays: "Hole,From,To,Au{rows_for(assayed, "0,1,1")}",
+  }
+
+  strangers =
+    Set.of(assayed.filter(number => not logged.is_empty() and not logged.has(number))).keys()
+  for number in Set.of(logged + assayed) {
+    found = about_tables(texts, hole.read(texts), "DD{number}")
+    (linked, others) =
+      (found.filter(note => note.line is not none), found.filter(note => note.line is none))
+
+    expect found.all(note => note.level == :check and note.source == :assays)
+    expect others.size == if assayed.has(number) { 0 } else { 1 }
+    expect linked.size == min(1, strangers.size)
+    for note in linked {
+      expect note.text.starts_with("{strangers.size} hole")
+      expect note.line == assayed.find(strangers[0]).map(row => row + 2)
+      for i, stranger in strangers { expect note.text.contains("DD{stranger}") == (i < 5) }
+    }
+  }
+}
+
+test "a rock log that names no holes is doubted just when its top is logged twice" (
+  tops: List<Number>,
+) {
+  rows = tops.map(top => "\nDD1,{top},9,QV").join("")
+  heading = each("Name", "HoleID")
+  texts = Pasted { rocks: "{heading},From,To,Rock{rows}", assays: "From,To,Au\n0,1,1" }
+  is_doubted = about_tables(texts, hole.read(texts), "DD1")
+    .any(note => note.level == :check and note.text.contains("several holes"))
+
+  expect is_doubted
+    == (heading == "Name" and tops.sorted() is [first, second, ..] and first == second)
+}
