@@ -21,9 +21,6 @@ The brief doesn't settle these, and each can change a grade. The worst come firs
    Protect, and that's only marked to check if a whole sample lies inside one of its rows.
 3. **Are your rock codes case-sensitive?** `Mb` and `MB` are one rock here, so an interval can cross
    from one to the other, and `Cl` is lost core. Codes and holes' names are exported in capitals.
-5. **Should the page doubt a hole's name?** A row of `DD1` that's mistyped as `DD01` becomes a hole
-   of its own, and leaves DD1 unsampled there. If the column of holes has a heading that isn't
-   known, such as `Name`, all the holes are run together. Neither is marked to check.
 7. **Where does an averaged retest stand?** It's at its last test's line, so under "Earlier row
    wins" it can lose to a row between its tests.
 8. **Should a limit that's typed for BDL be for one hole?** It's for every hole, and is kept when
@@ -146,6 +143,14 @@ safe are checked as it runs, and the proofs are about the calls that return.
   decimals as they're read, so one under 0.000005 is a plain `0`.
 - **A row that can't be read** is left out and listed, and exporting without it has to be confirmed.
   That goes for every hole, unless the row names one that some good row names too.
+- **A slip in a hole's name** changes no row, since the page can't know what was meant. There are
+  three notes to check instead:
+  - A hole that has no rows of assays says so.
+  - If the rock log names holes, and the assays name any that it doesn't, every hole has a note that
+    counts them, names the first five, and links to the first such line.
+  - If the rock log names no holes, and two or more of its rows begin at its shallowest depth, it
+    may hold several. That's only a guess: one hole's top may be logged twice, and holes that begin
+    at different depths aren't noticed.
 - **Ditto marks** read as quotes. The rows from one to the next are left out and listed, and one
   with no partner makes its table unreadable. A cell of several lines that lists numbers, with no
   spaces after its commas, can be taken for the same thing.

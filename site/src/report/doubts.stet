@@ -41,7 +41,41 @@ pub fn about_tables(texts: Pasted, tables: Tables, name: Str) -> List<Note> {
     found.push(doubt(:collar, "This hole has several collars, and the last is used."))
   }
 
-  found
+  if tables.assays.rows.rows_of(name).is_empty() {
+    found.push(doubt(:assays, "This hole has no rows of assays."))
+  }
+
+  found + unlogged_holes(tables) + holes_run_together(tables)
+}
+
+const most_names = 5
+
+// A mistyped name makes a hole of its own, whose rows could have been meant for any other.
+fn unlogged_holes(tables: Tables) -> List<Note> {
+  rows = tables.unlogged_assays()
+  first = rows.first() else return []
+  names = Set.of(rows.map(row => row.hole)).keys()
+  subject = if names.size == 1 {
+    "1 hole of the assays isn't"
+  } else {
+    "{names.size} holes of the assays aren't"
+  }
+
+  listed = names.first_items(most_names).join(", ")
+  more = if names.size > most_names { " and {names.size - most_names} more" } else { "" }
+  text = "{subject} in the rock log: {listed}{more}. Is a name mistyped?"
+  [Note { ..doubt(:assays, text), line: first.value.line }]
+}
+
+// This is only a guess, since one hole's top may be logged twice, and two holes may begin apart.
+fn holes_run_together(tables: Tables) -> List<Note> {
+  if not tables.rocks.names_no_hole() { return [] }
+  units = tables.rocks.rows_of("")
+  top = units.map(unit => unit.span.from).min() else return []
+  at_top = units.filter(unit => unit.span.from == top)
+  second = at_top.get(1) else return []
+  text = "{at_top.size} rows begin at {figures.short_meters(top)} m, so this table may hold several holes. A column headed HoleID would tell them apart."
+  [Note { ..doubt(:rocks, text), line: second.line }]
 }
 
 // CL is core loss at one mine and clay at another. A whole sample can't come from lost core.

@@ -102,7 +102,7 @@ test "a table that may be another hole's is pointed out" {
 }
 
 test "two collars for one hole are pointed out" {
-  texts = Pasted { collar: "X,Y,Z\n1,2,3\n4,5,6" }
+  texts = Pasted { assays: "From,To,Au\n0,1,1", collar: "X,Y,Z\n1,2,3\n4,5,6" }
 
   expect about_tables(texts, hole.read(texts), "").map(note => note.text)
     == ["This hole has several collars, and the last is used."]
@@ -182,4 +182,15 @@ test "a rock log that names no holes is doubted just when its top is logged twic
 
   expect is_doubted
     == (heading == "Name" and tops.sorted() is [first, second, ..] and first == second)
+}
+
+test "only the first five holes that the rock log lacks are named" {
+  texts = Pasted {
+    rocks: "Hole,From,To,Rock\nDD1,0,1,QV",
+    assays: "Hole,From,To,Au{rows_for([1, 8, 2, 8, 3, 4, 5, 6, 7], "0,1,1")}",
+  }
+
+  expect about_tables(texts, hole.read(texts), "DD1").map(note => note.text) == [
+    "7 holes of the assays aren't in the rock log: DD8, DD2, DD3, DD4, DD5 and 2 more. Is a name mistyped?",
+  ]
 }

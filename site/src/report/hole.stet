@@ -1,9 +1,9 @@
 // Picks one hole's rows out of the tables, which may hold a whole drilling program.
 import ../rules/pipeline { Element, Unit }
 import ../rules/survey { Reading, Vector }
-import ../tables/drilling { Assays }
+import ../tables/drilling { AssayRow, Assays }
 import ../tables/pasted { Pasted }
-import ../tables/sheet { Table }
+import ../tables/sheet { Entry, Table }
 
 pub data Tables {
   rocks: Table<Unit>,
@@ -43,6 +43,14 @@ pub fn Tables.holes_besides(self, name: Str) -> Set<Text> {
   Set.of(named.filter(other => other != name))
 }
 
+// The assays of holes that the rock log doesn't name, if it names any. A row of the log that was
+// left out still names its hole, since these good rows name it too.
+pub fn Tables.unlogged_assays(self) -> List<Entry<AssayRow>> {
+  if @rocks.holes().is_empty() { return [] }
+  logged = Set.of(@rocks.holes() + @rocks.problems.map(problem => problem.hole))
+  @assays.rows.entries.filter(row => not row.hole.is_empty() and not logged.has(row.hole))
+}
+
 // Whether a table has rows that would be taken for any hole's.
 pub fn Tables.names_no_hole(self, kind: drilling.Kind) -> Bool {
   match kind {
@@ -80,4 +88,13 @@ test "holes under the heading Drillhole_ID aren't run together" {
   tables = read(Pasted { assays: "Drillhole_ID,From,To,Au\nA,0,2,1\nB,0,2,50" })
 
   expect tables.hole_names() == ["A", "B"]
+}
+
+test "a hole whose rocks were left out isn't said to be missing from the rock log" {
+  tables = read(Pasted {
+    rocks: "Hole,From,To,Rock\nA,0,1,QV\nB,0,x,QV",
+    assays: "Hole,From,To,Au\nB,0,1,5\nC,0,1,2",
+  })
+
+  expect tables.unlogged_assays().map(row => row.hole) == ["C"]
 }

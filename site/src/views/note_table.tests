@@ -29,9 +29,9 @@ test "a bad row is counted on the tab, and exporting without it has to be confir
   tab.click("Go on anyway")
   expect tab.downloads().size == 1
 
-  // The other hole only lacks its direction readings.
+  // The other hole only lacks its assays and its direction readings.
   tab.type("Hole", "B")
-  expect tab.is_visible("1 to check")
+  expect tab.is_visible("2 to check")
   tab.click("Export CSV")
   expect tab.downloads().size == 2
 }
