@@ -1,5 +1,5 @@
 import test_tabs { BrowserTab, css, open_tab, role, wait }
-import ../helpers { column, open_small_hole, open_tables }
+import ../helpers { column, exported, open_small_hole, open_tables }
 
 with test_tabs
 
@@ -155,4 +155,13 @@ test "an Undo that has lapsed doesn't come back after a later one" {
   tab.click("Undo")
 
   expect tab.is_disabled("Load the example") and not tab.is_visible("Undo")
+}
+
+test "a remark that begins with a quoted word doesn't spoil its table" {
+  rocks = "From,To,Rock,Comment\n0,2,QV,\"Bucky\" quartz\n2,4,BAS,"
+  tab = open_tables(rocks.replace(",", each(",", "\t")), "")
+
+  expect tab.texts(css(".problems li")).is_empty()
+  expect exported(tab, ["From", "To", "Rock"]) == ["0.000|2.000|QV", "2.000|4.000|BAS"]
+  expect not tab.is_visible("Go on anyway")
 }
