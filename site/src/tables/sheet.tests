@@ -60,6 +60,7 @@ test "ditto marks can't hide the rows between them" {
 table Remark | text: Str           | opens_a_quote: Bool {
   plain      | "basalt"            | false
   inches     | "vein of 2\""       | false
+  nickname   | "\"Bucky\" quartz"  | false
   ditto      | "\""                | true
   unclosed   | "\"bucky"           | true
   with_comma | "\"1,2,3\""         | false
@@ -97,3 +98,46 @@ test "a table with tabs is split at them, however many commas its remarks have" 
 
 expect problems("From,To,Note\n0,1,\"\t\n\t\n\t\n\ta\"\n1,2,b").is_empty()
 expect spans("\"Hole\nID\"\tFrom\tTo\nA\t1\t2").rows_of("A") == [(1000, 2000)]
+
+table Mark   | text: Str {
+  word       | "a"
+  space      | " "
+  quote      | "\""
+  comma      | ","
+  tab        | "\t"
+  line_break | "\n"
+}
+
+fn spelled(marks: [Mark]) -> Text { marks.map(mark => mark.text).join("") }
+
+test "a cell that begins with a pair of quotes is read as it's written, beside any quoted cell" (
+  inside: List<Mark>,
+  after: List<Mark>,
+  neighbor: List<Mark>,
+  has_tabs: Bool,
+) {
+  separator = if has_tabs { Mark.tab } else { Mark.comma }
+  in_cell = [inside, after].map(
+    marks => spelled(marks.filter(mark => mark != separator and mark != :line_break))
+  )
+  remark = "\"{in_cell[0].replace("\"", "")}\"{each(" ", "a")}{in_cell[1]}z"
+  other = "y{spelled(neighbor)}z"
+  quoted = "\"{other.replace("\"", "\"\"")}\""
+  rows: List<List<Text>> = [
+    ["A", "From", "B", "C"],
+    [remark, "1", quoted, remark],
+    [quoted, "2", remark, quoted],
+  ]
+  sheet = open(rows.map(row => row.join(separator.text)).join(each("\n", "\r\n")), [:from])
+
+  expect sheet.problems.is_empty()
+  expect sheet.rows.map(row => row.cells)
+    == [[remark, "1", other, remark], [other, "2", remark, other]]
+}
+
+// These are a ditto mark and an inch mark, which mustn't take in the grade between them.
+test "a pair of quotes with a separator or a line break between them is still refused" {
+  rows = each("0,1,\",5,2\" wide", "0,1,\"\n1,2,,5,2\" wide")
+
+  expect problems("From,To,Note,Au,Vein\n{rows}") is [only] and only.contains("can't be read")
+}
