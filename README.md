@@ -151,6 +151,9 @@ safe are checked as it runs, and the proofs are about the calls that return.
   - If the rock log names no holes, and two or more of its rows begin at its shallowest depth, it
     may hold several. That's only a guess: one hole's top may be logged twice, and holes that begin
     at different depths aren't noticed.
+- **A cell such as `"Bucky" quartz`,** which begins with a pair of quotes and has more after them, is
+  read as it's written. If there's a separator or a line break between the two quotes, cells may
+  have run together, so the table is refused.
 - **Ditto marks** read as quotes. The rows from one to the next are left out and listed, and one
   with no partner makes its table unreadable. A cell of several lines that lists numbers, with no
   spaces after its commas, can be taken for the same thing.

@@ -80,7 +80,10 @@ fn split(text: Str) -> (List<Row>, List<Problem>) {
   separator = separator_of(text)
 
   // Descriptions have bare quotes in them, as in `2" vein`.
-  repaired = csv.repair(text, separator, csv.Leniency { quotes: :allow_bare })
+  repaired = csv.repair(with_remarks_quoted(text, separator), separator, csv.Leniency {
+    quotes: :allow_bare,
+  })
+
   var reader = csv.reader(repaired, separator), rows = List<Row>(), problems = List<Problem>()
   while reader.next() {
     if reader.row.any(cell => holds_a_row(cell, separator)) {
@@ -105,6 +108,36 @@ fn split(text: Str) -> (List<Row>, List<Problem>) {
   }
 
   (rows, problems)
+}
+
+// Quotes each cell such as `"Bucky" quartz`, so that it's read as it's written. csv's :allow_stray
+// would also take a separator between the quotes, where a ditto mark may have run cells together.
+fn with_remarks_quoted(text: Str, separator: csv.Separator) -> Text {
+  if not text.has('"') { return text }
+
+  ends = ascii_set_where(c => c == separator or c is '\r' | '\n')
+  var quoted = "", rest = text.trim_prefix("\u{feff}"), is_in_quotes = false
+  loop {
+    (piece, after) = rest.cut_in(ends)
+    if not is_in_quotes and has_text_after_quotes(piece) {
+      quoted.add("\"{piece.replace("\"", "\"\"")}\"")
+    } else {
+      quoted.add(piece)
+      if (is_in_quotes or piece.starts_with("\"")) and piece.count("\"") % 2 == 1 {
+        is_in_quotes = not is_in_quotes
+      }
+    }
+
+    next = after else return quoted
+    quoted.add(rest[piece.size..=piece.size])
+    rest = next
+  }
+}
+
+// A doubled quote doesn't close a pair.
+fn has_text_after_quotes(cell: Str) -> Bool {
+  opened = (cell.strip_prefix("\"") else return false).replace("\"\"", "")
+  opened.find('"') is some(closed_at) and closed_at + 1 < opened.size
 }
 
 // The punctuation in remarks of several lines can outvote the real separator, so the headings have

@@ -141,3 +141,8 @@ test "a pair of quotes with a separator or a line break between them is still re
 
   expect problems("From,To,Note,Au,Vein\n{rows}") is [only] and only.contains("can't be read")
 }
+
+// Headings with two kinds of separator leave it to be guessed from the rows.
+expect spans("From\tNote, if any\tTo\n0\t\"Bucky\" quartz, white\t1").rows_of("") == [(0, 1000)]
+
+expect spans("\u{feff}\"Note,\"\"if\"\" any\",From,To\na,0,1").rows_of("") == [(0, 1000)]
