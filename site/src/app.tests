@@ -1,5 +1,5 @@
 import test_tabs { css, open_tab, role }
-import ./helpers { column, open_small_hole, open_tables }
+import ./helpers { column, exported, notes_to_check, open_small_hole, open_tables }
 
 with test_tabs
 
@@ -93,4 +93,22 @@ test "a grade that rests on an over-range result is marked wherever it's shown" 
   tab.click(role(:tab, "Strips"))
   expect tab.texts(css(".even .block")) == [">6.000", "2.000"]
   expect tab.texts(css(".inspector .grade b")) == [">6.000"]
+}
+
+test "a hole and a rock are shown and exported as they're first written" {
+  tab = open_tables(
+    "Hole,From,To,Rock\nKd7a,0,1,Mb\nKd7a,1,2,MB",
+    "Hole,From,To,Au\nKD7A,0,1,10\nKD7A,1,2,1",
+  )
+
+  expect exported(tab, ["HoleID", "From", "To", "Rock", "Au"]) == ["Kd7a|0.000|2.000|Mb|5.5"]
+  expect tab.texts(css(".hole-name")) == ["Kd7a"] and tab.texts(css(".roles span")) == ["Mb"]
+  expect column(tab, 4) == "Mb"
+  expect notes_to_check(tab) == [
+    "This hole's rock log has Mb and MB, which count as one rock.",
+    "This hole has no direction readings, so its intervals have no positions.",
+  ]
+
+  tab.click("Export CSV")
+  expect tab.downloads()[0].name == "Kd7a-intervals.csv"
 }
