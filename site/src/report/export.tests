@@ -4,6 +4,7 @@ import ../rules/overlay { Precedence }
 import ../rules/settings { Settings }
 import ../rules/survey { Vector }
 import ../tables/cells
+import ../tables/drilling { Kind }
 import ../tables/pasted { Pasted }
 
 fn exported(tables: Pasted, name: Str, settings: Settings = Settings {}) -> Text {
@@ -194,6 +195,61 @@ test "every cell of the file agrees with the model, whatever the other hole has"
       check_rock(line, expected[i])
       check_grades(line, expected[i])
       check_positions(line, expected[i], north)
+    }
+  }
+}
+
+// A row of one of two holes, whose name and rock may each be written in any of three ways.
+type Way = Int where 0 <= it <= 2
+data Written { is_second_hole: Bool, name: Way, is_lost: Bool, code: Way }
+
+fn in_case(text: Str, way: Way) -> Text {
+  [Text(text), text.upper_ascii(), text.lower_ascii()][way]
+}
+
+fn Written.hole(self) -> Text {
+  in_case(if @is_second_hole { "Kd7b" } else { "Kd7a" }, @name)
+}
+
+fn Written.rock(self) -> Text {
+  in_case(if @is_lost { "Cl" } else { "Mb" }, @code)
+}
+
+fn table_of(headings: Str, rows: [Written], cells: fn(Int, Written) -> Text) -> Text {
+  var text = "Hole,{headings}"
+  for i, row in rows { text.add("\n{row.hole()},{cells(i, row)}") }
+
+  text
+}
+
+test "case changes nothing but the names, which are exported as they're first written" (
+  rocks: List<Written>,
+  assays: List<Written>,
+  readings: List<Written>,
+  collars: List<Written>,
+) {
+  texts = Pasted {
+    rocks: table_of("From,To,Rock", rocks, (i, row) => "{i},{i + 1},{row.rock()}"),
+    assays: table_of("From,To,Au", assays, (i, _) => "{i},{i + 1},{i}"),
+    survey: table_of("Depth,Azimuth,Dip", readings, (i, _) => "{i},90,-{30 + i % 9}"),
+    collar: table_of("East,North,RL", collars, (i, _) => "{i},0,0"),
+  }
+
+  var capitals = Pasted {}
+  for kind in Kind.all { capitals.text_of(kind) = texts.text_of(kind).upper_ascii() }
+  logged = rocks + assays
+  named = if logged.is_empty() { readings + collars } else { logged }
+  firsts = named.group_by(row => row.is_second_hole).values().map(rows => rows[0].hole())
+  expect hole.read(texts).hole_names() == firsts
+  if logged.is_empty() { return }
+
+  basalt = rocks.first_where(row => not row.is_lost)?.rock() else ""
+  for name in firsts {
+    file = exported(texts, name)
+    expect file.upper_ascii() == exported(capitals, name.upper_ascii()).upper_ascii()
+    for line in lines_of(file) {
+      expect line.text("HoleID") == name
+      expect line.text("Rock") is "Lost core" | "Not logged" or line.text("Rock") == basalt
     }
   }
 }
