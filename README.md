@@ -19,8 +19,6 @@ The brief doesn't settle these, and each can change a grade. The worst come firs
 2. **Should a sample across lost core keep its metal?** 2 m at 10 g/t, of which 1 m was lost, counts
    as 10 gram-meters and not 20. The same goes for a clay that's logged as `CL`, until it's set to
    Protect, and that's only marked to check if a whole sample lies inside one of its rows.
-3. **Are your rock codes case-sensitive?** `Mb` and `MB` are one rock here, so an interval can cross
-   from one to the other, and `Cl` is lost core. Codes and holes' names are exported in capitals.
 7. **Where does an averaged retest stand?** It's at its last test's line, so under "Earlier row
    wins" it can lose to a row between its tests.
 8. **Should a limit that's typed for BDL be for one hole?** It's for every hole, and is kept when
@@ -143,6 +141,10 @@ safe are checked as it runs, and the proofs are about the calls that return.
   decimals as they're read, so one under 0.000005 is a plain `0`.
 - **A row that can't be read** is left out and listed, and exporting without it has to be confirmed.
   That goes for every hole, unless the row names one that some good row names too.
+- **Case** doesn't tell two holes or two rocks apart, so `Cl` is lost core too. Each is shown and
+  exported as it's first written, looking in the rock log, and then the assays, the direction
+  readings and the collar. A rock has that spelling in every hole, and rows that are left out don't
+  count. Where one hole's rock log writes a code in two ways, there's a note to check.
 - **A slip in a hole's name** changes no row, since the page can't know what was meant. There are
   three notes to check instead:
   - A hole that has no rows of assays says so.

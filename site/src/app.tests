@@ -112,3 +112,11 @@ test "a hole and a rock are shown and exported as they're first written" {
   tab.click("Export CSV")
   expect tab.downloads()[0].name == "Kd7a-intervals.csv"
 }
+
+test "the chosen hole stays chosen when the rock log brings another spelling of it" {
+  tab = open_tables("", "Hole,From,To,Au\nA,0,1,9\nKD7A,0,1,4")
+  tab.type("Hole", "KD7A")
+  tab.type("Rock log", "Hole,From,To,Rock\nA,0,1,QV\nKd7a,0,1,BAS")
+
+  expect exported(tab, ["HoleID", "Rock", "Au"]) == ["Kd7a|BAS|4"]
+}

@@ -5,6 +5,7 @@ import ./report/doubts
 import ./report/hole
 import ./report/notes { Note }
 import ./rules/lab { Limit }
+import ./rules/names
 import ./rules/pipeline { Recut }
 import ./rules/rock { Role }
 import ./rules/settings { Settings }
@@ -33,7 +34,9 @@ pub live tables = hole.read(@texts)
 pub live hole_names = @tables.hole_names()
 
 pub live drilled = @tables.hole(
-  if @hole_names.has(@chosen_hole) { @chosen_hole } else { @hole_names.first() else "" }
+  @hole_names.first_where(name => names.key(name) == names.key(@chosen_hole))
+    else @hole_names.first()
+    else ""
 )
 
 pub live recut = pipeline.run(@drilled.units, @drilled.elements, @choices)
@@ -77,7 +80,7 @@ pub fn choose_element(name: Str) { @chosen_element = name }
 
 pub fn choose(chosen: Settings) { change_choices(it => it = copy chosen) }
 
-pub fn choose_role(code: Str, role: Role) { change_choices(it => it.roles[code] = role) }
+pub fn choose_role(code: Str, role: Role) { change_choices(it => it.roles[names.key(code)] = role) }
 
 // With no limit, each hole's own lowest is used again.
 pub fn choose_limit(name: Str, limit: Limit?) {

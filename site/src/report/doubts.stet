@@ -1,5 +1,6 @@
 // Looks for rows that can be read, but that may not mean what they say.
-import ../rules/pipeline { Element, Profile, Recut }
+import ../rules/names
+import ../rules/pipeline { Element, Profile, Recut, Unit }
 import ../rules/settings { Settings }
 import ../rules/survey { Course }
 import ../rules/samples { Assay }
@@ -18,7 +19,7 @@ const usual_spacing = 30_000
 
 fn doubt(source: Kind, text: Str) -> Note { Note { level: :check, source, text } }
 
-// Tables that may belong to another hole.
+// Tables that may belong to another hole, and names that may not be what was meant.
 pub fn about_tables(texts: Pasted, tables: Tables, name: Str) -> List<Note> {
   var found = List<Note>()
 
@@ -45,7 +46,10 @@ pub fn about_tables(texts: Pasted, tables: Tables, name: Str) -> List<Note> {
     found.push(doubt(:assays, "This hole has no rows of assays."))
   }
 
-  found + unlogged_holes(tables) + holes_run_together(tables)
+  found
+    + unlogged_holes(tables)
+    + holes_run_together(tables)
+    + respelled_rocks(tables.rocks.rows_of(name))
 }
 
 const most_names = 5
@@ -54,15 +58,15 @@ const most_names = 5
 fn unlogged_holes(tables: Tables) -> List<Note> {
   rows = tables.unlogged_assays()
   first = rows.first() else return []
-  names = Set.of(rows.map(row => row.hole)).keys()
-  subject = if names.size == 1 {
+  holes = names.first_spellings(rows.map(row => row.hole)).values()
+  subject = if holes.size == 1 {
     "1 hole of the assays isn't"
   } else {
-    "{names.size} holes of the assays aren't"
+    "{holes.size} holes of the assays aren't"
   }
 
-  listed = names.first_items(most_names).join(", ")
-  more = if names.size > most_names { " and {names.size - most_names} more" } else { "" }
+  listed = holes.first_items(most_names).join(", ")
+  more = if holes.size > most_names { " and {holes.size - most_names} more" } else { "" }
   text = "{subject} in the rock log: {listed}{more}. Is a name mistyped?"
   [Note { ..doubt(:assays, text), line: first.value.line }]
 }
@@ -76,6 +80,16 @@ fn holes_run_together(tables: Tables) -> List<Note> {
   second = at_top.get(1) else return []
   text = "{at_top.size} rows begin at {figures.short_meters(top)} m, so this table may hold several holes. A column headed HoleID would tell them apart."
   [Note { ..doubt(:rocks, text), line: second.line }]
+}
+
+// Some mines have an Mb and an MB that are different rocks.
+fn respelled_rocks(written: [Unit]) -> List<Note> {
+  written.group_by(unit => names.key(unit.code)).values().filter_map(units => {
+    other = try units.first_where(unit => unit.code != units[0].code)
+    spellings = Set.of(units.map(unit => unit.code)).keys().join(" and ")
+    text = "This hole's rock log has {spellings}, which count as one rock."
+    Note { ..doubt(:rocks, text), line: other.line, span: other.span }
+  })
 }
 
 // CL is core loss at one mine and clay at another. A whole sample can't come from lost core.

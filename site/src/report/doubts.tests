@@ -194,3 +194,15 @@ test "only the first five holes that the rock log lacks are named" {
     "7 holes of the assays aren't in the rock log: DD8, DD2, DD3, DD4, DD5 and 2 more. Is a name mistyped?",
   ]
 }
+
+test "case makes no hole a stranger, and only one hole's own spellings of a rock are pointed out" {
+  texts = Pasted {
+    rocks: "Hole,From,To,Rock\na,0,1,Mb\nb,0,1,MB\nA,1,2,Mb\nA,2,3,mb\nA,3,4,MB",
+    assays: "Hole,From,To,Au\nA,0,1,1\nB,0,1,1\nc,0,1,1\nC,1,2,1",
+  }
+
+  stranger = "1 hole of the assays isn't in the rock log: c. Is a name mistyped?"
+  expect about_tables(texts, hole.read(texts), "b").map(note => note.text) == [stranger]
+  expect about_tables(texts, hole.read(texts), "a").map(note => "{note.line else 0}: {note.text}")
+    == ["4: {stranger}", "5: This hole's rock log has Mb and mb and MB, which count as one rock."]
+}

@@ -1,10 +1,12 @@
 // Picks one hole's rows out of the tables, which may hold a whole drilling program.
+import ../rules/names
 import ../rules/pipeline { Element, Unit }
 import ../rules/survey { Reading, Vector }
 import ../tables/drilling { AssayRow, Assays }
 import ../tables/pasted { Pasted }
 import ../tables/sheet { Entry, Table }
 
+// Holes and rocks are as each row writes them.
 pub data Tables {
   rocks: Table<Unit>,
   assays: Assays,
@@ -12,7 +14,8 @@ pub data Tables {
   collars: Table<Vector>,
 }
 
-// `name` is empty if no table names its holes.
+// `name` is empty if no table names its holes. Each rock has one spelling, so that the pipeline can
+// compare them.
 pub data Hole {
   name: Text,
   units: List<Unit>,
@@ -33,22 +36,29 @@ pub fn read(pasted: Pasted) -> Tables {
 // The holes that have something to recut, or else those that were surveyed.
 pub fn Tables.hole_names(self) -> List<Text> {
   logged = @rocks.holes() + @assays.rows.holes()
-  names = if logged.is_empty() { @survey.holes() + @collars.holes() } else { logged }
-  Set.of(names).keys()
+  named = if logged.is_empty() { @survey.holes() + @collars.holes() } else { logged }
+  names.first_spellings(named).values()
 }
 
-// The other holes that any table has a good row for.
+// Each rock as the log first writes it, in any hole, by its key.
+pub fn Tables.rock_codes(self) -> Map<Text, Text> {
+  names.first_spellings(@rocks.entries.map(entry => entry.value.code))
+}
+
+// The keys of the other holes that any table has a good row for.
 pub fn Tables.holes_besides(self, name: Str) -> Set<Text> {
   named = @rocks.holes() + @assays.rows.holes() + @survey.holes() + @collars.holes()
-  Set.of(named.filter(other => other != name))
+  Set.of(names.first_spellings(named).keys().filter(key => key != names.key(name)))
 }
 
 // The assays of holes that the rock log doesn't name, if it names any. A row of the log that was
 // left out still names its hole, since these good rows name it too.
 pub fn Tables.unlogged_assays(self) -> List<Entry<AssayRow>> {
   if @rocks.holes().is_empty() { return [] }
-  logged = Set.of(@rocks.holes() + @rocks.problems.map(problem => problem.hole))
-  @assays.rows.entries.filter(row => not row.hole.is_empty() and not logged.has(row.hole))
+  logged = names.first_spellings(@rocks.holes() + @rocks.problems.map(problem => problem.hole))
+  @assays.rows.entries.filter(
+    row => not row.hole.is_empty() and not logged.has(names.key(row.hole))
+  )
 }
 
 // Whether a table has rows that would be taken for any hole's.
@@ -62,9 +72,13 @@ pub fn Tables.names_no_hole(self, kind: drilling.Kind) -> Bool {
 }
 
 pub fn Tables.hole(self, name: Str) -> Hole {
+  codes = @rock_codes()
   Hole {
     name,
-    units: @rocks.rows_of(name),
+    units: @rocks.rows_of(name).map(unit => Unit {
+      ..unit,
+      code: codes.get(names.key(unit.code)) else panic("it's in the log"),
+    }),
     elements: @assays.elements_of(name),
     readings: @survey.rows_of(name),
     collar: @collars.rows_of(name).last(),

@@ -1,5 +1,6 @@
 // Says what the stages did to the rows, so that nothing is changed without a word.
 import ../rules/core { Sample }
+import ../rules/names
 import ../rules/pipeline { Profile, Recut, Unit }
 import ../rules/samples { Retests }
 import ../rules/span { Span }
@@ -29,7 +30,7 @@ pub fn left_out(tables: Tables, name: Str) -> List<Note> {
 
 fn about(source: Kind, problems: [Problem], other_holes: Set<Text>) -> List<Note> {
   problems
-    .filter(problem => not other_holes.has(problem.hole))
+    .filter(problem => not other_holes.has(names.key(problem.hole)))
     .map(problem => Note { level: :left_out, source, line: problem.line, text: problem.text })
 }
 

@@ -43,3 +43,12 @@ test "a bad row isn't held against other holes, if any table has a good row of i
   expect left_out(tables, "A").is_empty()
   expect left_out(tables, "B").map(note => (note.source, note.line)) == [(Kind.rocks, some(3))]
 }
+
+test "a bad row is its own hole's, however it writes the name" {
+  tables = hole.read(Pasted {
+    rocks: "Hole,From,To,Rock\nKd7a,0,1,QV\nKD7A,1,2,QV\nkd7a,2,x,QV\nB,0,1,QV",
+  })
+
+  expect left_out(tables, "Kd7a").map(note => note.line) == [some(4)]
+  expect left_out(tables, "B").is_empty()
+}

@@ -1,5 +1,6 @@
 // Turns a rock log into zones. Each zone is recut by itself, so its ends are the protected
 // boundaries.
+import ./names
 import ./span { Span }
 import ./strip { Band, Strip }
 
@@ -25,7 +26,7 @@ const lost_codes: List<Text> = [
 
 // A code's role until the geologist chooses one.
 pub fn usual_role(code: Str) -> Role {
-  if lost_codes.has(code.replace("_", " ")) { :lost } else { :protected }
+  if lost_codes.has(names.key(code).replace("_", " ")) { :lost } else { :protected }
 }
 
 pub fn is_lost(rock: Rock?) -> Bool { rock?.role == :lost }

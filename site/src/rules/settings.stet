@@ -2,6 +2,7 @@
 import json { Json }
 import ./cut { Leftover }
 import ./lab { Conventions, Limit }
+import ./names
 import ./overlay { Precedence }
 import ./rock { Role }
 import ./samples { Retests }
@@ -12,7 +13,7 @@ pub type Length = Int where 100 <= it <= 1_000_000
 
 pub data Settings {
   rock_overlaps: Precedence = :shorter,
-  roles: Map<Text, Role> = Map(),  // By rock code, for those that have been chosen.
+  roles: Map<Text, Role> = Map(),  // By a code's key, for those that have been chosen.
   conventions: Conventions = Conventions {},
   limits: Map<Text, Limit> = Map(),  // By element, for a result such as BDL.
   retests: Retests = :latest,
@@ -30,9 +31,10 @@ pub const starting = Settings { sample_overlaps: :shorter }
 
 // A rock is never blended until the geologist says so.
 pub fn Settings.role(self, code: Str) -> Role {
-  claim if @roles.has(code) { result == @roles.get(code) } else { result != :blended }
+  spec chosen = @roles.get(names.key(code))
+  claim if chosen is some(role) { result == role } else { result != :blended }
 
-  @roles.get(code) else rock.usual_role(code)
+  @roles.get(names.key(code)) else rock.usual_role(code)
 }
 
 // As the stages start, a resplit counts in place of the sample that it came from, wherever their

@@ -24,7 +24,7 @@ pub fn read_rocks(text: Str) -> Table<Unit> {
   log = sheet.open(text, [:from, :to, :rock])
   log.read(row => {
     span = log.span(row)
-    code = log.cell(row, :rock).upper_ascii()
+    code = log.cell(row, :rock)
     if code.is_empty() { fail Unreadable { reason: "Rock is blank" } }
     Unit { line: row.line, span, code }
   })

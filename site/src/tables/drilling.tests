@@ -1,7 +1,7 @@
-test "rock codes ignore case, and a row needs one" {
+test "a rock code is read as it's written, and a row needs one" {
   log = read_rocks("From,To,Lith\n0,1,qv\n1,2,")
 
-  expect log.rows_of("") == [Unit { line: 2, span: Span { from: 0, to: 1000 }, code: "QV" }]
+  expect log.rows_of("") == [Unit { line: 2, span: Span { from: 0, to: 1000 }, code: "qv" }]
   expect log.problems == [Problem { line: 3, text: "Rock is blank, so the row is left out." }]
 }
 

@@ -1,6 +1,7 @@
 // Splits a pasted table into rows and cells, and keeps track of what couldn't be read.
 import csv
 import unicode
+import ../rules/names
 import ../rules/span { Depth, Span }
 import ./cells
 import ./headings { Field }
@@ -161,7 +162,7 @@ fn holds_a_row(cell: Str, separator: csv.Separator) -> Bool {
 }
 
 fn Sheet.add(edit self, row: Row) {
-  hole = @cell(row, :hole).upper_ascii()
+  hole = @cell(row, :hole)
   if row.cells.find_last_where(cell => not cell.is_empty()) is some(last)
       and last >= @headings.size {
     @problems.push(left_out(row.line, hole, "It has more cells than there are headings"))
@@ -236,10 +237,13 @@ fn bad_cell(field: Field, cell: Str, wanted: Str) -> Unreadable {
 
 // The rows of one hole. A table that names no holes is all about that one.
 pub fn Table.rows_of<T: Copy>(self, hole: Str) -> List<T> {
-  @entries.filter(entry => entry.hole.is_empty() or entry.hole == hole).map(entry => entry.value)
+  key = names.key(hole)
+  @entries
+    .filter(entry => entry.hole.is_empty() or names.key(entry.hole) == key)
+    .map(entry => entry.value)
 }
 
-// The hole that each row names.
+// The hole that each row names, as it's written there.
 pub fn Table.holes<T: Copy>(self) -> List<Text> {
   @entries.filter(entry => not entry.hole.is_empty()).map(entry => entry.hole)
 }

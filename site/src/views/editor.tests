@@ -66,7 +66,7 @@ test "the Tab key types a tab, so a table can be written by hand" {
   tab.focus("Rock log")
   for key in ["ctrl+end", "tab", "2", "tab", "q"] { tab.press(key) }
 
-  expect column(tab, 2) == "2.000" and column(tab, 4) == "Q"
+  expect column(tab, 2) == "2.000" and column(tab, 4) == "q"
 }
 
 test "a note's link goes to its line in a file from Excel, whose lines end in CR LF" {

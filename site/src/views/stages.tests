@@ -197,3 +197,14 @@ test "a browser that kept Later row wins, when the stages started there, still h
 
   expect column(tab, 5) == "4.500 | 0.450"
 }
+
+test "a role is for its rock in any case, as is one that a browser kept in capitals" {
+  tab = open_tables("From,To,Rock\n0,1,Mb\n1,2,sh\n2,3,Cl", "")
+  tab.store(:local, "drill-logs.settings", helpers.kept_choices)
+  tab.reload()
+  expect tab.value("Role of Mb") == "blended" and tab.value("Role of Cl") == "lost"
+
+  tab.type("Role of sh", "Blend")
+  retype(tab, "Rock log", "From,To,Rock\n0,1,mb\n1,2,SH")
+  expect column(tab, 4) == "mb + SH"
+}
