@@ -57,6 +57,15 @@ test "every panel fits a phone" {
   }
 }
 
+test "the example's RL shows whole in a window 1440 px wide" {
+  tab = open_tab("/")
+  tab.resize(1440, 900)
+  expect column(tab, 9).starts_with("371.65 | 369.68")
+
+  (frame, heading) = (tab.bounding_box(css(".intervals")), tab.bounding_box(css("th", text: "RL")))
+  expect heading.x + heading.width <= frame.x + frame.width
+}
+
 test "no run of clicks and keys breaks the page" {
   set_time_limit(120s)
   open_tab("/").run_random_steps(80)
