@@ -66,6 +66,26 @@ test "the example's RL shows whole in a window 1440 px wide" {
   expect heading.x + heading.width <= frame.x + frame.width
 }
 
+test "neither of the example's tables cuts off a cell or scrolls sideways at that width" {
+  set_time_limit(120s)
+  tab = open_tab("/")
+  tab.resize(1440, 900)
+
+  // The last heading's button reaches into the table's margin, so that cell is left out.
+  parts = css(".intervals, .notes, td, th:not(:last-child), th button, th button *")
+  tab.click("Notes 1 to check")
+  expect not tab.overflows_horizontally(parts)
+
+  // Sorting adds an arrow to a heading, and brings other rows into view.
+  tab.click(role(:tab, "Intervals"))
+  for heading in tab.texts(css("th")) {
+    for _ in 0..2 {
+      expect not tab.overflows_horizontally(parts)
+      tab.click(css("th button", text: heading))
+    }
+  }
+}
+
 test "no run of clicks and keys breaks the page" {
   set_time_limit(120s)
   open_tab("/").run_random_steps(80)
