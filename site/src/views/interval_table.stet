@@ -49,16 +49,18 @@ fn lines_of(recut: Recut, profile: Profile?, course: Course?) -> List<Line> {
 
 pub view IntervalTable(recut: Recut) {
   live lines = lines_of(recut, work.profile, work.course)
+
+  // The short figures are narrow, so that all nine columns fit a window 1440 px wide.
   live columns = [
-    data_table.column("from", "From", searchable: false),
-    data_table.column("to", "To", searchable: false),
-    data_table.column("length", "Length", searchable: false),
+    data_table.column("from", "From", width: 96, searchable: false),
+    data_table.column("to", "To", width: 96, searchable: false),
+    data_table.column("length", "Length", width: 96, searchable: false),
     data_table.column("rock", "Rock", filter: true),
     data_table.column("grade", work.element?.name else "Grade", searchable: false),
-    data_table.column("share", "Sampled", searchable: false),
+    data_table.column("share", "Sampled", width: 104, searchable: false),
     data_table.column("east", "East", searchable: false),
     data_table.column("north", "North", searchable: false),
-    data_table.column("level", "RL", searchable: false),
+    data_table.column("level", "RL", width: 96, searchable: false),
   ]
   live table = data_table.table(@lines, line => "{line.from}", @columns, is_paged: false)
 
