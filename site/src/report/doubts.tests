@@ -1,4 +1,5 @@
 import ../rules/core
+import ../rules/lab { Conventions }
 import ../rules/samples { Retests }
 import ../rules/survey { Vector }
 
@@ -24,20 +25,26 @@ expect about_gold(["0.2", each("-5", "<9")]) == [
 
 expect about_gold([">10"]) == ["Au at 0–1 m is over range. It counts as 10, which is too low."]
 
-fn about_one_sample(results: [Text], retests: Retests) -> List<Text> {
+fn about_one_sample(results: [Text], settings: Settings) -> List<Text> {
   rows = results.map(result => "0,1,{result}").join("\n")
   elements = hole.read(Pasted { assays: "From,To,Au\n{rows}" }).hole("").elements
-  recut = pipeline.run([], elements, Settings { retests }) else panic("it has rows")
+  recut = pipeline.run([], elements, settings) else panic("it has rows")
   about_retests(recut.profiles[0]).map(note => note.text)
 }
 
-expect about_one_sample(["0.8", ">100"], :first) == [
+expect about_one_sample(["0.8", ">100"], Settings { retests: :first }) == [
   "Au at 0–1 m has a lower result beside one that's over range: 0.8, then >100. It counts as 0.8.",
 ]
 
 test "a test that was passed over is still noted, if the sample ends up under its limit" {
-  expect about_one_sample([">10", "25", "5"], :latest).size == 1
-  expect about_one_sample([">10", "25", "5"], :first).is_empty()
+  expect about_one_sample([">10", "25", "5"], Settings { retests: :latest }).size == 1
+  expect about_one_sample([">10", "25", "5"], Settings { retests: :first }).is_empty()
+}
+
+test "a trace is lower than an over-range test, even where both count as the same limit" {
+  settings = Settings { conventions: Conventions { substitute: :limit } }
+
+  expect about_one_sample([">10", "<10"], settings).size == 1
 }
 
 // There are few grades, so that tests often tie.
@@ -63,7 +70,7 @@ test "an over-range test never gives way to a lower one without a note to check"
   limit =
     tests.filter_map(it => if it is :above(floor) { some(Int(floor)) } else { none }).max() else 0
   is_reached = tests.any(it => it is :number(grade) and grade >= limit)
-  has_lower = tests.any(it => it is :number(grade) | :below(grade) and grade < limit)
+  has_lower = tests.any(it => it is :number(grade) | :below(grade) and grade <= limit)
   has_given_way = profile.settled[0].grade < limit * core.grade_scale
   expect is_noted == (has_given_way or (has_lower and not is_reached))
 }

@@ -170,18 +170,18 @@ fn standing_floor(tests: [Sample]) -> Grade? {
 }
 
 // Whether an over-range test stands beside a lower result, or the sample counts as less than the
-// limit of one that was passed over.
+// limit of one that was passed over. <10 is lower than >10, even where both count as 10.
 pub fn is_disputed(tests: [Sample], counted: Sample) -> Bool {
   claim result == any tested in tests {
     tested.basis == :over_range
       and (counted.grade < tested.grade
         or (not is_passed_over(tested, tests)
-          and tests.any(other => other.basis != :over_range and other.grade < tested.grade)))
+          and tests.any(other => other.basis != :over_range and other.grade <= tested.grade)))
   }
 
   tests.any(sample => sample.basis == :over_range and counted.grade < sample.grade)
     or (standing_floor(tests) is some(floor)
-      and tests.any(sample => sample.basis != :over_range and sample.grade < floor))
+      and tests.any(sample => sample.basis != :over_range and sample.grade <= floor))
 }
 
 fn average(tests: [Sample]) -> Sample {
