@@ -12,18 +12,6 @@ It's written in Stet, whose pages are experimental. It has only been tried in Ch
     stet test --scripts # runs the tests, some of them in Chromium
     stet release        # writes the site to site/dist
 
-## Questions for the owner
-
-The brief doesn't settle these, and each can change a grade. The worst come first.
-
-2. **Should a sample across lost core keep its metal?** 2 m at 10 g/t, of which 1 m was lost, counts
-   as 10 gram-meters and not 20. The same goes for a clay that's logged as `CL`, until it's set to
-   Protect, and that's only marked to check if a whole sample lies inside one of its rows.
-7. **Where does an averaged retest stand?** It's at its last test's line, so under "Earlier row
-   wins" it can lose to a row between its tests.
-8. **Should a limit that's typed for BDL be for one hole?** It's for every hole, and is kept when
-   other tables are pasted.
-
 ## Using it
 
 The page opens on a made-up gold hole. Press **Paste your own**, and paste each table from a
@@ -57,8 +45,10 @@ those are written as text.
 - **Lengths add up.** The intervals lie end to end over the logged length, in whole millimeters,
   with no gap or overlap. They begin at the shallowest row's top, and end at the deepest's base.
 - **Grades are the lab's.** What a cell counts as, which limit BDL takes, and which retest or
-  overlapping row counts all follow the choices, as the next section describes. A sample's grade
-  is never outside the range of what its own rows count as.
+  overlapping row counts all follow the choices, as the next section describes. So do the passing
+  over of an over-range test, and the mark on a sample that one goes into. A sample's grade is never
+  outside the range of what its own rows count as.
+- **Resplits count.** As the stages start, a sample wins over any longer one that contains it.
 - **Unsampled core never counts as zero.** Core has a grade only where a row has a result under
   those choices, and never where it was lost. An interval's grade is the length-weighted mean of
   that core alone, and an interval with none has no grade.
@@ -78,20 +68,28 @@ those are written as text.
 - **Lost core is the rock log's.** Each interval has the same length of it for every element, and
   that's the length that is worked out for Lost_m.
 
-Three things are proved beyond the pipeline. A grade is written as a blank just when it has no
-sampled core, and a share as 0 or 100 only if it's exactly that. Putting those in the right row and
-column is only tested. And every export and copy first passes the check for rows that were left out,
-though that rests on Stet's experimental model of pages, and the check itself is only tested.
+These are proved beyond the pipeline:
+
+- **An over-range test never gives way to a lower test without a note.** If a sample counts as less
+  than an over-range test of it, its element has a note to check at those depths. The note's words,
+  and that the page lists it, are only tested.
+- **-9 never becomes a grade or a limit.** A cell whose number is -9, or from -99 down, is not
+  sampled. Which text is that number is only tested, and so are codes such as `NS`.
+- A grade is written as a blank just when it has no sampled core, and a share as 0 or 100 only if
+  it's exactly that. Putting those in the right row and column is only tested.
+- Every export and copy first passes the check for rows that were left out, though that rests on
+  Stet's experimental model of pages, and the check itself is only tested.
 
 The rest is only tested:
 
 - Reading the pasted text, picking out one hole's rows, and writing the rest of the export. Drawn
   tables of two holes and two elements are exported under drawn choices, and every cell is compared
   with a slow model that decides each millimeter by itself (rules/model.tests). Others have stray
-  quotes, slipped cells or several rows of headings, to see that no row vanishes without a word.
+  quotes, slipped cells or several rows of headings, to see that no row vanishes without a word,
+  or names that differ in case or between the tables.
 - Which codes start out as lost core, that an average stands at its last test's line, and which
   intervals are marked as over range.
-- That the pipeline is given the choices that were made on the page.
+- That the pipeline is given the choices that were made on the page, or those that it starts with.
 - Positions, which are compared with the textbook's formula at each reading, and with straight lines
   and arcs that were worked out by hand.
 - The notes, the drawings, the controls and the figures on the page. Page tests read them back for a
@@ -103,7 +101,7 @@ The rest is only tested:
 It isn't proved that the page never panics. Indexes, sums and ranges that the compiler can't prove
 safe are checked as it runs, and the proofs are about the calls that return.
 
-## What the brief left open
+## How the rows are used
 
 - **The logged length** runs from the shallowest depth in either table to the deepest, so samples
   beyond the rock log keep their metal. Depths with no rock are "Not logged", and act as a blended
@@ -111,9 +109,9 @@ safe are checked as it runs, and the proofs are about the calls that return.
 - **Every rock is protected** until it's set to Blend. A boundary is protected if the rock on either
   side of it is.
 - **Lost core** is a rock code set to Lost, as CL, NR, LOSS, VOID and the like are at first. It has
-  no grade even if a sample runs across it, so that sample counts for a shorter length. Inside one
-  rock it only lowers the sampled share. At a protected boundary or an end of the hole, it gets
-  intervals of its own.
+  no grade even if a sample runs across it, so that sample counts only for the core that was
+  recovered. Inside one rock it only lowers the sampled share. At a protected boundary or an end of
+  the hole, it gets intervals of its own.
 - **A retest** is a row with exactly the same depths as another, and the latest is the one furthest
   down the table. Other shared depths are overlaps. Each element is settled by itself, so a blank in
   a retest erases nothing. Columns such as `Au1` and `Au2` are separate elements.
@@ -132,8 +130,9 @@ safe are checked as it runs, and the proofs are about the calls that return.
 - **Over range,** such as `>10`, is passed over only if another test of that sample is a plain
   number at or above its limit, or is over a higher limit. Otherwise it's a test like any other,
   worth its limit, and a grade that it goes into is marked as over range, even by an average. If it
-  stands beside a lower result, there's a note to check, whichever of them counts. So there is if it
-  was passed over and the sample still counts as less, as the latest of `>10`, `25` and `5` does.
+  stands beside a lower result, there's a note to check, whichever of them counts. One that was
+  passed over gets that note too if the sample then counts as less than its limit, as the latest of
+  `>10`, `25` and `5` does.
 - **Positions** are by minimum curvature, and the hole is straight above its first reading and below
   its last. Azimuths are taken to be on the collar's grid.
 - **Numbers** have a decimal point, and may have commas between thousands. Depths are meters up to
@@ -153,8 +152,8 @@ safe are checked as it runs, and the proofs are about the calls that return.
   - If the rock log names no holes, and two or more of its rows begin at its shallowest depth, it
     may hold several. That's only a guess: one hole's top may be logged twice, and holes that begin
     at different depths aren't noticed.
-- **A cell such as `"Bucky" quartz`,** which begins with a pair of quotes and has more after them, is
-  read as it's written. If there's a separator or a line break between the two quotes, cells may
+- **A cell such as `"Bucky" quartz`,** which begins with a pair of quotes and has more after them,
+  is read as it's written. If there's a separator or a line break between the two quotes, cells may
   have run together, so the table is refused.
 - **Ditto marks** read as quotes. The rows from one to the next are left out and listed, and one
   with no partner makes its table unreadable. A cell of several lines that lists numbers, with no
