@@ -29,9 +29,35 @@ undone for ten seconds.
 | Collar | East, North, RL. Without it, positions are offsets from the top of the hole |
 
 Common spellings such as `Depth_From` and `Lith` work, and each table says which columns it's
-reading. With a `HoleID` column, the tables can hold many holes, which are exported one at a time.
-Batches can be pasted one under another if their headings are the same. Rows under other headings
-are left out.
+reading. With a `HoleID` column, the tables can hold many holes. Batches can be pasted one under
+another if their headings are the same. Rows under other headings are left out.
+
+## A whole drilling program
+
+- **The Holes tab** shows when the Hole list has two or more holes. Each has a row, with a tick box,
+  its name, its logged length and number of intervals, and its sampled share, grade × metres and mean
+  for the element that's showing. The row counts its Left out and Check notes, and says "On the
+  grid", "No collar" or "No readings", which is also what it says if both are missing. The name opens
+  the hole's strips, and a count opens its Notes. The columns sort.
+- **The totals** are for the ticked holes, and their mean is weighted by sampled length.
+- **The stages** offer every rock and choice that any ticked hole would, while that tab is open.
+- **Holes start ticked,** and one box ticks or unticks them all. Ticks are kept between visits, by
+  name in any case, and Reset the stages leaves them. The chosen hole is kept too.
+- **Export ticked holes** saves `program-intervals.csv`, and **Copy ticked holes** copies the same
+  with tabs. There's one row of headings, and then the holes in the Hole list's order, however the
+  tab is sorted. Each has just the rows of its own export, apart from the next rule. With no hole
+  ticked, or nothing to recut, both are disabled. Export CSV and Copy take no notice of ticks.
+- **Offsets and grid positions never share a file.** If any ticked hole has a collar, the headings
+  are the grid's, and a hole without one has blank positions. If none has, they're all offsets.
+- **It asks once before it goes on,** and says why, if either of these is so:
+  - Something was left out that shows in a ticked hole's Notes. Each such thing counts once, however
+    many holes show it.
+  - Some ticked holes would have positions and others wouldn't. It counts those without, and names
+    the first five.
+- **A table that has rows but names no holes** is taken for whichever hole is showing. Across a
+  program, that would count the same samples in every hole, or start them all from one collar. So
+  while any table is like that, the tab has no totals, its two buttons are disabled, and a message
+  says which table needs a HoleID column.
 
 ## The rules
 
@@ -140,6 +166,9 @@ safe are checked as it runs, and the proofs are about the calls that return.
   decimals as they're read, so one under 0.000005 is a plain `0`.
 - **A row that can't be read** is left out and listed, and exporting without it has to be confirmed.
   That goes for every hole, unless the row names one that some good row names too.
+- **A planned hole's collar** has a name, with East, North and RL all blank. It gives no collar,
+  erases none, and isn't left out, and the Collar table says how many there are. It doesn't put its
+  hole in the Hole list, or count as a good row that names it. A partly blank row is left out.
 - **Case** doesn't tell two holes or two rocks apart, so `Cl` is lost core too. Each is shown and
   exported as it's first written, looking in the rock log, and then the assays, the direction
   readings and the collar. A rock has that spelling in every hole, and rows that are left out don't
