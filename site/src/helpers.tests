@@ -1,6 +1,7 @@
 // A small hole for page tests, whose answers are easy to work out by hand.
 import csv
 import test_tabs { BrowserTab, css, open_tab, role }
+import ./tables/pasted { Pasted }
 
 // The vein overlaps the basalt, which has half a meter of lost core.
 pub const rocks = "From,To,Rock\n0,7,BAS\n4,5,QV\n2.5,3,CL\n7,8,DOL"
@@ -19,6 +20,14 @@ pub const assays = """
 pub const survey = "Depth,Azimuth,Dip\n0,90,-30"
 pub const collar = "East,North,RL\n100,200,300"
 
+// Three holes, in an order that isn't their names'. A1's BDL has another limit than B2's trace.
+pub const three_holes = Pasted {
+  rocks: "HoleID,From,To,Rock\nB2,0,4,BAS\nA1,0,2,QV\nC3,0,2,BAS",
+  assays: "HoleID,From,To,Au\nA1,0,1,10\nA1,1,1.5,BDL\nA1,1.5,2,<0.2\nb2,0,2,2\nb2,2,3,<0.02",
+  survey: "HoleID,Depth,Azimuth,Dip\nA1,0,90,0\nB2,0,0,-90\nC3,0,0,-90",
+  collar: "HoleID,East,North,RL\nA1,1100,2000,300\nB2,1000,2000,300\nC3,1200,2000,300",
+}
+
 // What the first release saved, once MB had been set to Blend.
 pub const kept_choices = `{"rock_overlaps":"shorter","roles":{"MB":"blended"},"conventions":{"substitute":"half","is_negative_below_detection":true,"is_zero_a_result":true},"limits":{},"retests":"latest","sample_overlaps":"later","length":2000,"leftover":"spread","is_down_negative":true}`
 
@@ -34,6 +43,10 @@ pub fn open_tables(rock_log: Str, results: Str, readings: Str = "", start: Str =
 }
 
 pub fn open_small_hole() -> BrowserTab { open_tables(rocks, assays, survey, collar) }
+
+pub fn open_program(texts: Pasted = three_holes) -> BrowserTab {
+  open_tables(texts.rocks, texts.assays, texts.survey, texts.collar)
+}
 
 // A column of the table of intervals, counting from 1.
 pub fn column(tab: BrowserTab, number: Int) -> Text {

@@ -38,7 +38,7 @@ pub fn about_tables(texts: Pasted, tables: Tables, name: Str) -> List<Note> {
     }
   }
 
-  if tables.collars.rows_of(name).size > 1 {
+  if tables.collars.rows.rows_of(name).size > 1 {
     found.push(doubt(:collar, "This hole has several collars, and the last is used."))
   }
 

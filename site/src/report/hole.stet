@@ -2,7 +2,7 @@
 import ../rules/names
 import ../rules/pipeline { Element, Unit }
 import ../rules/survey { Reading, Vector }
-import ../tables/drilling { AssayRow, Assays }
+import ../tables/drilling { AssayRow, Assays, Collars }
 import ../tables/pasted { Pasted }
 import ../tables/sheet { Entry, Table }
 
@@ -11,7 +11,7 @@ pub data Tables {
   rocks: Table<Unit>,
   assays: Assays,
   survey: Table<Reading>,
-  collars: Table<Vector>,
+  collars: Collars,
 }
 
 // `name` is empty if no table names its holes. Each rock has one spelling, so that the pipeline can
@@ -36,7 +36,7 @@ pub fn read(pasted: Pasted) -> Tables {
 // The holes that have something to recut, or else those that were surveyed.
 pub fn Tables.hole_names(self) -> List<Text> {
   logged = @rocks.holes() + @assays.rows.holes()
-  named = if logged.is_empty() { @survey.holes() + @collars.holes() } else { logged }
+  named = if logged.is_empty() { @survey.holes() + @collars.rows.holes() } else { logged }
   names.first_spellings(named).values()
 }
 
@@ -47,7 +47,7 @@ pub fn Tables.rock_codes(self) -> Map<Text, Text> {
 
 // The keys of the other holes that any table has a good row for.
 pub fn Tables.holes_besides(self, name: Str) -> Set<Text> {
-  named = @rocks.holes() + @assays.rows.holes() + @survey.holes() + @collars.holes()
+  named = @rocks.holes() + @assays.rows.holes() + @survey.holes() + @collars.rows.holes()
   Set.of(names.first_spellings(named).keys().filter(key => key != names.key(name)))
 }
 
@@ -67,7 +67,7 @@ pub fn Tables.names_no_hole(self, kind: drilling.Kind) -> Bool {
     :rocks => @rocks.names_no_hole()
     :assays => @assays.rows.names_no_hole()
     :survey => @survey.names_no_hole()
-    :collar => @collars.names_no_hole()
+    :collar => @collars.rows.names_no_hole()
   }
 }
 
@@ -81,7 +81,7 @@ pub fn Tables.hole(self, name: Str) -> Hole {
     }),
     elements: @assays.elements_of(name),
     readings: @survey.rows_of(name),
-    collar: @collars.rows_of(name).last(),
+    collar: @collars.rows.rows_of(name).last(),
   }
 }
 

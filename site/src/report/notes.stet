@@ -25,7 +25,7 @@ pub fn left_out(tables: Tables, name: Str) -> List<Note> {
   about(:rocks, tables.rocks.problems, others)
     + about(:assays, tables.assays.rows.problems, others)
     + about(:survey, tables.survey.problems, others)
-    + about(:collar, tables.collars.problems, others)
+    + about(:collar, tables.collars.rows.problems, others)
 }
 
 fn about(source: Kind, problems: [Problem], other_holes: Set<Text>) -> List<Note> {

@@ -52,3 +52,12 @@ test "a bad row is its own hole's, however it writes the name" {
   expect left_out(tables, "Kd7a").map(note => note.line) == [some(4)]
   expect left_out(tables, "B").is_empty()
 }
+
+test "a bad row of a hole that's only planned is held against every hole" {
+  tables = hole.read(Pasted {
+    assays: "Hole,From,To,Au\nA,0,1,5\nP9,0,x,5",
+    collar: "Hole,East,North,RL\nP9,,,",
+  })
+
+  expect left_out(tables, "A").map(note => (note.source, note.line)) == [(Kind.assays, some(3))]
+}

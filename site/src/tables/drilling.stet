@@ -5,8 +5,8 @@ import ../rules/samples { Assay }
 import ../rules/span { Span }
 import ../rules/survey { Reading, Vector }
 import ./cells
-import ./headings
-import ./sheet { Problem, Sheet, Table, Unreadable }
+import ./headings { Field }
+import ./sheet { Problem, Row, Sheet, Table, Unreadable }
 
 pub table Kind | label: Str {
   rocks        | "Rock log"
@@ -19,6 +19,9 @@ pub table Kind | label: Str {
 pub data AssayRow { line: Size, span: Span, results: List<Reported?> }
 
 pub data Assays { names: List<Text>, rows: Table<AssayRow> }
+
+// `planned` counts the rows that name a hole and give it no position. They aren't among `rows`.
+pub data Collars { rows: Table<Vector>, planned: Int }
 
 pub fn read_rocks(text: Str) -> Table<Unit> {
   log = sheet.open(text, [:from, :to, :rock])
@@ -116,11 +119,20 @@ pub fn read_survey(text: Str) -> Table<Reading> {
 // No grid on Earth has coordinates beyond this many meters.
 const furthest = 100_000_000
 
-pub fn read_collars(text: Str) -> Table<Vector> {
-  collars = sheet.open(text, [:east, :north, :level])
-  collars.read(row => Vector {
-    east: collars.number(row, :east, -furthest, furthest),
-    north: collars.number(row, :north, -furthest, furthest),
-    up: collars.number(row, :level, -furthest, furthest),
+const axes: List<Field> = [:east, :north, :level]
+
+pub fn read_collars(text: Str) -> Collars {
+  whole = sheet.open(text, axes)
+  placed = Sheet { ..whole, rows: whole.rows.filter(row => not is_planned(whole, row)) }
+  rows = placed.read(row => Vector {
+    east: placed.number(row, :east, -furthest, furthest),
+    north: placed.number(row, :north, -furthest, furthest),
+    up: placed.number(row, :level, -furthest, furthest),
   })
+
+  Collars { rows, planned: whole.rows.size - placed.rows.size }
+}
+
+fn is_planned(collars: Sheet, row: Row) -> Bool {
+  not row.hole.is_empty() and axes.all(axis => collars.cell(row, axis).is_empty())
 }

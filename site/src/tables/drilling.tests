@@ -27,7 +27,7 @@ test "an azimuth and a dip are found by name, and have to be angles" {
   expect readings.problems.map(problem => problem.line) == [3]
 }
 
-expect read_collars("RL\tNorthing\tEasting\n-3\t6,500,000.5\t1").rows_of("")
+expect read_collars("RL\tNorthing\tEasting\n-3\t6,500,000.5\t1").rows.rows_of("")
   == [Vector { east: 1.0, north: 6_500_000.5, up: -3.0 }]
 
 test "a second batch whose columns are in another order isn't read by the first one's headings" {
@@ -71,3 +71,33 @@ test "however batches are stacked, a cell is only read as what its own heading s
   expect assays.rows.problems.is_empty() == are_alike
   expect assays.rows.problems.all(problem => problem.hole.is_empty())
 }
+
+// Which of a row's cells are filled in.
+data Filled { name: Bool, east: Bool, north: Bool, level: Bool }
+
+fn cell_if(is_filled: Bool, text: Str) -> Text {
+  if is_filled { text } else { "" }
+}
+
+test "a collar's row is used if it's whole, planned if it has only a name, and otherwise left out" (
+  rows: List<Filled>,
+) {
+  var text = "Note,Hole,East,North,RL", eastings = List<F64>(), planned = 0, bad = List<Size>()
+  for i, row in rows {
+    position = [cell_if(row.east, "{i}"), cell_if(row.north, "0"), cell_if(row.level, "0")]
+    text.add("\nx,{cell_if(row.name, "A")},{position.join(",")}")
+    match (row.name, row.east, row.north, row.level) {
+      (true, true, true, true) => eastings.push(F64(i))
+      (true, false, false, false) => planned += 1
+      else => bad.push(i + 2)
+    }
+  }
+
+  collars = read_collars(text)
+  expect collars.rows.rows_of("A").map(collar => collar.east) == eastings
+  expect collars.planned == planned
+  expect collars.rows.problems.map(problem => problem.line).sorted() == bad
+}
+
+expect read_collars("Hole,East,North,RL\nP9").planned == 1
+expect read_collars("Note,East,North,RL\nP9,,,").rows.problems.size == 1

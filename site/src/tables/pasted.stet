@@ -43,5 +43,5 @@ test "all of the example can be read" {
   expect drilling.read_rocks(example.rocks).problems.is_empty()
   expect drilling.read_assays(example.assays).rows.problems.is_empty()
   expect drilling.read_survey(example.survey).problems.is_empty()
-  expect drilling.read_collars(example.collar).problems.is_empty()
+  expect drilling.read_collars(example.collar).rows.problems.is_empty()
 }

@@ -69,11 +69,15 @@ pub view Editor() {
     <TableField kind={:rocks} found={work.tables.rocks}/>
     <TableField kind={:assays} found={work.tables.assays.rows}/>
     <TableField kind={:survey} found={work.tables.survey}/>
-    <TableField kind={:collar} found={work.tables.collars}/>
+    <TableField
+      kind={:collar}
+      found={work.tables.collars.rows}
+      planned={work.tables.collars.planned}
+    />
   </div>
 }
 
-view TableField<T: Copy + Owned>(kind: Kind, found: Table<T>) {
+view TableField<T: Copy + Owned>(kind: Kind, found: Table<T>, planned: Int = 0) {
   live text = work.texts.text_of(kind)
   live problems = found.problems.sorted_by(problem => problem.line)
   live marks = {
@@ -122,6 +126,7 @@ view TableField<T: Copy + Owned>(kind: Kind, found: Table<T>) {
       <p class="columns-read muted">
         "Reading {found.used.join(", ")}."
         if not found.ignored.is_empty() { " Ignoring {found.ignored.join(", ")}." }
+        if planned > 0 { " {planned.with_noun("row has", "rows have")} no position." }
       </p>
     }
     if not @problems.is_empty() {

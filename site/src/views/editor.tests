@@ -1,5 +1,5 @@
 import test_tabs { BrowserTab, css, open_tab, role, wait }
-import ../helpers { column, exported, open_small_hole, open_tables }
+import ../helpers { column, exported, open_program, open_small_hole, open_tables, three_holes }
 
 with test_tabs
 
@@ -164,4 +164,20 @@ test "a remark that begins with a quoted word doesn't spoil its table" {
   expect tab.texts(css(".problems li")).is_empty()
   expect exported(tab, ["From", "To", "Rock"]) == ["0.000|2.000|QV", "2.000|4.000|BAS"]
   expect not tab.is_visible("Go on anyway")
+}
+
+test "a planned hole's collar is counted, erases nothing, and isn't left out unless partly blank" {
+  tab = open_program()
+  tab.type("Collar", "{three_holes.collar}\nP9,,,\nB2,,,")
+
+  expect tab.texts(css(".collar .columns-read"))
+    == ["Reading HoleID, East, North, RL. 2 rows have no position."]
+  expect tab.texts(css(".top-bar option")) == ["B2", "A1", "C3"]
+  expect tab.texts(css(".problems li")).is_empty()
+  expect exported(tab, ["Mid_East", "Mid_RL"]) == ["1000.000|299.000", "1000.000|297.000"]
+
+  tab.type("Collar", "{three_holes.collar}\nP9,,,\nB2,,,\nP8,1300,,")
+  expect tab.texts(css(".problems li")) == ["Line 7: North is blank, so the row is left out."]
+  tab.click("Export CSV")
+  expect tab.is_visible("Go on anyway")
 }
