@@ -31,7 +31,7 @@ pub live choices = @saved_settings.value
 pub live is_example = @texts == pasted.example
 
 pub live tables = hole.read(@texts)
-pub live hole_names = @tables.hole_names()
+pub live hole_names = @tables.hole_names
 
 pub live drilled = @tables.hole(
   @hole_names.first_where(name => names.key(name) == names.key(@chosen_hole))

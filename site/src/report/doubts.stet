@@ -33,7 +33,7 @@ pub fn about_tables(texts: Pasted, tables: Tables, name: Str) -> List<Note> {
   }
 
   for kind in Kind.all {
-    if tables.hole_names().size > 1 and tables.names_no_hole(kind) {
+    if tables.hole_names.size > 1 and tables.names_no_hole(kind) {
       found.push(doubt(kind, "This table names no holes, so all of it is taken to be {name}."))
     }
   }
@@ -56,9 +56,8 @@ const most_names = 5
 
 // A mistyped name makes a hole of its own, whose rows could have been meant for any other.
 fn unlogged_holes(tables: Tables) -> List<Note> {
-  rows = tables.unlogged_assays()
-  first = rows.first() else return []
-  holes = names.first_spellings(rows.map(row => row.hole)).values()
+  first = tables.unlogged_assays.first() else return []
+  holes = tables.unlogged_assays.map(row => row.hole)
   subject = if holes.size == 1 {
     "1 hole of the assays isn't"
   } else {

@@ -240,7 +240,7 @@ test "case changes nothing but the names, which are exported as they're first wr
   logged = rocks + assays
   named = if logged.is_empty() { readings + collars } else { logged }
   firsts = named.group_by(row => row.is_second_hole).values().map(rows => rows[0].hole())
-  expect hole.read(texts).hole_names() == firsts
+  expect hole.read(texts).hole_names == firsts
   if logged.is_empty() { return }
 
   basalt = rocks.first_where(row => not row.is_lost)?.rock() else ""

@@ -4,14 +4,19 @@ import ../rules/pipeline { Element, Unit }
 import ../rules/survey { Reading, Vector }
 import ../tables/drilling { AssayRow, Assays, Collars }
 import ../tables/pasted { Pasted }
-import ../tables/sheet { Entry, Table }
+import ../tables/sheet { Entry, Problem, Table }
 
-// Holes and rocks are as each row writes them.
+// In the four tables, holes and rocks are as each row writes them. The rest is worked out once, so
+// that picking out every hole doesn't go through the tables again for each.
 pub data Tables {
   rocks: Table<Unit>,
   assays: Assays,
   survey: Table<Reading>,
   collars: Collars,
+  hole_names: List<Text>,  // Those that have something to recut, or else those that were surveyed.
+  known_holes: Set<Text>,  // The keys of those that any table has a good row for.
+  rock_codes: Map<Text, Text>,  // Each rock as the log first writes it, in any hole, by its key.
+  unlogged_assays: List<Entry<AssayRow>>,
 }
 
 // `name` is empty if no table names its holes. Each rock has one spelling, so that the pipeline can
@@ -25,40 +30,28 @@ pub data Hole {
 }
 
 pub fn read(pasted: Pasted) -> Tables {
+  (rocks, assays) = (drilling.read_rocks(pasted.rocks), drilling.read_assays(pasted.assays))
+  (survey, collars) = (drilling.read_survey(pasted.survey), drilling.read_collars(pasted.collar))
+  logged = rocks.holes() + assays.rows.holes()
+  surveyed = survey.holes() + collars.rows.holes()
   Tables {
-    rocks: drilling.read_rocks(pasted.rocks),
-    assays: drilling.read_assays(pasted.assays),
-    survey: drilling.read_survey(pasted.survey),
-    collars: drilling.read_collars(pasted.collar),
+    hole_names: names.first_spellings(if logged.is_empty() { surveyed } else { logged }).values(),
+    known_holes: Set.of((logged + surveyed).map(name => names.key(name))),
+    rock_codes: names.first_spellings(rocks.entries.map(entry => entry.value.code)),
+    unlogged_assays: unlogged(assays.rows, rocks),
+    rocks,
+    assays,
+    survey,
+    collars,
   }
 }
 
-// The holes that have something to recut, or else those that were surveyed.
-pub fn Tables.hole_names(self) -> List<Text> {
-  logged = @rocks.holes() + @assays.rows.holes()
-  named = if logged.is_empty() { @survey.holes() + @collars.rows.holes() } else { logged }
-  names.first_spellings(named).values()
-}
-
-// Each rock as the log first writes it, in any hole, by its key.
-pub fn Tables.rock_codes(self) -> Map<Text, Text> {
-  names.first_spellings(@rocks.entries.map(entry => entry.value.code))
-}
-
-// The keys of the other holes that any table has a good row for.
-pub fn Tables.holes_besides(self, name: Str) -> Set<Text> {
-  named = @rocks.holes() + @assays.rows.holes() + @survey.holes() + @collars.rows.holes()
-  Set.of(names.first_spellings(named).keys().filter(key => key != names.key(name)))
-}
-
-// The assays of holes that the rock log doesn't name, if it names any. A row of the log that was
-// left out still names its hole, since these good rows name it too.
-pub fn Tables.unlogged_assays(self) -> List<Entry<AssayRow>> {
-  if @rocks.holes().is_empty() { return [] }
-  logged = names.first_spellings(@rocks.holes() + @rocks.problems.map(problem => problem.hole))
-  @assays.rows.entries.filter(
-    row => not row.hole.is_empty() and not logged.has(names.key(row.hole))
-  )
+// The first assay of each hole that the rock log doesn't name, if it names any. A row of the log
+// that was left out still names its hole, since these good rows name it too.
+fn unlogged(assays: Table<AssayRow>, rocks: Table<Unit>) -> List<Entry<AssayRow>> {
+  if rocks.holes().is_empty() { return [] }
+  logged = names.first_spellings(rocks.holes() + rocks.problems.map(problem => problem.hole))
+  assays.first_entries().filter(row => not logged.has(names.key(row.hole)))
 }
 
 // Whether a table has rows that would be taken for any hole's.
@@ -71,13 +64,21 @@ pub fn Tables.names_no_hole(self, kind: drilling.Kind) -> Bool {
   }
 }
 
+pub fn Tables.problems_in(self, kind: drilling.Kind) -> [Problem] {
+  match kind {
+    :rocks => @rocks.problems
+    :assays => @assays.rows.problems
+    :survey => @survey.problems
+    :collar => @collars.rows.problems
+  }
+}
+
 pub fn Tables.hole(self, name: Str) -> Hole {
-  codes = @rock_codes()
   Hole {
     name,
     units: @rocks.rows_of(name).map(unit => Unit {
       ..unit,
-      code: codes.get(names.key(unit.code)) else panic("it's in the log"),
+      code: @rock_codes.get(names.key(unit.code)) else panic("it's in the log"),
     }),
     elements: @assays.elements_of(name),
     readings: @survey.rows_of(name),
@@ -92,7 +93,7 @@ test "one hole never gets another's rows" {
     collar: "Hole,East,North,RL\nZ,1,2,3\nA,4,5,6",
   })
 
-  expect tables.hole_names() == ["B", "A", "C"]
+  expect tables.hole_names == ["B", "A", "C"]
   expect tables.hole("B").units.map(unit => unit.code) == ["QV", "DOL"]
   expect tables.hole("B").elements[0].assays.is_empty() and tables.hole("B").collar is none
   expect tables.hole("A").collar?.east == 4.0
@@ -101,7 +102,7 @@ test "one hole never gets another's rows" {
 test "holes under the heading Drillhole_ID aren't run together" {
   tables = read(Pasted { assays: "Drillhole_ID,From,To,Au\nA,0,2,1\nB,0,2,50" })
 
-  expect tables.hole_names() == ["A", "B"]
+  expect tables.hole_names == ["A", "B"]
 }
 
 test "a hole whose rocks were left out isn't said to be missing from the rock log" {
@@ -110,5 +111,5 @@ test "a hole whose rocks were left out isn't said to be missing from the rock lo
     assays: "Hole,From,To,Au\nB,0,1,5\nC,0,1,2",
   })
 
-  expect tables.unlogged_assays().map(row => row.hole) == ["C"]
+  expect tables.unlogged_assays.map(row => row.hole) == ["C"]
 }

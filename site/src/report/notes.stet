@@ -18,20 +18,21 @@ pub table Level | label: Str {
 // `line` is a line of the `source` table, and `span` is where in the hole the note is about.
 pub data Note { level: Level, source: Kind, text: Text, line: Size? = none, span: Span? = none }
 
-// What couldn't be read, apart from rows that are known to be another hole's. A bad row's cells may
-// have slipped, so the hole that it names is only believed if a good row names it too.
+// What couldn't be read, apart from rows that are known to be another hole's.
 pub fn left_out(tables: Tables, name: Str) -> List<Note> {
-  others = tables.holes_besides(name)
-  about(:rocks, tables.rocks.problems, others)
-    + about(:assays, tables.assays.rows.problems, others)
-    + about(:survey, tables.survey.problems, others)
-    + about(:collar, tables.collars.rows.problems, others)
+  own = names.key(name)
+  Kind.all.flat_map(
+    source => tables.problems_in(source)
+      .filter(problem => owner(tables, problem) is not some(key) or key == own)
+      .map(problem => Note { level: :left_out, source, line: problem.line, text: problem.text })
+  )
 }
 
-fn about(source: Kind, problems: [Problem], other_holes: Set<Text>) -> List<Note> {
-  problems
-    .filter(problem => not other_holes.has(names.key(problem.hole)))
-    .map(problem => Note { level: :left_out, source, line: problem.line, text: problem.text })
+// The key of the hole that a problem is known to be about. A bad row's cells may have slipped, so
+// the hole that it names is only believed if a good row names it too.
+fn owner(tables: Tables, problem: Problem) -> Text? {
+  key = names.key(problem.hole)
+  if tables.known_holes.has(key) { key } else { none }
 }
 
 // The rows of the rock log that lost some of their depths to another rock.

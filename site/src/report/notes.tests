@@ -25,7 +25,7 @@ test "however a row has slipped, some hole that can be chosen has it or says tha
 
   tables =
     hole.read(Pasted { rocks: [headings, good, slipped].map(row => row.join(",")).join("\n") })
-  is_accounted_for = tables.hole_names().any(
+  is_accounted_for = tables.hole_names.any(
     name => tables.hole(name).units.any(unit => unit.line == 3)
       or left_out(tables, name).any(note => note.line == 3)
   )

@@ -25,9 +25,11 @@ pub data Sheet {
 
 pub data Entry<T> { hole: Text, value: T }
 
-// What was read from a sheet. `used` and `ignored` are the headings of its columns.
+// What was read from a sheet. `by_hole` has the entries again, by their holes' keys. `used` and
+// `ignored` are the headings of its columns.
 pub data Table<T> {
   entries: List<Entry<T>>,
+  by_hole: Map<Text, List<Entry<T>>>,
   problems: List<Problem>,
   used: List<Text>,
   ignored: List<Text>,
@@ -178,12 +180,12 @@ fn left_out(line: Size, hole: Str, reason: Str) -> Problem {
 }
 
 // `more_columns` are those that `read_row` uses besides the sheet's own.
-pub fn Sheet.read<T>(
+pub fn Sheet.read<T: Copy>(
   self,
   read_row: fn(Row) -> T fails Unreadable,
   more_columns: [Size] = [],
 ) -> Table<T> {
-  var found = Table<T> { entries: [], problems: @problems, used: [], ignored: [] }
+  var found = Table<T> { entries: [], by_hole: Map(), problems: @problems, used: [], ignored: [] }
   for row in @rows {
     value = read_row(row) catch unreadable {
       found.problems.push(left_out(row.line, row.hole, unreadable.reason))
@@ -193,6 +195,7 @@ pub fn Sheet.read<T>(
     found.entries.push(Entry { hole: row.hole, value })
   }
 
+  found.by_hole = found.entries.group_by(entry => names.key(entry.hole))
   for column, heading in @headings {
     if more_columns.has(column) or @columns.any((_, used) => used == column) {
       found.used.push(heading)
@@ -237,15 +240,17 @@ fn bad_cell(field: Field, cell: Str, wanted: Str) -> Unreadable {
 
 // The rows of one hole. A table that names no holes is all about that one.
 pub fn Table.rows_of<T: Copy>(self, hole: Str) -> List<T> {
-  key = names.key(hole)
-  @entries
-    .filter(entry => entry.hole.is_empty() or names.key(entry.hole) == key)
-    .map(entry => entry.value)
+  own = @by_hole.get(if @names_no_hole() { "" } else { names.key(hole) }) else return []
+  own.map(entry => entry.value)
 }
 
-// The hole that each row names, as it's written there.
-pub fn Table.holes<T: Copy>(self) -> List<Text> {
-  @entries.filter(entry => not entry.hole.is_empty()).map(entry => entry.hole)
+// The first entry of each hole that's named.
+pub fn Table.first_entries<T: Copy>(self) -> List<Entry<T>> {
+  if @names_no_hole() { [] } else { @by_hole.map((_, own) => own[0]) }
 }
 
-pub fn Table.names_no_hole(self) -> Bool { @entries.any(entry => entry.hole.is_empty()) }
+// Each hole that's named, as it's first written here.
+pub fn Table.holes<T: Copy>(self) -> List<Text> { @first_entries().map(entry => entry.hole) }
+
+// Either every entry names its hole or none does, since `Sheet.add` leaves out a blank name.
+pub fn Table.names_no_hole(self) -> Bool { @by_hole.has("") }

@@ -7,7 +7,7 @@ const rock_colors = 14
 
 // A code keeps its color from one hole to the next.
 live code_numbers = {
-  codes = work.tables.rock_codes().values()
+  codes = work.tables.rock_codes.values()
   Map.of(List.filled_by(codes.size, i => i), i => (codes[i], i))
 }
 
