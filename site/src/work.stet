@@ -9,7 +9,6 @@ import ./rules/names
 import ./rules/pipeline { Recut }
 import ./rules/rock { Role }
 import ./rules/settings { Settings }
-import ./rules/survey { Vector }
 import ./tables/drilling { Kind }
 import ./tables/pasted { Pasted }
 
@@ -41,8 +40,7 @@ pub live drilled = @tables.hole(
 
 pub live recut = pipeline.run(@drilled.units, @drilled.elements, @choices)
 
-pub live course =
-  survey.course(@drilled.readings, @drilled.collar else Vector {}, @choices.is_down_negative)
+pub live course = @drilled.course(@choices)
 
 // The page shows one element at a time.
 live element_index = @drilled.elements.find_where(element => element.name == @chosen_element) else 0
@@ -52,16 +50,7 @@ pub live profile = @recut?.profiles.get(@element_index)
 pub live left_out = notes.left_out(@tables, @drilled.name)
 pub live all_notes = @left_out + if @recut is some(cut) { doubtful(cut) + settled(cut) } else { [] }
 
-// These cover every element, since the export does.
-fn doubtful(cut: Recut) -> List<Note> {
-  var found = doubts.about_tables(@texts, @tables, @drilled.name)
-  found.append(doubts.about_log(cut) + doubts.about_lost_core(cut))
-  for i, column in @drilled.elements {
-    found.append(doubts.about_element(column, cut.profiles[i], @choices))
-  }
-
-  found + doubts.about_course(@drilled, @course, cut.whole.to)
-}
+fn doubtful(cut: Recut) -> List<Note> { doubts.about_hole(@texts, @tables, @drilled, cut, @choices) }
 
 fn settled(cut: Recut) -> List<Note> {
   var found = notes.rock_overlaps(@drilled.units, cut)

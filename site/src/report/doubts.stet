@@ -19,6 +19,23 @@ const usual_spacing = 30_000
 
 fn doubt(source: Kind, text: Str) -> Note { Note { level: :check, source, text } }
 
+// All of a hole's notes to check. They cover every element, since the export does.
+pub fn about_hole(
+  texts: Pasted,
+  tables: Tables,
+  drilled: Hole,
+  recut: Recut,
+  settings: Settings,
+) -> List<Note> {
+  var found = about_tables(texts, tables, drilled.name)
+  found.append(about_log(recut) + about_lost_core(recut))
+  for i, column in drilled.elements {
+    found.append(about_element(column, recut.profiles[i], settings))
+  }
+
+  found + about_course(drilled, drilled.course(settings), recut.whole.to)
+}
+
 // Tables that may belong to another hole, and names that may not be what was meant.
 pub fn about_tables(texts: Pasted, tables: Tables, name: Str) -> List<Note> {
   var found = List<Note>()

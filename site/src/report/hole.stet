@@ -1,7 +1,8 @@
 // Picks one hole's rows out of the tables, which may hold a whole drilling program.
 import ../rules/names
 import ../rules/pipeline { Element, Unit }
-import ../rules/survey { Reading, Vector }
+import ../rules/settings { Settings }
+import ../rules/survey { Course, Reading, Vector }
 import ../tables/drilling { AssayRow, Assays, Collars }
 import ../tables/pasted { Pasted }
 import ../tables/sheet { Entry, Problem, Table }
@@ -31,9 +32,9 @@ pub data Hole {
 
 pub fn read(pasted: Pasted) -> Tables {
   (rocks, assays) = (drilling.read_rocks(pasted.rocks), drilling.read_assays(pasted.assays))
-  (survey, collars) = (drilling.read_survey(pasted.survey), drilling.read_collars(pasted.collar))
+  (readings, collars) = (drilling.read_survey(pasted.survey), drilling.read_collars(pasted.collar))
   logged = rocks.holes() + assays.rows.holes()
-  surveyed = survey.holes() + collars.rows.holes()
+  surveyed = readings.holes() + collars.rows.holes()
   Tables {
     hole_names: names.first_spellings(if logged.is_empty() { surveyed } else { logged }).values(),
     known_holes: Set.of((logged + surveyed).map(name => names.key(name))),
@@ -41,7 +42,7 @@ pub fn read(pasted: Pasted) -> Tables {
     unlogged_assays: unlogged(assays.rows, rocks),
     rocks,
     assays,
-    survey,
+    survey: readings,
     collars,
   }
 }
@@ -84,6 +85,11 @@ pub fn Tables.hole(self, name: Str) -> Hole {
     readings: @survey.rows_of(name),
     collar: @collars.rows.rows_of(name).last(),
   }
+}
+
+// With no collar, its positions are offsets from the top of the hole.
+pub fn Hole.course(self, settings: Settings) -> Course? {
+  survey.course(@readings, @collar else Vector {}, settings.is_down_negative)
 }
 
 test "one hole never gets another's rows" {

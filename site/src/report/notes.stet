@@ -28,6 +28,23 @@ pub fn left_out(tables: Tables, name: Str) -> List<Note> {
   )
 }
 
+// How many things were left out, by the key of the hole that each is known to be about, if any.
+pub type LeftOutCounts { by_owner: Map<Text?, Int> }
+
+pub fn count_left_out(tables: Tables) -> LeftOutCounts {
+  var by_owner = Map<Text?, Int>()
+  for source in Kind.all {
+    for problem in tables.problems_in(source) { by_owner.increment(owner(tables, problem)) }
+  }
+
+  LeftOutCounts { by_owner }
+}
+
+// How many of them a hole's notes show.
+pub fn LeftOutCounts.shown_by(self, name: Str) -> Int {
+  (@by_owner.get(none) else 0) + (@by_owner.get(names.key(name)) else 0)
+}
+
 // The key of the hole that a problem is known to be about. A bad row's cells may have slipped, so
 // the hole that it names is only believed if a good row names it too.
 fn owner(tables: Tables, problem: Problem) -> Text? {

@@ -61,3 +61,25 @@ test "a bad row of a hole that's only planned is held against every hole" {
 
   expect left_out(tables, "A").map(note => (note.source, note.line)) == [(Kind.assays, some(3))]
 }
+
+// The first four are two holes that have good rows. The next has none, and the last is no name.
+const spellings: List<Text> = ["A", "a", "B", "b", "Z", ""]
+type Spelling = Int where 0 <= it <= 5
+
+test "a hole's count of what was left out is the number of those that its notes show" (
+  bad_rows: List<(Kind, Spelling)>,
+) {
+  var texts = Pasted {
+    rocks: "Hole,From,To,Rock\nA,0,1,QV",
+    assays: "Hole,From,To,Au\nb,0,1,5",
+    survey: "Hole,Depth,Azimuth,Dip",
+    collar: "Hole,East,North,RL",
+  }
+
+  for (kind, name) in bad_rows { texts.text_of(kind).add("\n{spellings[name]},x,1,1") }
+  tables = hole.read(texts)
+  for i, name in tables.hole_names {
+    shown = bad_rows.count(row => row.1 / 2 == i or row.1 >= 4)
+    expect left_out(tables, name).size == shown and count_left_out(tables).shown_by(name) == shown
+  }
+}

@@ -1,0 +1,49 @@
+// Sums up every hole of a drilling program. Only the summaries are kept, since they're small.
+import ../rules/pipeline
+import ../rules/settings { Settings }
+import ../rules/totals { Measures }
+import ../tables/drilling { Kind }
+import ../tables/pasted { Pasted }
+import ./doubts
+import ./hole { Hole, Tables }
+import ./notes
+
+pub table Placing | label: Str {
+  on_grid         | "On the grid"
+  no_collar       | "No collar"
+  no_readings     | "No readings"
+}
+
+// `left_out` and `to_check` count the hole's notes of those kinds.
+pub data Summary { name: Text, measures: Measures, left_out: Int, to_check: Int, placing: Placing }
+
+pub fn summarize(texts: Pasted, tables: Tables, settings: Settings) -> List<Summary> {
+  left_out = notes.count_left_out(tables)
+  tables.hole_names.map(name => {
+    drilled = tables.hole(name)
+    var summary = Summary {
+      name,
+      measures: Measures {},
+      left_out: left_out.shown_by(name),
+      to_check: 0,
+      placing: placing_of(drilled),
+    }
+
+    if pipeline.run(drilled.units, drilled.elements, settings) is some(recut) {
+      summary.measures = totals.measure(recut)
+      summary.to_check = doubts.about_hole(texts, tables, drilled, recut, settings).size
+    }
+
+    summary
+  })
+}
+
+fn placing_of(drilled: Hole) -> Placing {
+  if drilled.readings.is_empty() { return :no_readings }
+  if drilled.collar is none { :no_collar } else { :on_grid }
+}
+
+// The tables whose rows would count in every hole.
+pub fn tables_naming_no_hole(tables: Tables) -> List<Kind> {
+  Kind.all.filter(kind => tables.names_no_hole(kind))
+}
