@@ -41,8 +41,8 @@ body { display: flex; flex-direction: column; height: 100dvh }
 .detail { display: flex; flex: none; flex-direction: column; gap: 0.9rem; width: 18.5rem; overflow-y: auto }
 .element { display: flex; align-items: center; gap: 0.5rem }
 .element select { width: auto }
-.intervals, .notes { min-height: 0 }
-.notes .badge { margin-inline: 0 }
+.holes, .intervals, .notes { min-height: 0 }
+.holes .badge, .notes .badge { margin-inline: 0 }
 
 .ledger { flex: none; grid-template-columns: repeat(4, minmax(0, 1fr)); column-gap: 1rem; margin: 0 0 0.3rem; font-variant-numeric: tabular-nums }
 .ledger > div { padding-top: 0; border-top: 0 }
@@ -102,5 +102,5 @@ body { display: flex; flex-direction: column; height: 100dvh }
   .detail { width: auto }
   .ledger { grid-template-columns: repeat(2, minmax(0, 1fr)) }
   .workbench > main, .top-bar { padding-inline: 0.75rem }
-  .intervals, .notes { max-height: 80dvh }
+  .holes, .intervals, .notes { max-height: 80dvh }
 }

@@ -4,9 +4,10 @@ import widgets/tabs
 import widgets/toasts
 import ./report/export
 import ./rules/pipeline { Recut }
-import ./screen { Panel }
+import ./screen
 import ./views/editor { Editor }
 import ./views/header { Header }
+import ./views/hole_table { HoleTable }
 import ./views/inspector { Inspector }
 import ./views/interval_table { IntervalTable }
 import ./views/ledger { Ledger }
@@ -28,7 +29,7 @@ view Page() {
         <tabs.Tabs
           id="panels"
           aria-label="Views"
-          items={Panel.all}
+          items={screen.panels}
           selected={screen.panel}
           on.select={screen.show(value)}
         >
@@ -45,6 +46,7 @@ view Page() {
         }
         match (screen.panel, work.recut) {
           (:tables, _) => <Editor/>
+          (:holes, _) => <HoleTable/>
           (:notes, _) => <NoteTable/>
           (_, none) => <NothingYet/>
           (:strips, some(recut)) => <StripsAndDetail recut={recut} key={work.drilled.name}/>

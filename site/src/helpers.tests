@@ -48,6 +48,12 @@ pub fn open_program(texts: Pasted = three_holes) -> BrowserTab {
   open_tables(texts.rocks, texts.assays, texts.survey, texts.collar)
 }
 
+pub fn open_holes(texts: Pasted = three_holes) -> BrowserTab {
+  tab = open_program(texts)
+  tab.click(role(:tab, "Holes"))
+  tab
+}
+
 // A column of the table of intervals, counting from 1.
 pub fn column(tab: BrowserTab, number: Int) -> Text {
   tab.click(role(:tab, "Intervals"))

@@ -6,12 +6,18 @@ import ./work
 
 pub table Panel | label: Str {
   tables        | "Tables"
+  holes         | "Holes"
   strips        | "Strips"
   intervals     | "Intervals"
   notes         | "Notes"
 }
 
-pub var panel = Panel.strips
+var chosen_panel = Panel.strips
+
+pub live panels = Panel.all.filter(offered => offered != :holes or work.hole_names.size > 1)
+
+// An Undo or another tab may take the holes away while they're showing.
+pub live panel = if @panels.has(@chosen_panel) { @chosen_panel } else { Panel.strips }
 
 // The line that the tables were opened to show.
 pub var sought_line: (Kind, Size)? = none
@@ -43,6 +49,11 @@ pub fn show_depth(depth: Depth) {
   show(:strips)
 }
 
-pub fn show(next: Panel) { (@panel, @sought_line) = (next, none) }
+pub fn show_hole(name: Str, next: Panel) {
+  work.choose_hole(name)
+  show(next)
+}
 
-pub fn show_line(kind: Kind, line: Size) { (@panel, @sought_line) = (:tables, (kind, line)) }
+pub fn show(next: Panel) { (@chosen_panel, @sought_line) = (next, none) }
+
+pub fn show_line(kind: Kind, line: Size) { (@chosen_panel, @sought_line) = (:tables, (kind, line)) }

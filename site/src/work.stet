@@ -4,6 +4,7 @@ import widgets/toasts
 import ./report/doubts
 import ./report/hole
 import ./report/notes { Note }
+import ./report/program
 import ./rules/lab { Limit }
 import ./rules/names
 import ./rules/pipeline { Recut }
@@ -43,7 +44,7 @@ pub live recut = pipeline.run(@drilled.units, @drilled.elements, @choices)
 pub live course = @drilled.course(@choices)
 
 // The page shows one element at a time.
-live element_index = @drilled.elements.find_where(element => element.name == @chosen_element) else 0
+pub live element_index = @drilled.elements.find_where(element => element.name == @chosen_element) else 0
 pub live element = @drilled.elements.get(@element_index)
 pub live profile = @recut?.profiles.get(@element_index)
 
@@ -62,6 +63,9 @@ fn settled(cut: Recut) -> List<Note> {
 
   found.sorted_by(note => note.span?.from else 0)
 }
+
+// This recuts every hole, so only the Holes tab reads it.
+pub live summaries = program.summarize(@texts, @tables, @choices)
 
 pub fn choose_hole(name: Str) { @chosen_hole = name }
 

@@ -1,0 +1,115 @@
+// Every hole of the program as a table, for the element that's showing.
+import fields
+import extra/data_table { Query }
+import ../report/figures
+import ../report/program { Summary }
+import ../rules/core { Grade }
+import ../rules/totals
+import ../screen
+import ../work
+import ./interval_table { GradeText }
+
+// The table sorts by these fields, so they're numbers and not text.
+data Line {
+  name: Text,
+  length: Int,
+  intervals: Int,
+  sampled: Int,
+  share: F64?,
+  metal: Int,
+  mean: Grade?,
+  left_out: Int,
+  to_check: Int,
+  placing: Text,
+}
+
+Line is fields.Fields
+
+fn line_of(summary: Summary, element: Size) -> Line {
+  own = totals.add_up([summary.measures], element)
+  Line {
+    name: summary.name,
+    length: own.length,
+    intervals: own.intervals,
+    sampled: own.sampled,
+    share: if own.length == 0 { none } else { F64(own.sampled) / F64(own.length) },
+    metal: Int(own.metal),
+    mean: own.mean(),
+    left_out: summary.left_out,
+    to_check: summary.to_check,
+    placing: summary.placing.label,
+  }
+}
+
+// The order outlasts a look at one hole.
+var query = Query {}
+
+pub view HoleTable() {
+  live lines = work.summaries.map(summary => line_of(summary, work.element_index))
+  live columns = [
+    data_table.column("name", "Hole"),
+    data_table.column("length", "Length"),
+    data_table.column("intervals", "Intervals"),
+    data_table.column("share", "Sampled"),
+    data_table.column("metal", metal_label()),
+    data_table.column("mean", "Mean"),
+    data_table.column("left_out", "Left out"),
+    data_table.column("to_check", "Check"),
+    data_table.column("placing", "Position"),
+  ]
+  live table = data_table.table(
+    @lines,
+    line => line.name,
+    @columns,
+    @query,
+    is_paged: false,
+    on.query: @query = value,
+  )
+
+  <data_table.Table table={@table} label="Holes" class="holes">
+    view cell(line, field) {
+      match field {
+        "name" => <button class="link" on.click={screen.show_hole(line.name, :strips)}>
+          {line.name}
+        </button>
+        "length" => "{figures.meters(line.length)}"
+        "intervals" => "{line.intervals.with_commas()}"
+        "share" => "{share_text(line.sampled, line.length)}"
+        "metal" => "{figures.metal(line.metal)}"
+        "mean" => <GradeText grade={line.mean} is_over_range={false}/>
+        "left_out" => <NoteLink
+          hole={line.name}
+          count={line.left_out}
+          kind="left out"
+          tone="danger"
+        />
+        "to_check" => <NoteLink
+          hole={line.name}
+          count={line.to_check}
+          kind="to check"
+          tone="warning"
+        />
+        else => "{line.placing}"
+      }
+    }
+  </data_table.Table>
+}
+
+fn metal_label() -> Text { "{work.element?.name else "Grade"} × metres" }
+
+// A hole that was only surveyed has no length.
+fn share_text(sampled: Int, length: Int) -> Text {
+  if length == 0 { "–" } else { "{figures.share(sampled, length)}%" }
+}
+
+view NoteLink(hole: Str, count: Int, kind: Str, tone: Literal) {
+  <button
+    class="link"
+    aria-label="{count} {kind} in {hole}"
+    on.click={screen.show_hole(hole, :notes)}
+  >
+    <span class={if count == 0 { "muted" } else { "badge {tone}" }}>
+      "{count.with_commas()}"
+    </span>
+  </button>
+}
