@@ -7,7 +7,7 @@ import ./rules/pipeline { Recut }
 import ./screen
 import ./views/editor { Editor }
 import ./views/header { Header }
-import ./views/hole_table { HoleTable }
+import ./views/holes { Holes }
 import ./views/inspector { Inspector }
 import ./views/interval_table { IntervalTable }
 import ./views/ledger { Ledger }
@@ -46,7 +46,7 @@ view Page() {
         }
         match (screen.panel, work.recut) {
           (:tables, _) => <Editor/>
-          (:holes, _) => <HoleTable/>
+          (:holes, _) => <Holes/>
           (:notes, _) => <NoteTable/>
           (_, none) => <NothingYet/>
           (:strips, some(recut)) => <StripsAndDetail recut={recut} key={work.drilled.name}/>

@@ -10,6 +10,7 @@ import ./rules/names
 import ./rules/pipeline { Recut }
 import ./rules/rock { Role }
 import ./rules/settings { Settings }
+import ./rules/ticks { Ticks }
 import ./tables/drilling { Kind }
 import ./tables/pasted { Pasted }
 
@@ -19,7 +20,11 @@ live saved_tables =
 live saved_settings =
   storage.slot("drill-logs.settings", settings.starting, on.outside_change: reset_choices.stop())
 
-var chosen_hole = ""
+live saved_ticks = storage.slot("drill-logs.ticks", Ticks {})
+live saved_hole = storage.slot("drill-logs.hole", Text(""))
+
+// It's only read as the page opens, so that two browser tabs can show different holes.
+var chosen_hole = @saved_hole.value
 var chosen_element = ""
 
 // The tables as they were before each replacement that can still be undone, with the latest last.
@@ -66,8 +71,17 @@ fn settled(cut: Recut) -> List<Note> {
 
 // This recuts every hole, so only the Holes tab reads it.
 pub live summaries = program.summarize(@texts, @tables, @choices)
+pub live ticked = @summaries.filter(summary => is_ticked(summary.name))
+pub live tables_naming_no_hole = program.tables_naming_no_hole(@tables)
 
-pub fn choose_hole(name: Str) { @chosen_hole = name }
+pub fn is_ticked(name: Str) -> Bool { @saved_ticks.value.has(name) }
+
+pub fn tick(holes: [Text], is_on: Bool) { @saved_ticks.change(it => it.set(holes, is_on)) }
+
+pub fn choose_hole(name: Str) {
+  @chosen_hole = name
+  @saved_hole.set(name)
+}
 
 pub fn choose_element(name: Str) { @chosen_element = name }
 

@@ -35,7 +35,10 @@ pub fn rough_grade(value: Grade) -> Text {
 }
 
 // Grade times length, in the grade's unit times meters.
-pub fn metal(total: Int) -> Text { decimal(total, grade_places + 3, 3).with_commas() }
+pub fn metal(total: i128) -> Text {
+  thousandths = Int((total + grade_scale / 2) / grade_scale)
+  decimal(thousandths, 3, 3).with_commas()
+}
 
 // A percentage that's only 0 or 100 if it's exactly that.
 pub fn share(part: Int, whole: Int) -> Text {
@@ -56,6 +59,8 @@ expect meters(12_005) == "12.005"
 expect depths(Span { from: 0, to: 100_500 }) == "0–100.5 m"
 expect [0, 50, 123_450, 99_999_999].map(value => grade(value)) == ["0", "0.0005", "1.235", "1000.0"]
 expect metal(250_000 * 500_000) == "1,250.000"
+expect [49_999, 50_000].map(total => metal(total)) == ["0.000", "0.001"]
+expect metal(i128(core.richest) * 150_000_000) == "150,000,000,000.000"
 
 expect [0, 1, 6667, 9999, 10_000].map(part => share(part, 10_000))
   == ["0", "0.1", "66.7", "99.9", "100"]

@@ -47,7 +47,7 @@ var query = Query {}
 pub view HoleTable() {
   live lines = work.summaries.map(summary => line_of(summary, work.element_index))
   live columns = [
-    data_table.column("name", "Hole"),
+    data_table.column("name", "HoleID"),
     data_table.column("length", "Length"),
     data_table.column("intervals", "Intervals"),
     data_table.column("share", "Sampled"),
@@ -69,9 +69,7 @@ pub view HoleTable() {
   <data_table.Table table={@table} label="Holes" class="holes">
     view cell(line, field) {
       match field {
-        "name" => <button class="link" on.click={screen.show_hole(line.name, :strips)}>
-          {line.name}
-        </button>
+        "name" => <HoleName name={line.name}/>
         "length" => "{figures.meters(line.length)}"
         "intervals" => "{line.intervals.with_commas()}"
         "share" => "{share_text(line.sampled, line.length)}"
@@ -95,11 +93,23 @@ pub view HoleTable() {
   </data_table.Table>
 }
 
-fn metal_label() -> Text { "{work.element?.name else "Grade"} × metres" }
+pub fn metal_label() -> Text { "{work.element?.name else "Grade"} × metres" }
 
-// A hole that was only surveyed has no length.
-fn share_text(sampled: Int, length: Int) -> Text {
+// There's no length if no hole is ticked, or the holes were only surveyed.
+pub fn share_text(sampled: Int, length: Int) -> Text {
   if length == 0 { "–" } else { "{figures.share(sampled, length)}%" }
+}
+
+view HoleName(name: Text) {
+  <span class="hole">
+    <input
+      type="checkbox"
+      aria-label="Tick {name}"
+      checked={work.is_ticked(name)}
+      on.change={work.tick([name], checked)}
+    />
+    <button class="link" on.click={screen.show_hole(name, :strips)}>{name}</button>
+  </span>
 }
 
 view NoteLink(hole: Str, count: Int, kind: Str, tone: Literal) {

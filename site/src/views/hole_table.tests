@@ -64,7 +64,7 @@ test "holes that were only surveyed are listed with no figures" {
 
 test "the columns sort by value, and the order outlasts a look at a hole" {
   tab = open_holes()
-  tab.click(css("th button", text: "Hole"))
+  tab.click(css("th button", text: "HoleID"))
   expect names(tab) == "A1 B2 C3"
 
   // As text, 10.100 would come before 4.010.

@@ -1,0 +1,1 @@
+.hole { display: inline-flex; align-items: center; gap: 0.6rem }
