@@ -2,6 +2,7 @@
 import csv
 import ../rules/core { Tally }
 import ../rules/pipeline { Recut }
+import ../rules/settings { Settings }
 import ../rules/span { Span }
 import ../rules/survey { Course }
 import ./figures
@@ -12,9 +13,49 @@ pub fn file_name(drilled: Hole) -> Text {
   if drilled.name.is_empty() { "intervals.csv" } else { "{drilled.name}-intervals.csv" }
 }
 
+pub const program_file_name = "program-intervals.csv"
+
 pub fn write(drilled: Hole, recut: Recut, course: Course?, separator: csv.Separator) -> Text {
   var out = csv.Writer.for_people(separator)
-  out.write_row(headings(drilled, recut))
+  out.write_row(headings(drilled, is_on_grid([drilled])))
+  write_rows(edit out, drilled, recut, course)
+  out.take_text()
+}
+
+// The holes are from the same tables, so they have the same elements.
+pub fn write_program(holes: [Hole], settings: Settings, separator: csv.Separator) -> Text {
+  require not holes.is_empty()
+
+  var out = csv.Writer.for_people(separator)
+  has_grid_headings = is_on_grid(holes)
+  out.write_row(headings(holes[0], has_grid_headings))
+  for drilled in holes {
+    recut = pipeline.run(drilled.units, drilled.elements, settings) else continue
+    course = if has_positions(drilled, has_grid_headings) { drilled.course(settings) } else { none }
+    write_rows(edit out, drilled, recut, course)
+  }
+
+  out.take_text()
+}
+
+// Whether a file of these holes has the grid's headings.
+fn is_on_grid(holes: [Hole]) -> Bool { holes.any(drilled => drilled.collar is not none) }
+
+fn has_positions(drilled: Hole, has_grid_headings: Bool) -> Bool {
+  not drilled.readings.is_empty() and (drilled.collar is not none or not has_grid_headings)
+}
+
+// The names of the holes whose positions are blank in a file of them all.
+pub fn without_positions(holes: [Hole]) -> List<Text> {
+  has_grid_headings = is_on_grid(holes)
+  holes.filter_map(drilled => if has_positions(drilled, has_grid_headings) {
+    none
+  } else {
+    some(drilled.name)
+  })
+}
+
+fn write_rows(edit out: csv.Writer, drilled: Hole, recut: Recut, course: Course?) {
   for i, interval in recut.intervals.bands {
     span = interval.span
     var row: List<Text> = [
@@ -33,18 +74,16 @@ pub fn write(drilled: Hole, recut: Recut, course: Course?, separator: csv.Separa
     row.push(over_range_cell(recut, span))
     out.write_row(row)
   }
-
-  out.take_text()
 }
 
-fn headings(drilled: Hole, recut: Recut) -> List<Text> {
+fn headings(drilled: Hole, has_grid_headings: Bool) -> List<Text> {
   var names: List<Text> = ["HoleID", "From", "To", "Length", "Rock", "Lost_m"]
-  for profile in recut.profiles {
-    names.append([profile.name, "{profile.name}_sampled_m", "{profile.name}_sampled_pct"])
+  for element in drilled.elements {
+    names.append([element.name, "{element.name}_sampled_m", "{element.name}_sampled_pct"])
   }
 
   // With no collar the positions aren't on the grid, and mustn't be taken for ones that are.
-  suffix = if drilled.collar is none { "_offset" } else { "" }
+  suffix = if has_grid_headings { "" } else { "_offset" }
   for point in ["Mid", "Top", "Base"] {
     for axis in ["East", "North", "RL"] { names.push("{point}_{axis}{suffix}") }
   }

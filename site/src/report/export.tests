@@ -3,9 +3,12 @@ import ../rules/model { Cell, Choices, Drawn, Interval }
 import ../rules/overlay { Precedence }
 import ../rules/settings { Settings }
 import ../rules/survey { Vector }
+import ../rules/ticks { Ticks }
+import ../rules/totals
 import ../tables/cells
 import ../tables/drilling { Kind }
 import ../tables/pasted { Pasted }
+import ./program
 
 fn exported(tables: Pasted, name: Str, settings: Settings = Settings {}) -> Text {
   drilled = hole.read(tables).hole(name)
@@ -252,4 +255,84 @@ test "case changes nothing but the names, which are exported as they're first wr
       expect line.text("Rock") is "Lost core" | "Not logged" or line.text("Rock") == basalt
     }
   }
+}
+
+data Planned { is_ticked: Bool, has_collar: Bool, has_readings: Bool }
+
+// A and B are as they were drawn, and C has one sample. The readings and the collars have their
+// names in lower case.
+fn pasted_program(first: Drawn, second: Drawn, plans: Map<Text, Planned>) -> Pasted {
+  var texts = Pasted {
+    ..pasted_holes(first, second),
+    survey: "Hole,Depth,Azimuth,Dip",
+    collar: "Hole,East,North,RL",
+  }
+
+  texts.assays.add("\nC,1,2,BDL,7")
+  for name, plan in plans {
+    if plan.has_readings { texts.survey.add("\n{name.lower_ascii()},0,90,-30") }
+    texts.collar.add("\n{name.lower_ascii()},{if plan.has_collar { "500,600,700" } else { ",," }}")
+  }
+
+  texts
+}
+
+fn is_position(heading: Str) -> Bool { heading.cut('_').0 is "Mid" | "Top" | "Base" }
+
+// A row of a hole's own file, as it should be under the grid's headings.
+fn Line.on_grid(self) -> Line {
+  cells = @cells.map((heading, cell) => match heading.strip_suffix("_offset") {
+    some(plain) => (Text(plain), Text(""))
+    none => (Text(heading), Text(cell))
+  })
+
+  Line { cells: Map.of_pairs(cells) }
+}
+
+fn check_totals(lines: [Line], holes: [program.Summary]) {
+  for i, name in model.elements {
+    total = totals.add_up(holes.map(summary => summary.measures), i)
+    graded = lines.filter(line => line.text(name) != "")
+    metal = graded.sum(line => counted(line.text(name), 5) * line.millimeters("{name}_sampled_m"))
+
+    expect total.intervals == lines.size
+    expect total.length == lines.sum(line => line.millimeters("Length"))
+    expect total.sampled == lines.sum(line => line.millimeters("{name}_sampled_m"))
+    expect 2 * (total.metal - metal).abs() <= total.sampled
+  }
+}
+
+test "a program's file has each ticked hole's own rows once, in one frame, and the totals agree" (
+  first: Drawn,
+  second: Drawn,
+  choices: Choices,
+  drawn_plans: [Planned; 3],
+) {
+  set_time_limit(120s)
+  plans = Map.of([0, 1, 2], i => (Text(["A", "B", "C"][i]), drawn_plans[i]))
+  (texts, settings) = (pasted_program(first, second, plans), choices.settings())
+  tables = hole.read(texts)
+  ticks = Ticks { unticked: Set.of(plans.filter((_, plan) => not plan.is_ticked).keys()) }
+  ticked = tables.hole_names.filter(name => plans[name].is_ticked)
+  holes = program.to_export(tables, ticks)
+  expect holes.is_empty() == ticked.is_empty()
+  if ticked.is_empty() { return }
+
+  lines = lines_of(write_program(holes, settings, ','))
+  own = ticked.flat_map(name => lines_of(exported(texts, name, settings)))
+  has_a_collar = ticked.any(name => plans[name].has_collar)
+  expect lines == if has_a_collar { own.map(line => line.on_grid()) } else { own }
+
+  // The collars are far from the origin, so an offset can be told from a position on the grid.
+  for line in lines {
+    for heading, cell in line.cells {
+      if not is_position(heading) or cell.is_empty() { continue }
+      expect (counted(cell, 3) < 100_000) == heading.ends_with("_offset")
+    }
+  }
+
+  blank =
+    lines.filter(line => line.cells.all((heading, cell) => not is_position(heading) or cell == ""))
+  expect without_positions(holes) == Set.of(blank.map(line => line.text("HoleID"))).keys()
+  check_totals(lines, program.summarize(texts, tables, settings).filter(it => ticked.has(it.name)))
 }

@@ -1,6 +1,7 @@
 // Sums up every hole of a drilling program. Only the summaries are kept, since they're small.
 import ../rules/pipeline
 import ../rules/settings { Settings }
+import ../rules/ticks { Ticks }
 import ../rules/totals { Measures }
 import ../tables/drilling { Kind }
 import ../tables/pasted { Pasted }
@@ -46,4 +47,10 @@ fn placing_of(drilled: Hole) -> Placing {
 // The tables whose rows would count in every hole.
 pub fn tables_naming_no_hole(tables: Tables) -> List<Kind> {
   Kind.all.filter(kind => tables.names_no_hole(kind))
+}
+
+// The holes to export, in the Hole list's order. There are none while they'd share a table's rows.
+pub fn to_export(tables: Tables, ticks: Ticks) -> List<Hole> {
+  if not tables_naming_no_hole(tables).is_empty() { return [] }
+  tables.hole_names.filter(name => ticks.has(name)).map(name => tables.hole(name))
 }

@@ -34,12 +34,14 @@ test "holes that were only surveyed have nothing to measure" {
   expect holes.size == 3 and figures_of(holes) == "0 0 0 0 -1"
 }
 
-test "a table is only said to name no holes if it has rows" {
+test "a table that names no holes stops the export, unless it has no rows" {
   kind = each(Kind.all)
   var texts = copy three_holes
   texts.text_of(kind) = texts.text_of(kind).replace("HoleID", "Name")
   expect tables_naming_no_hole(hole.read(texts)) == [kind]
+  expect to_export(hole.read(texts), Ticks {}).is_empty()
 
   texts.text_of(kind) = texts.text_of(kind).cut('\n').0
   expect tables_naming_no_hole(hole.read(texts)).is_empty()
+  expect to_export(hole.read(texts), Ticks {}).size >= 2
 }
