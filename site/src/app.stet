@@ -6,6 +6,7 @@ import ./report/export
 import ./rules/pipeline { Recut }
 import ./screen
 import ./views/editor { Editor }
+import ./views/exporting
 import ./views/header { Header }
 import ./views/holes { Holes }
 import ./views/inspector { Inspector }
@@ -18,7 +19,8 @@ import ./views/underground { Underground }
 import ./work
 
 // However the table leaves the page, the person has agreed to go on without what couldn't be read.
-claim before export.write(_, _, _, _) { header.agrees_to_go_on returned true }
+claim before export.write(_, _, _, _) { exporting.agrees_to_go_on returned true }
+claim before export.write_program(holes, _, _) { exporting.agrees_to_go_on_with(holes) returned true }
 
 view Page() {
   <Header/>

@@ -65,7 +65,11 @@ pub fn column(tab: BrowserTab, number: Int) -> Text {
 pub fn exported(tab: BrowserTab, headings: [Text]) -> List<Text> {
   tab.set_clipboard("")
   tab.click("Copy")
-  copied = tab.copied() else ""
+  columns_of(tab.copied() else "", headings)
+}
+
+pub fn columns_of(copied: Str, headings: [Text]) -> List<Text> {
+  if copied.is_empty() { return [] }
   var reader = csv.named_reader(copied, '\t'), rows = List<Text>()
   while reader.next() {
     rows.push(

@@ -33,6 +33,7 @@ var replaced = List<Replaced>()
 
 pub live texts = @saved_tables.value.with_plain_line_ends()
 pub live choices = @saved_settings.value
+pub live ticks = @saved_ticks.value
 pub live is_example = @texts == pasted.example
 
 pub live tables = hole.read(@texts)
@@ -71,12 +72,10 @@ fn settled(cut: Recut) -> List<Note> {
 
 // This recuts every hole, so only the Holes tab reads it.
 pub live summaries = program.summarize(@texts, @tables, @choices)
-pub live ticked = @summaries.filter(summary => is_ticked(summary.name))
+pub live ticked = @summaries.filter(summary => @ticks.has(summary.name))
 pub live tables_naming_no_hole = program.tables_naming_no_hole(@tables)
 
-pub fn is_ticked(name: Str) -> Bool { @saved_ticks.value.has(name) }
-
-pub fn tick(holes: [Text], is_on: Bool) { @saved_ticks.change(it => it.set(holes, is_on)) }
+pub fn tick(holes: [Text], is_ticked: Bool) { @saved_ticks.change(it => it.set(holes, is_ticked)) }
 
 pub fn choose_hole(name: Str) {
   @chosen_hole = name

@@ -69,8 +69,6 @@ pub fn about_tables(texts: Pasted, tables: Tables, name: Str) -> List<Note> {
     + respelled_rocks(tables.rocks.rows_of(name))
 }
 
-const most_names = 5
-
 // A mistyped name makes a hole of its own, whose rows could have been meant for any other.
 fn unlogged_holes(tables: Tables) -> List<Note> {
   first = tables.unlogged_assays.first() else return []
@@ -81,9 +79,7 @@ fn unlogged_holes(tables: Tables) -> List<Note> {
     "{holes.size} holes of the assays aren't"
   }
 
-  listed = holes.first_items(most_names).join(", ")
-  more = if holes.size > most_names { " and {holes.size - most_names} more" } else { "" }
-  text = "{subject} in the rock log: {listed}{more}. Is a name mistyped?"
+  text = "{subject} in the rock log: {figures.first_names(holes)}. Is a name mistyped?"
   [Note { ..doubt(:assays, text), line: first.value.line }]
 }
 

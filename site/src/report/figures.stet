@@ -55,6 +55,13 @@ pub fn coordinate(value: F64, places: Int = 3) -> Text {
   (value.round_to(places) + 0.0).to_fixed(places)
 }
 
+const most_names = 5
+
+pub fn first_names(names: [Text]) -> Text {
+  more = if names.size > most_names { " and {names.size - most_names} more" } else { "" }
+  "{names.first_items(most_names).join(", ")}{more}"
+}
+
 expect meters(12_005) == "12.005"
 expect depths(Span { from: 0, to: 100_500 }) == "0–100.5 m"
 expect [0, 50, 123_450, 99_999_999].map(value => grade(value)) == ["0", "0.0005", "1.235", "1000.0"]

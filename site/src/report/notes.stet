@@ -40,9 +40,10 @@ pub fn count_left_out(tables: Tables) -> LeftOutCounts {
   LeftOutCounts { by_owner }
 }
 
-// How many of them a hole's notes show.
-pub fn LeftOutCounts.shown_by(self, name: Str) -> Int {
-  (@by_owner.get(none) else 0) + (@by_owner.get(names.key(name)) else 0)
+// How many of them show in the notes of any of these holes.
+pub fn LeftOutCounts.shown_by(self, holes: [Text]) -> Int {
+  own = holes.sum(name => @by_owner.get(names.key(name)) else 0)
+  own + (@by_owner.get(none) else 0)
 }
 
 // The key of the hole that a problem is known to be about. A bad row's cells may have slipped, so

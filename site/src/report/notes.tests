@@ -80,6 +80,6 @@ test "a hole's count of what was left out is the number of those that its notes 
   tables = hole.read(texts)
   for i, name in tables.hole_names {
     shown = bad_rows.count(row => row.1 / 2 == i or row.1 >= 4)
-    expect left_out(tables, name).size == shown and count_left_out(tables).shown_by(name) == shown
+    expect left_out(tables, name).size == shown and count_left_out(tables).shown_by([name]) == shown
   }
 }

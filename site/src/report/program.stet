@@ -25,7 +25,7 @@ pub fn summarize(texts: Pasted, tables: Tables, settings: Settings) -> List<Summ
     var summary = Summary {
       name,
       measures: Measures {},
-      left_out: left_out.shown_by(name),
+      left_out: left_out.shown_by([name]),
       to_check: 0,
       placing: placing_of(drilled),
     }

@@ -105,7 +105,7 @@ view HoleName(name: Text) {
     <input
       type="checkbox"
       aria-label="Tick {name}"
-      checked={work.is_ticked(name)}
+      checked={work.ticks.has(name)}
       on.change={work.tick([name], checked)}
     />
     <button class="link" on.click={screen.show_hole(name, :strips)}>{name}</button>

@@ -1,11 +1,15 @@
-// The Holes tab: which holes are ticked, and their totals.
+// The Holes tab: which holes are ticked, their totals, and the ways to export them.
+import icons { Icon }
 import ../report/figures
 import ../rules/totals
 import ../work
+import ./exporting
 import ./hole_table { HoleTable, metal_label, share_text }
 
 pub view Holes() {
   live count = work.ticked.size
+  live can_export = work.tables_naming_no_hole.is_empty()
+    and work.ticked.any(summary => summary.measures.intervals > 0)
 
   <div class="summary">
     if work.tables_naming_no_hole.is_empty() { <TickedTotals/> }
@@ -26,6 +30,14 @@ pub view Holes() {
       />
       <span role="status">"{@count} of {work.hole_names.size} holes ticked"</span>
     </label>
+    <div class="row end">
+      <button class="ghost" disabled={not @can_export} on.click={exporting.copy_ticked()}>
+        <Icon name={icons.clipboard_copy}/>"Copy ticked holes"
+      </button>
+      <button disabled={not @can_export} on.click={exporting.download_ticked()}>
+        <Icon name={icons.download}/>"Export ticked holes"
+      </button>
+    </div>
   </div>
   <HoleTable/>
 }

@@ -1,0 +1,141 @@
+import test_tabs { BrowserTab, css, open_tab, role }
+import ../helpers { columns_of, exported, open_holes, retype, three_holes }
+import ../tables/pasted { Pasted }
+
+with test_tabs
+
+fn copied(tab: BrowserTab, headings: [Text]) -> List<Text> {
+  tab.click(role(:tab, "Holes"))
+  tab.set_clipboard("")
+  tab.click("Copy ticked holes")
+  columns_of(tab.copied() else "", headings)
+}
+
+fn question(tab: BrowserTab) -> List<Text> { tab.texts(css("dialog h2, dialog p")) }
+
+const shown: List<Text> = [
+  "HoleID", "From", "To", "Rock", "Au", "Au_sampled_m", "Mid_East", "Mid_RL",
+]
+
+const all_rows: List<Text> = [
+  "B2|0.000|2.000|BAS|2|2.000|1000.000|299.000",
+  "B2|2.000|4.000|BAS|0.01|1.000|1000.000|297.000",
+  "A1|0.000|2.000|QV|5.05|2.000|1101.000|300.000",
+  "C3|0.000|2.000|BAS||0.000|1200.000|299.000",
+]
+
+test "the file and the copy have the holes in the Hole list's order, however the tab is sorted" {
+  tab = open_holes()
+  tab.click(css("th button", text: "HoleID"))
+  tab.click("Export ticked holes")
+  file = tab.downloads()[0]
+
+  expect copied(tab, shown) == all_rows
+  expect file.name == "program-intervals.csv"
+  expect csv.rows(file.text(), ',') == csv.rows(tab.copied() else "", '\t')
+}
+
+test "a hole with no collar has blank positions beside holes on the grid, and that's asked about" {
+  tab = open_holes(Pasted {
+    ..three_holes,
+    collar: three_holes.collar.replace("\nA1,1100,2000,300", ""),
+  })
+
+  expect tab.texts(css("tbody td:nth-child(9)")) == ["On the grid", "No collar", "On the grid"]
+  tab.click("Export ticked holes")
+  expect question(tab) == [
+    "Some ticked holes would have no positions",
+    "1 hole has no collar or no readings, and would have blank positions: A1.",
+  ]
+
+  tab.click("Go on anyway")
+  lines = tab.downloads()[0].text().lines()
+  expect lines[0].contains(",Mid_East,") and not lines[0].contains("offset")
+  expect lines[3] == "A1,0.000,2.000,2.000,QV,0.000,5.05,2.000,100,,,,,,,,,,"
+
+  tab.click("Tick B2")
+  tab.click("Tick C3")
+  expect copied(tab, ["HoleID", "Mid_East_offset"]) == ["A1|1.000"]
+
+  tab.click("Tick all holes")
+  retype(tab, "Collar", "")
+  expect copied(tab, ["Mid_RL_offset"]) == ["-1.000", "-3.000", "0.000", "-1.000"]
+}
+
+test "only ticked holes are exported together, and one hole's export takes no notice of ticks" {
+  tab = open_holes()
+  tab.click("Tick B2")
+  tab.type("Hole", "C3")
+  expect copied(tab, shown) == all_rows[2..]
+
+  tab.reload()
+  retype(tab, "Rock log", three_holes.rocks.replace("B2", "b2"))
+  expect copied(tab, shown) == all_rows[2..]
+
+  tab.click("Tick A1")
+  tab.click("Tick C3")
+  expect tab.is_disabled("Export ticked holes") and tab.is_disabled("Copy ticked holes")
+  tab.click("Export CSV")
+  expect tab.downloads()[0].name == "C3-intervals.csv" and exported(tab, shown) == all_rows[3..]
+}
+
+test "each thing that was left out of a ticked hole is counted once" {
+  tab = open_holes(Pasted { ..three_holes, assays: "{three_holes.assays}\nB2,3,x,5\n,0,1,7" })
+  tab.click("Export ticked holes")
+  expect question(tab)[1].starts_with("2 things couldn't be read")
+  tab.click("Cancel")
+
+  tab.click("Tick B2")
+  tab.click("Copy ticked holes")
+  expect question(tab)[1].starts_with("1 thing couldn't be read")
+  tab.click("Cancel")
+  expect tab.downloads().is_empty() and tab.copied() is none
+}
+
+test "one question gives both reasons" {
+  tab = open_holes(Pasted { ..three_holes, collar: three_holes.collar.replace("1100", "x") })
+  tab.click("Export ticked holes")
+  expect question(tab) == [
+    "Some of what you pasted was left out, and some ticked holes would have no positions",
+    "1 thing couldn't be read, so the intervals may be wrong there. See Notes for the lines. "
+      + "1 hole has no collar or no readings, and would have blank positions: A1.",
+  ]
+
+  tab.click("Go on anyway")
+  expect tab.downloads().size == 1 and not tab.is_visible("Go on anyway")
+}
+
+test "planned collars change nothing in the file, but a partly blank one is asked about" {
+  collar = "{three_holes.collar}\nP9,,,\nB2,,,"
+  tab = open_holes(Pasted { ..three_holes, collar })
+  expect copied(tab, shown) == all_rows
+
+  retype(tab, "Collar", "{collar}\nP8,1300,,")
+  expect copied(tab, shown).is_empty() and tab.is_visible("Go on anyway")
+}
+
+test "while a table names no holes, only one hole can be exported at a time" {
+  tab = open_holes(Pasted { ..three_holes, collar: "East,North,RL\n1000,2000,300" })
+  expect tab.is_disabled("Export ticked holes") and tab.is_disabled("Copy ticked holes")
+
+  tab.type("Hole", "C3")
+  expect exported(tab, ["HoleID", "Mid_East", "Mid_RL"]) == ["C3|1000.000|299.000"]
+}
+
+test "holes that were only surveyed can't be exported" {
+  tab = open_holes(Pasted { survey: three_holes.survey })
+
+  expect tab.is_disabled("Export ticked holes") and tab.is_disabled("Copy ticked holes")
+}
+
+test "the file has the holes that were asked about, whatever another browser tab does meanwhile" {
+  tab = open_holes(Pasted { ..three_holes, assays: "{three_holes.assays}\n,0,1,7" })
+  tab.click("Copy ticked holes")
+  other = open_tab("/")
+  other.click(role(:tab, "Holes"))
+  other.click("Tick A1")
+  retype(other, "Assays", "From,To,Au\n0,1,99")
+  tab.click("Go on anyway")
+
+  expect columns_of(tab.copied() else "", shown) == all_rows
+}
