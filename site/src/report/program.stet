@@ -8,6 +8,7 @@ import ../tables/pasted { Pasted }
 import ./doubts
 import ./hole { Hole, Tables }
 import ./notes
+import ./offers { Offer }
 
 pub table Placing | label: Str {
   on_grid         | "On the grid"
@@ -16,7 +17,7 @@ pub table Placing | label: Str {
 }
 
 // `left_out` and `to_check` count the hole's notes of those kinds.
-pub data Summary { name: Text, measures: Measures, left_out: Int, to_check: Int, placing: Placing }
+pub data Summary { name: Text, measures: Measures, left_out: Int, to_check: Int, placing: Placing, offer: Offer }
 
 pub fn summarize(texts: Pasted, tables: Tables, settings: Settings) -> List<Summary> {
   left_out = notes.count_left_out(tables)
@@ -28,6 +29,7 @@ pub fn summarize(texts: Pasted, tables: Tables, settings: Settings) -> List<Summ
       left_out: left_out.shown_by([name]),
       to_check: 0,
       placing: placing_of(drilled),
+      offer: offers.for_hole(drilled, settings),
     }
 
     if pipeline.run(drilled.units, drilled.elements, settings) is some(recut) {

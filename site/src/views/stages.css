@@ -35,6 +35,7 @@ li:not(:last-child)::after {
 h2 { margin: 0; font-size: 1rem; line-height: 1.5rem }
 .outcome { margin: 0 0 0.45rem; color: var(--primary-text); font-size: 0.85rem }
 small { display: block; margin-top: 0.4rem; color: var(--muted-foreground); line-height: 1.3 }
+.scope { margin: 0 0 0.75rem }
 
 .roles { display: grid; grid-template-columns: repeat(2, minmax(0, 1fr)); gap: 0.25rem 0.5rem; margin-top: 0.5rem }
 .roles label { display: flex; align-items: center; gap: 0.25rem; font-size: 0.8rem }

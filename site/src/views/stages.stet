@@ -1,20 +1,32 @@
 // The pipeline's stages, each with its choices and what it did.
 import ../report/figures
+import ../report/offers
 import ../report/outcomes
 import ../rules/cut { Leftover }
-import ../rules/lab { Conventions, Reported, Substitute }
+import ../rules/lab { Conventions, Limit, Substitute }
 import ../rules/overlay { Precedence }
-import ../rules/pipeline { Element }
 import ../rules/rock { Role }
 import ../rules/samples { Retests }
 import ../rules/settings { Length, Settings }
+import ../screen
 import ../tables/cells
 import ../work
 import ./controls { Choice, Entry, Either }
 import ./paint { RockSwatch }
 
+live offer = if screen.panel == :holes {
+  offers.joined(work.ticked.map(summary => summary.offer))
+} else {
+  offers.for_hole(work.drilled, work.choices)
+}
+
 pub view Stages() {
   <aside aria-label="Stages">
+    if screen.panel == :holes {
+      <small class="scope">
+        "These choices are for every hole. The line under each title is about {work.drilled.name}."
+      </small>
+    }
     <ol>
       <RockStage/>
       <DetectionStage/>
@@ -37,7 +49,7 @@ view Stage(title: Str, outcome: Text?, children: view()) {
 }
 
 view RockStage() {
-  live codes = Set.of(work.drilled.units.map(unit => unit.code)).keys()
+  live codes = @offer.codes.keys()
 
   <Stage
     title="Settle the rock log"
@@ -71,14 +83,9 @@ view RolePicker(code: Str) {
   </label>
 }
 
-fn reports(element: Element, is_wanted: fn(Reported) -> Bool) -> Bool {
-  element.assays.any(assay => is_wanted(assay.reported))
-}
-
-// The rarer choices only show when the hole has results that they'd affect.
+// The rarer choices only show when there are results that they'd affect.
 view DetectionStage() {
   live conventions = work.choices.conventions
-  live elements = work.drilled.elements
   live outcome =
     work.profile.map(profile => outcomes.of_detection(profile, work.element?.assays.size else 0))
 
@@ -94,7 +101,7 @@ view DetectionStage() {
       chosen={@conventions.substitute}
       on.choose={choose(Conventions { ..@conventions, substitute: value })}
     />
-    if @elements.any(element => reports(element, reported => reported is :negative(_))) {
+    if @offer.has_negatives {
       <Either
         label="Negatives are"
         yes="Below detection"
@@ -103,7 +110,7 @@ view DetectionStage() {
         on.choose={choose(Conventions { ..@conventions, is_negative_below_detection: value })}
       />
     }
-    if @elements.any(element => reports(element, reported => reported == :number(0))) {
+    if @offer.has_zeros {
       <Either
         label="Zeros are"
         yes="Real results"
@@ -112,21 +119,23 @@ view DetectionStage() {
         on.choose={choose(Conventions { ..@conventions, is_zero_a_result: value })}
       />
     }
-    for element in @elements key element.name {
-      if reports(element, reported => reported == :below(none)) { <LimitEntry element={element}/> }
+    for element in work.drilled.elements key element.name {
+      if @offer.limits.get(element.name) is some(limits) {
+        <LimitEntry name={element.name} limits={limits.keys()}/>
+      }
     }
   </Stage>
 }
 
-view LimitEntry(element: Element) {
+// If the holes take different limits, none of those is shown, since it would pass for everyone's.
+view LimitEntry(name: Text, limits: List<Limit?>) {
   <Entry
-    label="Limit for {element.name}"
-    text={
-      pipeline.usual_limit(element, work.choices).map(limit => figures.exact_grade(limit)) else ""
-    }
+    label="Limit for {name}"
+    text={if limits is [some(only)] { figures.exact_grade(only) } else { "" }}
+    placeholder={if limits.size > 1 { "Each hole's own" } else { "" }}
     is_valid={text => text.is_blank() or cells.limit(text) is not none}
     rule="Give a grade above zero."
-    on.enter={work.choose_limit(element.name, cells.limit(value))}
+    on.enter={work.choose_limit(name, cells.limit(value))}
   />
 }
 

@@ -1,5 +1,8 @@
 import test_tabs { BrowserTab, css, open_tab, role }
-import ../helpers { column, exported, notes_to_check, open_small_hole, open_tables, retype }
+import ../helpers {
+  column, exported, notes_to_check, open_holes, open_small_hole, open_tables, retype,
+}
+import ../tables/pasted { Pasted }
 
 with test_tabs
 
@@ -207,4 +210,46 @@ test "a role is for its rock in any case, as is one that a browser kept in capit
   tab.type("Role of sh", "Blend")
   retype(tab, "Rock log", "From,To,Rock\n0,1,mb\n1,2,SH")
   expect column(tab, 4) == "mb + SH"
+}
+
+test "beside the Holes tab, another ticked hole's rock can be given a role" {
+  tab = open_holes()
+  expect tab.value("Hole") == "B2" and tab.texts(css(".roles span")) == ["BAS", "QV"]
+  expect tab.value("Limit for Au") == "0.2"
+
+  tab.type("Role of QV", "Lost")
+  tab.click("Copy ticked holes")
+  expect helpers.columns_of(tab.copied() else "", ["HoleID", "Rock", "Au"])[2] == "A1|Lost core|"
+  expect tab.texts(css(".totals dd")) == ["8.000 m", "4", "37.5%", "4.010", "1.337"]
+
+  tab.click(role(:tab, "Strips"))
+  expect tab.texts(css(".roles span")) == ["BAS"] and not tab.is_visible("Limit for Au")
+}
+
+test "beside the Holes tab, a choice is offered just while a hole that it affects is ticked" {
+  set_time_limit(120s)
+  tab = open_holes(Pasted {
+    assays: "Hole,From,To,Au,Cu\nA,0,1,1,1\nB,0,1,1,0\nC,0,1,-1,1\nD,0,1,1,BDL",
+  })
+
+  labels: List<Text> = ["Zeros are", "Negatives are", "Limit for Cu"]
+  for i, name in ["B", "C", "D"] {
+    expect labels.filter(label => tab.is_visible(label)) == labels[i..]
+    tab.click("Tick {name}")
+  }
+
+  expect not labels.any(label => tab.is_visible(label))
+}
+
+test "one hole's limit isn't shown as the limit of them all" {
+  tab = open_holes(Pasted {
+    assays: "Hole,From,To,Au\nA,0,1,<0.2\nA,1,2,BDL\nB,0,1,<0.4\nB,1,2,BDL",
+  })
+
+  expect tab.value("Limit for Au") == ""
+  expect tab.attribute("Limit for Au", "placeholder") == "Each hole's own"
+
+  enter(tab, "Limit for Au", "0.2")
+  expect tab.value("Limit for Au") == "0.2"
+  expect tab.texts(css("tbody td:nth-child(6)")) == ["0.100", "0.150"]
 }
