@@ -20,7 +20,10 @@ import ./work
 
 // However the table leaves the page, the person has agreed to go on without what couldn't be read.
 claim before export.write(_, _, _, _) { exporting.agrees_to_go_on returned true }
-claim before export.write_program(holes, _, _) { exporting.agrees_to_go_on_with(holes) returned true }
+
+claim before export.write_program(holes, _, _) {
+  exporting.agrees_to_go_on_with(holes) returned true
+}
 
 view Page() {
   <Header/>

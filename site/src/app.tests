@@ -91,6 +91,11 @@ test "no run of clicks and keys breaks the page" {
   open_tab("/").run_random_steps(80)
 }
 
+test "nor does any that begins on the Holes tab" {
+  set_time_limit(120s)
+  helpers.open_holes().run_random_steps(60)
+}
+
 test "a hole of one millimeter, and one of 15 km, can be shown" {
   set_time_limit(120s)
   bottom = each("0.001", "15000")

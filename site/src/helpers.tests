@@ -1,5 +1,6 @@
 // A small hole for page tests, whose answers are easy to work out by hand.
 import csv
+import json
 import test_tabs { BrowserTab, css, open_tab, role }
 import ./tables/pasted { Pasted }
 
@@ -44,12 +45,10 @@ pub fn open_tables(rock_log: Str, results: Str, readings: Str = "", start: Str =
 
 pub fn open_small_hole() -> BrowserTab { open_tables(rocks, assays, survey, collar) }
 
-pub fn open_program(texts: Pasted = three_holes) -> BrowserTab {
-  open_tables(texts.rocks, texts.assays, texts.survey, texts.collar)
-}
-
+// The tables are stored and not typed, which is much quicker.
 pub fn open_holes(texts: Pasted = three_holes) -> BrowserTab {
-  tab = open_program(texts)
+  tab = open_tab("/")
+  tab.store(:local, "drill-logs.tables", json.encode(texts))
   tab.click(role(:tab, "Holes"))
   tab
 }

@@ -1,5 +1,5 @@
 import test_tabs { BrowserTab, css, open_tab, role, wait }
-import ../helpers { column, exported, open_program, open_small_hole, open_tables, three_holes }
+import ../helpers { column, exported, open_holes, open_small_hole, open_tables, three_holes }
 
 with test_tabs
 
@@ -167,8 +167,8 @@ test "a remark that begins with a quoted word doesn't spoil its table" {
 }
 
 test "a planned hole's collar is counted, erases nothing, and isn't left out unless partly blank" {
-  tab = open_program()
-  tab.type("Collar", "{three_holes.collar}\nP9,,,\nB2,,,")
+  tab = open_holes()
+  helpers.retype(tab, "Collar", "{three_holes.collar}\nP9,,,\nB2,,,")
 
   expect tab.texts(css(".collar .columns-read"))
     == ["Reading HoleID, East, North, RL. 2 rows have no position."]

@@ -46,16 +46,18 @@ var query = Query {}
 
 pub view HoleTable() {
   live lines = work.summaries.map(summary => line_of(summary, work.element_index))
+
+  // The figures are narrow, so that the names have room in a window 1440 px wide.
   live columns = [
     data_table.column("name", "HoleID"),
-    data_table.column("length", "Length"),
-    data_table.column("intervals", "Intervals"),
-    data_table.column("share", "Sampled"),
-    data_table.column("metal", metal_label()),
-    data_table.column("mean", "Mean"),
-    data_table.column("left_out", "Left out"),
-    data_table.column("to_check", "Check"),
-    data_table.column("placing", "Position"),
+    data_table.column("length", "Length", width: 100),
+    data_table.column("intervals", "Intervals", width: 104),
+    data_table.column("share", "Sampled", width: 104),
+    data_table.column("metal", metal_label(), width: 170),
+    data_table.column("mean", "Mean", width: 96),
+    data_table.column("left_out", "Left out", width: 96),
+    data_table.column("to_check", "Check", width: 88),
+    data_table.column("placing", "Position", width: 132),
   ]
   live table = data_table.table(
     @lines,

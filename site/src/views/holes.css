@@ -9,6 +9,12 @@
 
 /* Here the whole page scrolls, and the totals stay at its top. */
 @media (max-width: 900px), (max-height: 560px) {
-  .summary:has(.totals) { position: sticky; top: 0; z-index: 5; padding-block: 0.3rem }
+  .summary:has(.totals) {
+    position: sticky;
+    top: 0;
+    z-index: 5;
+    padding-block: 0.3rem;
+    border-bottom: 1px solid var(--border);
+  }
   .totals dd { font-size: 1.1rem }
 }

@@ -1,6 +1,7 @@
 import test_tabs { BrowserTab, css, open_tab, role }
 import ../helpers { open_holes, retype, three_holes }
 import ../tables/drilling { Kind }
+import ../tables/pasted { Pasted }
 
 with test_tabs
 
@@ -79,4 +80,48 @@ test "there are no totals while any table names no holes, and a message says whi
   }
 
   expect shown_totals(tab) == all_three and tab.count(css(".summary .alert")) == 0
+}
+
+// Forty deep holes of iron ore, with long names and wide figures.
+fn wide_program() -> Pasted {
+  names = List.filled_by(40, i => "KGDD2026_{i.zero_pad(4)}_W1")
+  Pasted {
+    rocks: "Hole,From,To,Rock\n{names.map(name => "{name},0,1234.5,BIF").join("\n")}",
+    assays: "Hole,From,To,Fe2O3_ppm\n{names.map(name => "{name},0,1000,654321").join("\n")}",
+  }
+}
+
+fn is_in_sight(tab: BrowserTab, height: F64) -> Bool {
+  box = tab.bounding_box(css(".totals"))
+  box.y >= 0.0 and box.y + box.height <= height
+}
+
+test "the tab fits a window 1440 px wide however it's sorted, and its totals stay in sight" {
+  set_time_limit(120s)
+  tab = open_holes(wide_program())
+  tab.resize(1440, 900)
+
+  // The last heading's button reaches into the table's margin, so that cell is left out.
+  parts = css("html, .holes, .totals dd, td, th:not(:last-child), th button, th button *")
+  for heading in tab.texts(css("th")) {
+    tab.click(css("th button", text: heading))
+    expect not tab.overflows_horizontally(parts)
+  }
+
+  tab.scroll_by(css(".holes"), 0, 5000)
+  expect tab.is_visible("Tick KGDD2026_0039_W1") and is_in_sight(tab, 900.0)
+}
+
+test "on a phone the holes can be ticked and exported, and the totals stay in sight" {
+  set_time_limit(120s)
+  tab = open_holes(wide_program())
+  tab.resize(390, 800)
+  expect not tab.overflows_horizontally(css("html, .holes, .totals dd"))
+
+  tab.click("Tick KGDD2026_0001_W1")
+  tab.scroll_by(css("html"), 0, 400)
+  expect tab.bounding_box(css(".top-bar")).y < 0.0 and is_in_sight(tab, 800.0)
+
+  tab.click("Export ticked holes")
+  expect tab.downloads()[0].text().lines().size == 1 + 39 * 617
 }
