@@ -57,7 +57,8 @@ another if their headings are the same. Rows under other headings are left out.
 - **A table that has rows but names no holes** is taken for whichever hole is showing. Across a
   program, that would count the same samples in every hole, or start them all from one collar. So
   while any table is like that, the tab has no totals, its two buttons are disabled, and a message
-  says which table needs a HoleID column.
+  says which table needs a HoleID column. The holes are still listed, unless that would mean going
+  through more than five million repeated rows and results, which would freeze the page.
 
 ## The rules
 

@@ -21,6 +21,9 @@ await timed("tick it again", tick)
 await timed("export", () => (button("Export ticked holes").click(), file))
 await timed("go back to the tables", () => button("Tables").click())
 await timed("edit the assays again", () => enter("assays", tables.assays))
+enter("assays", tables.assays.replace("HoleID", "Name"))
+await timed("open the tab with assays that name no holes", () => button("Holes").click())
+seen.messages = [...frame.contentDocument.querySelectorAll(".panel p")].map(it => it.textContent)
 """
 
 
@@ -85,5 +88,8 @@ if __name__ == "__main__":
     holes = check_file(answer["exported"])
     check_totals(answer["seen"]["all"], holes, 0)
     check_totals(answer["seen"]["all_but_first"], holes, 1)
-    for step, most in [("open the Holes tab", 10_000), ("export", 10_000), ("untick a hole", 1000)]:
-        assert answer["times"][step] <= most, step
+    unnamed, unlisted = answer["seen"]["messages"]
+    assert unnamed.startswith("The Assays table names no holes") and "too many shared rows" in unlisted
+    for step in ["open the Holes tab", "export", "open the tab with assays that name no holes"]:
+        assert answer["times"][step] <= 10_000, step
+    assert answer["times"]["untick a hole"] <= 1000

@@ -73,6 +73,7 @@ fn settled(cut: Recut) -> List<Note> {
 // This recuts every hole, so only the Holes tab reads it.
 pub live summaries = program.summarize(@texts, @tables, @choices)
 pub live ticked = @summaries.filter(summary => @ticks.has(summary.name))
+pub live can_list_holes = not program.repeats_too_much(@tables)
 pub live tables_naming_no_hole = program.tables_naming_no_hole(@tables)
 
 pub fn tick(holes: [Text], is_ticked: Bool) { @saved_ticks.change(it => it.set(holes, is_ticked)) }

@@ -51,6 +51,19 @@ pub fn tables_naming_no_hole(tables: Tables) -> List<Kind> {
   Kind.all.filter(kind => tables.names_no_hole(kind))
 }
 
+// Settling this many depths and results takes about four seconds.
+const most_repeated = 5_000_000
+
+// Every hole goes through all of a table that names none. If that's the assays of 200 holes, the
+// page would freeze for most of a minute before it could say what's wrong.
+pub fn repeats_too_much(tables: Tables) -> Bool {
+  shared = tables.hole("")
+  each_hole = shared.units.size
+    + shared.readings.size
+    + shared.elements.sum(element => element.assays.size)
+  each_hole * tables.hole_names.size > most_repeated
+}
+
 // The holes to export, in the Hole list's order. There are none while they'd share a table's rows.
 pub fn to_export(tables: Tables, ticks: Ticks) -> List<Hole> {
   if not tables_naming_no_hole(tables).is_empty() { return [] }

@@ -7,7 +7,7 @@ import ./exporting
 import ./hole_table { HoleTable, metal_label, share_text }
 
 pub view Holes() {
-  live count = work.ticked.size
+  live count = work.hole_names.count(name => work.ticks.has(name))
   live can_export = work.tables_naming_no_hole.is_empty()
     and work.ticked.any(summary => summary.measures.intervals > 0)
 
@@ -39,7 +39,13 @@ pub view Holes() {
       </button>
     </div>
   </div>
-  <HoleTable/>
+  if work.can_list_holes {
+    <HoleTable/>
+  } else {
+    <p class="empty">
+      "Until then, there are too many shared rows to work out each hole's figures."
+    </p>
+  }
 }
 
 view TickedTotals() {

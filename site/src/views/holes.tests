@@ -72,6 +72,7 @@ test "there are no totals while any table names no holes, and a message says whi
   for kind in Kind.all {
     retype(tab, kind.label, three_holes.text_of(kind).replace("HoleID", "Name"))
     expect shown_totals(tab).ends_with("holes ticked") and tab.count(css(".totals")) == 0
+    expect tab.is_visible("Tick A1")
     expect tab.texts(css(".summary .alert")) == [
       "The {kind.label} table names no holes, so its rows would count in every hole. It needs a HoleID column.",
     ]

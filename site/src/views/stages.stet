@@ -14,7 +14,7 @@ import ../work
 import ./controls { Choice, Entry, Either }
 import ./paint { RockSwatch }
 
-live offer = if screen.panel == :holes {
+live offer = if screen.panel == :holes and work.can_list_holes {
   offers.joined(work.ticked.map(summary => summary.offer))
 } else {
   offers.for_hole(work.drilled, work.choices)
