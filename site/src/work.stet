@@ -50,14 +50,18 @@ pub live recut = pipeline.run(@drilled.units, @drilled.elements, @choices)
 pub live course = @drilled.course(@choices)
 
 // The page shows one element at a time.
-pub live element_index = @drilled.elements.find_where(element => element.name == @chosen_element) else 0
+pub live element_index =
+  @drilled.elements.find_where(element => element.name == @chosen_element) else 0
+
 pub live element = @drilled.elements.get(@element_index)
 pub live profile = @recut?.profiles.get(@element_index)
 
 pub live left_out = notes.left_out(@tables, @drilled.name)
 pub live all_notes = @left_out + if @recut is some(cut) { doubtful(cut) + settled(cut) } else { [] }
 
-fn doubtful(cut: Recut) -> List<Note> { doubts.about_hole(@texts, @tables, @drilled, cut, @choices) }
+fn doubtful(cut: Recut) -> List<Note> {
+  doubts.about_hole(@texts, @tables, @drilled, cut, @choices)
+}
 
 fn settled(cut: Recut) -> List<Note> {
   var found = notes.rock_overlaps(@drilled.units, cut)

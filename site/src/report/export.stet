@@ -26,6 +26,20 @@ pub fn write(drilled: Hole, recut: Recut, course: Course?, separator: csv.Separa
 pub fn write_program(holes: [Hole], settings: Settings, separator: csv.Separator) -> Text {
   require not holes.is_empty()
 
+  // An offset never stands under a grid heading, nor a grid position under an offset's.
+  claim headings.calls.size == 1
+  claim before write_rows(_, drilled, _, course) {
+    last headings(_, is_grid) returned _
+      and (course is none or is_grid == (drilled.collar is not none))
+  }
+
+  // If the holes have rows, each is written once, in order, and no other is.
+  spec have_rows = holes.all(drilled => has_rows(drilled))
+  claim if have_rows { write_rows.calls.size == holes.size }
+  claim before write_rows(_, drilled, _, _) {
+    if have_rows { holes.get(write_rows.calls.size)?.name == drilled.name }
+  }
+
   var out = csv.Writer.for_people(separator)
   has_grid_headings = is_on_grid(holes)
   out.write_row(headings(holes[0], has_grid_headings))
@@ -36,6 +50,10 @@ pub fn write_program(holes: [Hole], settings: Settings, separator: csv.Separator
   }
 
   out.take_text()
+}
+
+spec fn has_rows(drilled: Hole) -> Bool {
+  not drilled.units.is_empty() or drilled.elements.any(element => not element.assays.is_empty())
 }
 
 // Whether a file of these holes has the grid's headings.

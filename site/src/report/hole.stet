@@ -31,6 +31,11 @@ pub data Hole {
 }
 
 pub fn read(pasted: Pasted) -> Tables {
+  // No hole is listed twice, however it's written.
+  claim every i, name in result.hole_names {
+    every earlier in result.hole_names[..i] { names.key(earlier) != names.key(name) }
+  }
+
   (rocks, assays) = (drilling.read_rocks(pasted.rocks), drilling.read_assays(pasted.assays))
   (readings, collars) = (drilling.read_survey(pasted.survey), drilling.read_collars(pasted.collar))
   logged = rocks.holes() + assays.rows.holes()

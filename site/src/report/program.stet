@@ -17,7 +17,14 @@ pub table Placing | label: Str {
 }
 
 // `left_out` and `to_check` count the hole's notes of those kinds.
-pub data Summary { name: Text, measures: Measures, left_out: Int, to_check: Int, placing: Placing, offer: Offer }
+pub data Summary {
+  name: Text,
+  measures: Measures,
+  left_out: Int,
+  to_check: Int,
+  placing: Placing,
+  offer: Offer,
+}
 
 pub fn summarize(texts: Pasted, tables: Tables, settings: Settings) -> List<Summary> {
   left_out = notes.count_left_out(tables)
@@ -58,14 +65,19 @@ const most_repeated = 5_000_000
 // page would freeze for most of a minute before it could say what's wrong.
 pub fn repeats_too_much(tables: Tables) -> Bool {
   shared = tables.hole("")
-  each_hole = shared.units.size
-    + shared.readings.size
-    + shared.elements.sum(element => element.assays.size)
+  each_hole =
+    shared.units.size + shared.readings.size + shared.elements.sum(element => element.assays.size)
   each_hole * tables.hole_names.size > most_repeated
 }
 
 // The holes to export, in the Hole list's order. There are none while they'd share a table's rows.
 pub fn to_export(tables: Tables, ticks: Ticks) -> List<Hole> {
+  claim if any kind: Kind { tables.names_no_hole(kind) } {
+    result.is_empty()
+  } else {
+    result.map(drilled => drilled.name) == tables.hole_names.filter(name => ticks.has(name))
+  }
+
   if not tables_naming_no_hole(tables).is_empty() { return [] }
   tables.hole_names.filter(name => ticks.has(name)).map(name => tables.hole(name))
 }

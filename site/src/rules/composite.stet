@@ -53,7 +53,7 @@ pub spec fn total_sampled(core: [Band<Core>]) -> Int {
   core.sum(band => if band.value is :assayed(_) { band.span.length() } else { 0 })
 }
 
-proof fn whole_has_everything(core: [Band<Core>], whole: Span) {
+pub proof fn whole_has_everything(core: [Band<Core>], whole: Span) {
   require every band in core { whole.contains(band.span) }
   claim metal_in(core, whole) == total_metal(core)
   claim sampled_in(core, whole) == total_sampled(core)

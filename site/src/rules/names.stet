@@ -5,6 +5,8 @@ pub fn key(name: Str) -> Text { name.upper_ascii() }
 
 // Each name as it's first written, by its key.
 pub fn first_spellings(written: [Text]) -> Map<Text, Text> {
+  claim every own, name in result { key(name) == own }
+
   var first = Map<Text, Text>()
   for name in Set.of(written) { _ = first.get_or_insert(key(name), name) }
 

@@ -1,4 +1,5 @@
 // Adds up holes. A program may be longer than any hole, and hold more metal than an Int can count.
+import ./composite
 import ./core { Grade, Tally }
 import ./pipeline { Recut }
 
@@ -7,6 +8,7 @@ pub data Measures { length: Int = 0, intervals: Int = 0, tallies: List<Tally> = 
 
 // The figures of some holes together, for one element.
 pub data Totals { length: Int, intervals: Int, sampled: Int, metal: i128 }
+  where sampled >= 0 and metal >= 0
 
 // The figures are those of the intervals, which are what's exported.
 pub fn measure(recut: Recut) -> Measures {
@@ -16,6 +18,14 @@ pub fn measure(recut: Recut) -> Measures {
   claim every i, whole in result.tallies {
     whole.metal == recut.profiles[i].tallies.sum(tally => tally.metal)
       and whole.sampled == recut.profiles[i].tallies.sum(tally => tally.sampled)
+  }
+
+  prove every profile in recut.profiles {
+    core.metal_in(profile.core.bands, recut.whole) == profile.tallies.sum(tally => tally.metal)
+      and core.sampled_in(profile.core.bands, recut.whole)
+        == profile.tallies.sum(tally => tally.sampled)
+  } by {
+    composite.whole_has_everything(profile.core.bands, recut.whole)
   }
 
   Measures {
@@ -32,22 +42,16 @@ pub fn add_up(holes: [Measures], element: Size) -> Totals {
   claim result.sampled == holes.sum(hole => hole.tallies.get(element)?.sampled else 0)
   claim result.metal == holes.sum(hole => hole.tallies.get(element)?.metal else 0)
 
-  var total = Totals { length: 0, intervals: 0, sampled: 0, metal: 0 }
-  for hole in holes {
-    total.length += hole.length
-    total.intervals += hole.intervals
-    if hole.tallies.get(element) is some(tally) {
-      total.sampled += tally.sampled
-      total.metal += tally.metal
-    }
+  Totals {
+    length: holes.sum(hole => hole.length),
+    intervals: holes.sum(hole => hole.intervals),
+    sampled: holes.sum(hole => Int(hole.tallies.get(element)?.sampled else 0)),
+    metal: holes.sum(hole => i128(hole.tallies.get(element)?.metal else 0)),
   }
-
-  total
 }
 
 // It's weighted by sampled length, so neither unsampled core nor an unsampled hole dilutes it.
 pub fn Totals.mean(self) -> Grade? {
-  require @sampled >= 0
   claim (result is none) == (@sampled == 0)
   claim if result is some(grade) { 2 * (grade * @sampled - @metal).abs() <= @sampled }
 

@@ -26,7 +26,14 @@ pub view Either(label: Str, yes: Str, no: Str, chosen: Bool, on.choose: Bool) {
 }
 
 // A number that takes effect once it's entered. One that isn't valid is turned down, with `rule`.
-pub view Entry(label: Str, text: Str, is_valid: fn(Text) -> Bool, rule: Str, placeholder: Str = "", on.enter: Text) {
+pub view Entry(
+  label: Str,
+  text: Str,
+  is_valid: fn(Text) -> Bool,
+  rule: Str,
+  placeholder: Str = "",
+  on.enter: Text,
+) {
   var refused: Text? = none
 
   fn enter(typed: Text) {
@@ -38,6 +45,13 @@ pub view Entry(label: Str, text: Str, is_valid: fn(Text) -> Bool, rule: Str, pla
     }
   }
 
-  <label>{label} <input inputmode="decimal" value={text} placeholder={placeholder} on.change={enter(value)}/></label>
+  <label>
+    {label} <input
+      inputmode="decimal"
+      value={text}
+      placeholder={placeholder}
+      on.change={enter(value)}
+    />
+  </label>
   if @refused is some(typed) { <small role="alert">"“{typed}” wasn't used. {rule}"</small> }
 }
