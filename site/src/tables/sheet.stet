@@ -27,13 +27,17 @@ pub data Entry<T> { hole: Text, value: T }
 
 // What was read from a sheet. `by_hole` has the entries again, by their holes' keys. `used` and
 // `ignored` are the headings of its columns.
-pub data Table<T> {
-  entries: List<Entry<T>>,
+pub type Table<T: Copy> {
+  pub readonly entries: List<Entry<T>>,
   by_hole: Map<Text, List<Entry<T>>>,
-  problems: List<Problem>,
-  used: List<Text>,
-  ignored: List<Text>,
+  pub problems: List<Problem>,
+  pub used: List<Text>,
+  pub ignored: List<Text>,
 }
+  claim every entry in @entries { @by_hole.has(names.key(entry.hole)) }
+  claim every key, own in @by_hole {
+    identical(own, @entries.filter(entry => names.key(entry.hole) == key))
+  }
 
 // If one of the `needed` columns is missing, the sheet has no rows, and a problem says why.
 pub fn open(text: Str, needed: [Field]) -> Sheet {
@@ -185,26 +189,26 @@ pub fn Sheet.read<T: Copy>(
   read_row: fn(Row) -> T fails Unreadable,
   more_columns: [Size] = [],
 ) -> Table<T> {
-  var found = Table<T> { entries: [], by_hole: Map(), problems: @problems, used: [], ignored: [] }
+  var entries = List<Entry<T>>(), problems = @problems, used = List<Text>(), ignored = List<Text>()
   for row in @rows {
     value = read_row(row) catch unreadable {
-      found.problems.push(left_out(row.line, row.hole, unreadable.reason))
+      problems.push(left_out(row.line, row.hole, unreadable.reason))
       continue
     }
 
-    found.entries.push(Entry { hole: row.hole, value })
+    entries.push(Entry { hole: row.hole, value })
   }
 
-  found.by_hole = found.entries.group_by(entry => names.key(entry.hole))
   for column, heading in @headings {
-    if more_columns.has(column) or @columns.any((_, used) => used == column) {
-      found.used.push(heading)
+    if more_columns.has(column) or @columns.any((_, own) => own == column) {
+      used.push(heading)
     } else if not heading.is_empty() {
-      found.ignored.push(heading)
+      ignored.push(heading)
     }
   }
 
-  found
+  by_hole = entries.group_by(entry => names.key(entry.hole))
+  Table { entries, by_hole, problems, used, ignored }
 }
 
 // A row may leave off its last cells, which are then blank.
@@ -240,6 +244,13 @@ fn bad_cell(field: Field, cell: Str, wanted: Str) -> Unreadable {
 
 // The rows of one hole. A table that names no holes is all about that one.
 pub fn Table.rows_of<T: Copy>(self, hole: Str) -> List<T> {
+  // If the table names its holes, each gets just the rows that name it, so no row counts in two.
+  claim @names_no_hole()
+    or identical(
+      result,
+      @entries.filter(entry => names.key(entry.hole) == names.key(hole)).map(entry => entry.value),
+    )
+
   own = @by_hole.get(if @names_no_hole() { "" } else { names.key(hole) }) else return []
   own.map(entry => entry.value)
 }
