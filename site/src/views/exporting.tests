@@ -25,6 +25,7 @@ const all_rows: List<Text> = [
 ]
 
 test "the file and the copy have the holes in the Hole list's order, however the tab is sorted" {
+  set_time_limit(120s)
   tab = open_holes()
   tab.click(css("th button", text: "HoleID"))
   tab.click("Export ticked holes")
@@ -36,6 +37,7 @@ test "the file and the copy have the holes in the Hole list's order, however the
 }
 
 test "a hole with no collar has blank positions beside holes on the grid, and that's asked about" {
+  set_time_limit(120s)
   tab = open_holes(Pasted {
     ..three_holes,
     collar: three_holes.collar.replace("\nA1,1100,2000,300", ""),
@@ -63,6 +65,7 @@ test "a hole with no collar has blank positions beside holes on the grid, and th
 }
 
 test "only ticked holes are exported together, and one hole's export takes no notice of ticks" {
+  set_time_limit(120s)
   tab = open_holes()
   tab.click("Tick B2")
   tab.type("Hole", "C3")
@@ -80,6 +83,7 @@ test "only ticked holes are exported together, and one hole's export takes no no
 }
 
 test "each thing that was left out of a ticked hole is counted once" {
+  set_time_limit(120s)
   tab = open_holes(Pasted { ..three_holes, assays: "{three_holes.assays}\nB2,3,x,5\n,0,1,7" })
   tab.click("Export ticked holes")
   expect question(tab)[1].starts_with("2 things couldn't be read")

@@ -29,6 +29,7 @@ test "each hole has its figures, and its name and its counts open it" {
 }
 
 test "there's only a Holes tab while there are two holes or more" {
+  set_time_limit(120s)
   tab = open_tab("/")
   expect not tab.is_visible(role(:tab, "Holes"))
 

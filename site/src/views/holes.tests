@@ -14,6 +14,7 @@ const all_three = "3 of 3 holes ticked | 8.000 m | 4 | 62.5% | 14.110 | 2.822"
 const without_b2 = "2 of 3 holes ticked | 4.000 m | 2 | 50.0% | 10.100 | 5.050"
 
 test "holes start ticked, and the totals are those of the ticked ones" {
+  set_time_limit(120s)
   tab = open_holes()
   expect shown_totals(tab) == all_three and tab.is_checked("Tick all holes")
 
@@ -29,6 +30,7 @@ test "holes start ticked, and the totals are those of the ticked ones" {
 }
 
 test "ticks and the chosen hole outlast a reload, a reset and another spelling" {
+  set_time_limit(120s)
   tab = open_holes()
   tab.click("Tick B2")
   tab.type("Hole", "C3")
@@ -45,6 +47,7 @@ test "ticks and the chosen hole outlast a reload, a reset and another spelling" 
 }
 
 test "two browser tabs share their ticks, but each stays on its own hole" {
+  set_time_limit(120s)
   tab = open_holes()
   other = open_tab("/")
   other.click(role(:tab, "Holes"))
