@@ -3,7 +3,7 @@
 A drill hole's rocks are logged over one set of depths, and its assays over another. This page
 merges the two into regular lengths with weighted grades, and exports each interval with its
 position underground and the share of it that was sampled. It all runs in the browser, which also
-keeps the tables and choices between visits.
+keeps the tables, choices and ticks between visits.
 
 It's written in Stet, whose pages are experimental. It has only been tried in Chromium.
 
@@ -41,14 +41,18 @@ another if their headings are the same. Rows under other headings are left out.
   the hole's strips, and a count opens its Notes. The columns sort.
 - **The totals** are for the ticked holes, and their mean is weighted by sampled length.
 - **The stages** offer every rock and choice that any ticked hole would, while that tab is open.
+  The line under each stage's title is still about the chosen hole. If the ticked holes' BDLs take
+  different limits, the field for that is blank until you give one for them all.
 - **Holes start ticked,** and one box ticks or unticks them all. Ticks are kept between visits, by
-  name in any case, and Reset the stages leaves them. The chosen hole is kept too.
+  name in any case, and Reset the stages leaves them. The chosen hole is kept too, though two
+  browser tabs that are open together can each show their own.
 - **Export ticked holes** saves `program-intervals.csv`, and **Copy ticked holes** copies the same
   with tabs. There's one row of headings, and then the holes in the Hole list's order, however the
   tab is sorted. Each has just the rows of its own export, apart from the next rule. With no hole
   ticked, or nothing to recut, both are disabled. Export CSV and Copy take no notice of ticks.
 - **Offsets and grid positions never share a file.** If any ticked hole has a collar, the headings
   are the grid's, and a hole without one has blank positions. If none has, they're all offsets.
+  A collar counts for that even if its hole has no readings.
 - **It asks once before it goes on,** and says why, if either of these is so:
   - Something was left out that shows in a ticked hole's Notes. Each such thing counts once, however
     many holes show it.
@@ -104,16 +108,31 @@ These are proved beyond the pipeline:
   sampled. Which text is that number is only tested, and so are codes such as `NS`.
 - A grade is written as a blank just when it has no sampled core, and a share as 0 or 100 only if
   it's exactly that. Putting those in the right row and column is only tested.
-- Every export and copy first passes the check for rows that were left out, though that rests on
-  Stet's experimental model of pages, and the check itself is only tested.
+- **No row counts in two holes.** If a table names its holes, each hole gets just the rows that name
+  it, once they've been read. While a table names none, no holes are picked for a program's file.
+- **Each ticked hole is in a program's file once.** The Hole list has no name twice, in any case.
+  The ticked ones are picked in its order, and if they have rows to recut, each is written once and
+  no other is. That their cells are those of their own exports is only tested.
+- **Offsets and grid positions never share a program's file.** Under the grid's headings only a hole
+  with a collar is given positions, and under the others only a hole without one. The headings'
+  words, and the positions' numbers, are only tested.
+- **The totals are the intervals'.** A hole's length, sampled length and grade times length are the
+  sums for its intervals, before their grades are rounded. The totals add those up, and their mean is
+  weighted by sampled length. That the page adds up the ticked holes, and that the written file
+  agrees, are only tested.
+- Ticking or unticking some holes changes no other hole's tick.
+- Every export and copy first passes the check of whether to ask, though that rests on Stet's
+  experimental model of pages, and the check itself is only tested.
 
 The rest is only tested:
 
-- Reading the pasted text, picking out one hole's rows, and writing the rest of the export. Drawn
+- Reading the pasted text, putting a hole together from its rows, and writing the export. Drawn
   tables of two holes and two elements are exported under drawn choices, and every cell is compared
   with a slow model that decides each millimeter by itself (rules/model.tests). Others have stray
   quotes, slipped cells or several rows of headings, to see that no row vanishes without a word,
-  or names that differ in case or between the tables.
+  or names that differ in case or between the tables. Drawn programs of three holes, with drawn
+  ticks, collars and readings, are compared with each hole's own export, and with the totals.
+- Planned collars, what the stages offer, and that ticks and the chosen hole are kept.
 - Which codes start out as lost core, that an average stands at its last test's line, and which
   intervals are marked as over range.
 - That the pipeline is given the choices that were made on the page, or those that it starts with.
@@ -124,6 +143,9 @@ The rest is only tested:
 - A 1,500 m hole with 30 elements, which test/large_hole.py runs through the built site, checking
   each interval's depths, rock and grades. At that size, an edit to the assays takes about half a
   second. With 50 holes of 300 m, it takes two or three.
+- 200 holes of 300 m with four elements, which test/large_program.py runs through the built site,
+  checking the file and the totals. The Holes tab and the export each take about a second, a tick is
+  immediate, and an edit to the assays takes about two seconds.
 
 It isn't proved that the page never panics. Indexes, sums and ranges that the compiler can't prove
 safe are checked as it runs, and the proofs are about the calls that return.
@@ -202,5 +224,7 @@ these parts:
   their text keeps its size.
 - extra/panes, since the columns stack on a phone, and have nothing that needs resizing.
 - extra/data_table's grid, since a paste has to fit its cells, and these tables come in any shape.
+- extra/data_table's own tick boxes, since their selection starts empty and goes with the table, and
+  holes have to start ticked and be kept.
 - widgets/tooltips, since a block on a strip takes no focus and only needs the browser's own title.
 - extra/undo, since the text fields have the browser's Undo, and a toast undoes the rest.
