@@ -64,6 +64,26 @@ another if their headings are the same. Rows under other headings are left out.
   says which table needs a HoleID column. The holes are still listed, unless that would mean going
   through more than five million repeated rows and results, which would freeze the page.
 
+## Keeping samples whole
+
+Stage 4's **Samples** is "May be split" or "Keep them whole". It starts at "May be split", also in a
+browser that has kept earlier choices. Like the others, it's for every hole and every export, is kept
+between visits, and goes back with Reset the stages.
+
+- **A depth is inside a sample** if, for any element, the core on both sides of it takes its grade
+  from the same sample, once retests and overlaps are settled. So unsampled core can be cut anywhere,
+  and so can lost core, even where a sample's depths run across it.
+- **With "Keep them whole",** the cuts are first worked out from the length and the Leftover choice.
+  Each that's inside a sample then moves to the nearest depth that's inside none, or to the shallower
+  of two that are equally near. Cuts that land at the same depth become one, so intervals may be much
+  longer or shorter than the length asked for. Every element has the same intervals.
+- **A protected boundary never moves,** so it still splits a sample that runs across it. Set the
+  rocks on both sides to Blend to keep that sample whole. Any other cut in that sample moves as usual,
+  even if the nearest depth is beyond the boundary.
+- **The line under stage 4's title** says, under either choice, how many samples of the element that's
+  showing have a cut inside them. A protected boundary is a cut, and a sample counts once however many
+  it has.
+
 ## The rules
 
 These are proved for all rows and all choices. They're the claims in site/src/rules/, and most are
