@@ -1,6 +1,7 @@
 // A line for each stage, which says what it did to this hole.
 import ../rules/pipeline { Profile, Recut, Unit }
 import ../rules/samples { Retests }
+import ../rules/splits
 import ../rules/survey { Course }
 import ./figures
 import ./notes
@@ -25,7 +26,14 @@ pub fn of_retests(profile: Profile, rule: Retests) -> Text {
   "{retested} retested, {notes.sample_overlaps(profile).size} trimmed"
 }
 
-pub fn of_cutting(recut: Recut) -> Text {
+// There's no profile if the assays have no elements.
+pub fn of_cutting(recut: Recut, profile: Profile?) -> Text {
+  shown = profile else return of_lengths(recut)
+  split = splits.split_samples(shown.core, recut.intervals).size.with_noun("sample", "samples")
+  "{of_lengths(recut)}, {split} split"
+}
+
+fn of_lengths(recut: Recut) -> Text {
   lengths = recut.intervals.bands.map(interval => interval.span.length())
   (shortest, longest) = (lengths.min() else 0, lengths.max() else 0)
   count = lengths.size.with_noun("interval", "intervals")

@@ -166,7 +166,7 @@ fn read_length(text: Str) -> Length? { Length.of(try cells.depth(text)) }
 view CutStage() {
   <Stage
     title="Recut to even lengths"
-    outcome={work.recut.map(recut => outcomes.of_cutting(recut))}
+    outcome={work.recut.map(recut => outcomes.of_cutting(recut, work.profile))}
   >
     <Entry
       label="Length in metres"

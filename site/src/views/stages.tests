@@ -18,7 +18,7 @@ test "each stage says what it did, and the totals agree" {
     "1 row trimmed, 3 boundaries protected",
     "1 below detection, 0 with no result",
     "1 sample retested, 1 trimmed",
-    "5 intervals of 1 to 2 m",
+    "5 intervals of 1 to 2 m, 3 samples split",
     "Ends 4.0 m down and 6.9 m across",
   ]
 
@@ -252,4 +252,21 @@ test "one hole's limit isn't shown as the limit of them all" {
   enter(tab, "Limit for Au", "0.2")
   expect tab.value("Limit for Au") == "0.2"
   expect tab.texts(css("tbody td:nth-child(6)")) == ["0.100", "0.150"]
+}
+
+fn cutting(tab: BrowserTab) -> Text { tab.texts(css(".outcome"))[3] }
+
+test "stage 4 counts each split sample once, for the element that's showing" {
+  // Gold's first sample has a cut on each side of its resplit, and its second has one in lost core.
+  tab = open_tables(
+    "From,To,Rock\n0,7.5,BAS\n7.5,8.5,CL\n8.5,10,BAS",
+    "From,To,Au,Cu\n0,7,1,\n3,3.5,2,\n7,10,3,\n1,3,,5\n3,5,,5\n5,6,,5",
+  )
+  expect cutting(tab) == "5 intervals of 2 m, 1 sample split"
+
+  tab.type("Element", "Cu")
+  expect cutting(tab) == "5 intervals of 2 m, 2 samples split"
+
+  tab.type("Assays", "")
+  expect cutting(tab) == "5 intervals of 2 m"
 }
