@@ -1,4 +1,4 @@
-// Cuts each zone into regular lengths.
+// Cuts each zone into regular lengths, or at given depths.
 import ./rock { Zone }
 import ./span { Depth }
 import ./strip { Band, Strip }
@@ -120,6 +120,21 @@ expect lengths(4999, 2000, :join) == [2000, 2999]
 expect lengths(5000, 2000, :join) == [2000, 2000, 1000]
 expect lengths(5000, 2000, :spread) == [1667, 1667, 1666]
 
+// A depth makes no cut of its own if it's repeated, or is the end of a zone.
+pub fn cut_at(zones: Strip<Zone>, depths: [Depth]) -> Strip<Zone> {
+  ordered = depths.sorted()
+  var pieces = strip.starting_at<Zone>(zones.top)
+  for zone in zones.bands {
+    while pieces.bottom < zone.span.to {
+      top = pieces.bottom
+      next = ordered.get(ordered.partition_point(depth => depth <= top))
+      pieces.add(min(next else zone.span.to, zone.span.to), zone.value)
+    }
+  }
+
+  pieces
+}
+
 test "the lengths start again at each zone" {
   var zones = strip.starting_at<Zone>(100)
   zones.add(2600, :open)
@@ -128,4 +143,14 @@ test "the lengths start again at each zone" {
 
   expect pieces.map(piece => piece.span.to) == [1100, 2100, 2600, 3600, 4000]
   expect pieces.map(piece => piece.value == :open) == [true, true, true, false, false]
+}
+
+test "cuts at the same depth are one, and the zones' ends are always cut" {
+  var zones = strip.starting_at<Zone>(100)
+  zones.add(2600, :open)
+  zones.add(4000, :protected("QV"))
+  pieces = cut_at(zones, [3000, 100, 700, 4000, 700]).bands
+
+  expect pieces.map(piece => piece.span.to) == [700, 2600, 3000, 4000]
+  expect pieces.map(piece => piece.value == :open) == [true, true, false, false]
 }

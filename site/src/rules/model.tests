@@ -5,6 +5,7 @@ import ./lab { Conventions, Reported }
 import ./overlay { Precedence }
 import ./samples { Retests }
 import ./settings { Settings }
+import ./splits { Splitting }
 
 // Depths are in a few steps of 70 mm, so that rows often overlap, and seldom line up with a cut.
 const step = 70
@@ -59,6 +60,7 @@ pub data Choices {
   sample_overlaps: Precedence,
   extra_length: u8,
   leftover: Leftover,
+  splitting: Splitting,
 }
 
 fn Choices.length(self) -> Int { 100 + Int(@extra_length) }
@@ -71,6 +73,7 @@ pub fn Choices.settings(self) -> Settings {
     sample_overlaps: @sample_overlaps,
     length: @length(),
     leftover: @leftover,
+    splitting: @splitting,
   }
 
   chosen.roles["SHL"] = :blended
@@ -244,19 +247,55 @@ fn lengths(whole: Int, choices: Choices) -> List<Int> {
   parts
 }
 
-pub data Weight { sampled: Int, metal: Int, is_over_range: Bool }
+// A column has the sample that each millimeter takes its grade from, for one element.
+type Column = List<Row<Value>?>
+
+// The sample that's on both sides of a depth, which counts from the top of the hole.
+fn sample_around(column: Column, at: Int) -> Row<Value>? {
+  if 0 < at < column.size and column[at - 1] == column[at] { column[at] } else { none }
+}
+
+fn nearest_clear(cut: Int, columns: [Column]) -> Int {
+  var distance = 0
+  loop {
+    for at in [cut - distance, cut + distance] {
+      if columns.all(column => sample_around(column, at) is none) { return at }
+    }
+
+    distance += 1
+  }
+}
+
+// Where the intervals end, counting from the top of the hole.
+fn cuts(labeled: [Text], columns: [Column], choices: Choices) -> List<Int> {
+  var found = Set<Int>(), start = 0
+  for end in 1..=labeled.size {
+    if end < labeled.size and labeled[end] == labeled[start] { continue }
+    for part in lengths(end - start, choices) {
+      start += part
+      stays = choices.splitting == :allowed or start == end
+      found.add(if stays { start } else { nearest_clear(start, columns) })
+    }
+  }
+
+  found.keys().filter(at => at > 0).sorted()
+}
+
+// `split` is the line of the sample that the interval's base is inside, if there is one.
+pub data Weight { sampled: Int, metal: Int, is_over_range: Bool, split: Size? }
 
 // `codes` has the rock of each millimeter, and `weights` has one for each element.
 pub data Interval { from: Int, to: Int, codes: List<Code?>, weights: List<Weight> }
 
 pub fn Interval.lost(self) -> Int { @codes.count(code => is_lost(code)) }
 
-fn weight(values: [Value?]) -> Weight {
-  found = values.filter_map(value => value)
+fn weight(column: Column, start: Int, end: Int) -> Weight {
+  found = column[start..end].filter_map(sample => sample?.value)
   Weight {
     sampled: found.size,
     metal: found.sum(value => value.grade),
     is_over_range: found.any(value => value.is_over_range),
+    split: sample_around(column, end)?.line,
   }
 }
 
@@ -272,24 +311,20 @@ pub fn intervals(drawn: Drawn, choices: Choices) -> List<Interval> {
     List.filled_by(length, at => if is_lost(codes[at]) {
       none
     } else {
-      winner(sampled, top + at, choices.sample_overlaps)?.value
+      winner(sampled, top + at, choices.sample_overlaps)
     })
   })
 
-  labeled = labels(codes)
   var found = List<Interval>(), start = 0
-  for end in 1..=length {
-    if end < length and labeled[end] == labeled[start] { continue }
-    for part in lengths(end - start, choices) {
-      found.push(Interval {
-        from: top + start,
-        to: top + start + part,
-        codes: codes[start..start + part],
-        weights: columns.map(values => weight(values[start..start + part])),
-      })
+  for end in cuts(labels(codes), columns, choices) {
+    found.push(Interval {
+      from: top + start,
+      to: top + end,
+      codes: codes[start..end],
+      weights: columns.map(column => weight(column, start, end)),
+    })
 
-      start += part
-    }
+    start = end
   }
 
   found

@@ -11,6 +11,7 @@ import ./rock { Rock, Zone }
 import ./samples { Assay }
 import ./settings { Settings }
 import ./span { Span }
+import ./splits
 import ./strip { Band, Strip }
 
 // A row of the rock table.
@@ -19,8 +20,8 @@ pub data Unit { line: Size, span: Span, code: Text }
 // A grade column of the assay table.
 pub data Element { name: Text, assays: List<Assay> }
 
-// One element, all the way down the hole. `tests` are the rows' results, `settled` has one for each
-// set of retests, and there's a tally for each of the hole's intervals.
+// One element, all the way down the hole. `tests` are the rows' results, and `settled` has one for
+// each set of retests. There's a tally for each of the hole's intervals, once those have been cut.
 pub data Profile {
   name: Text,
   tests: List<Sample>,
@@ -29,10 +30,12 @@ pub data Profile {
   tallies: List<Tally>,
 }
 
+// `even` is cut by the length alone, and so are the `intervals` unless samples are kept whole.
 pub type Recut {
   pub readonly whole: Span,
   pub readonly log: Strip<Rock?>,
   pub readonly zones: Strip<Zone>,
+  even: Strip<Zone>,
   pub readonly intervals: Strip<Zone>,
   pub readonly profiles: List<Profile>,
 }
@@ -86,7 +89,8 @@ pub fn run(units: [Unit], elements: [Element], settings: Settings) -> Recut? {
   claim if result is some(recut) { is_logged_length(recut.whole, units, elements) }
   claim if result is some(recut) { is_as_logged(recut.log.bands, units, settings) }
   claim if result is some(recut) {
-    is_cut_as_asked(recut.intervals.bands, recut.zones.bands, settings)
+    is_cut_as_asked(recut.even.bands, recut.zones.bands, settings)
+      and if settings.splitting == :allowed { identical(recut.intervals, recut.even) }
   }
 
   claim if result is some(recut) {
@@ -99,9 +103,17 @@ pub fn run(units: [Unit], elements: [Element], settings: Settings) -> Recut? {
   whole = try logged_length(units, elements)
   log = settle_rocks(units, settings, whole)
   zones = rock.zones(log)
-  intervals = cut_log(log, zones, settings)
-  profiles = elements.map(element => profile_of(element, settings, log, intervals))
-  Recut { whole, log, zones, intervals, profiles }
+  unweighed = elements.map(element => profile_of(element, settings, log))
+  even = cut.cut(zones, settings.length, settings.leftover)
+  intervals = match settings.splitting {
+    :allowed => even
+    :avoided => splits.keep_whole(even, zones, unweighed.map(profile => profile.core))
+  }
+
+  var profiles = List<Profile>()
+  for profile in take unweighed { profiles.push(weighed(profile, log, intervals)) }
+
+  Recut { whole, log, zones, even, intervals, profiles }
 }
 
 fn logged_length(units: [Unit], elements: [Element]) -> Span? {
@@ -159,15 +171,6 @@ spec fn counts_over(span: Span, unit: Unit, units: [Unit], precedence: Precedenc
     })
 }
 
-fn cut_log(log: Strip<Rock?>, zones: Strip<Zone>, settings: Settings) -> Strip<Zone> {
-  proved require rock.are_zones_of(zones.bands, log.bands)
-  claim result.top == zones.top and result.bottom == zones.bottom
-  claim every interval in result.bands { keeps_protected_rock_apart(interval.span, log.bands) }
-  claim is_cut_as_asked(result.bands, zones.bands, settings)
-
-  cut.cut(zones, settings.length, settings.leftover)
-}
-
 // Each interval lies in one zone, and has the length that the geologist's choices give it there.
 spec fn is_cut_as_asked(intervals: [Band<Zone>], zones: [Band<Zone>], settings: Settings) -> Bool {
   every interval in intervals {
@@ -175,20 +178,14 @@ spec fn is_cut_as_asked(intervals: [Band<Zone>], zones: [Band<Zone>], settings: 
   }
 }
 
-fn profile_of(
-  element: Element,
-  settings: Settings,
-  log: Strip<Rock?>,
-  intervals: Strip<Zone>,
-) -> Profile {
-  require intervals.top == log.top and intervals.bottom == log.bottom and log.top < log.bottom
+fn profile_of(element: Element, settings: Settings, log: Strip<Rock?>) -> Profile {
+  require log.top < log.bottom
   proved require every assay in element.assays {
     log.top <= assay.span.from and assay.span.to <= log.bottom
   }
 
   claim result.core.top == log.top and result.core.bottom == log.bottom
-  claim is_balanced(result, intervals.bands)
-  claim has_logged_losses(result.tallies, intervals.bands, log.bands)
+  claim losses.is_lost_where_logged(result.core.bands, log.bands)
   claim comes_from(result, element, settings, log.bands)
 
   limit = usual_limit(element, settings)
@@ -203,19 +200,26 @@ fn profile_of(
   proof audit.core_is_as_reported(core.bands, settled, tests, rows, log.bands)
   prove losses.is_lost_where_logged(core.bands, log.bands)
   proof if audit.are_apart(rows) { audit.total_is_as_reported(core, rows, log) }
+
+  Profile { name: element.name, tests, settled, core, tallies: [] }
+}
+
+fn weighed(take profile: Profile, log: Strip<Rock?>, intervals: Strip<Zone>) -> Profile {
+  require intervals.top == log.top and intervals.bottom == log.bottom and log.top < log.bottom
+  require profile.core.top == log.top and profile.core.bottom == log.bottom
+  proved require losses.is_lost_where_logged(profile.core.bands, log.bands)
+  claim identical(result, Profile { ..profile, tallies: result.tallies })
+  claim is_balanced(result, intervals.bands)
+  claim has_logged_losses(result.tallies, intervals.bands, log.bands)
+
   prove every interval in intervals.bands {
-    lost_in(core.bands, interval.span) == rock.lost_length(log.bands, interval.span)
+    lost_in(profile.core.bands, interval.span) == rock.lost_length(log.bands, interval.span)
   } by {
-    losses.lost_core_is_as_logged(core, log, interval.span)
+    losses.lost_core_is_as_logged(profile.core, log, interval.span)
   }
 
-  Profile {
-    name: element.name,
-    tests,
-    settled,
-    core,
-    tallies: composite.weigh_each(core, intervals),
-  }
+  tallies = composite.weigh_each(profile.core, intervals)
+  Profile { ..profile, tallies }
 }
 
 // Follows an element from the lab's rows to the core, a stage at a time.
@@ -234,7 +238,7 @@ spec fn comes_from(
     and samples.follows_precedence(profile.core.bands, profile.settled, settings.sample_overlaps)
     and audit.is_as_reported(profile.core.bands, rows, log)
     and if audit.are_apart(rows) {
-      profile.tallies.sum(tally => tally.metal) == audit.reported_metal(rows, log)
+      total_metal(profile.core.bands) == audit.reported_metal(rows, log)
     }
 }
 

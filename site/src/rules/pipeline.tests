@@ -34,6 +34,11 @@ test "every cut and every tally agrees with the model" (drawn: Drawn, choices: C
 
     expect model.keeps_protected_rock_apart(interval.codes)
   }
+
+  for element, profile in recut.profiles {
+    expect splits.split_samples(profile.core, recut.intervals).size
+      == Set.of(expected.filter_map(interval => interval.weights[element].split)).size
+  }
 }
 
 test "samples beyond the rock log lengthen the hole, and keep their metal" {

@@ -7,6 +7,7 @@ import ./overlay { Precedence }
 import ./rock { Role }
 import ./samples { Retests }
 import ./span { Span }
+import ./splits { Splitting }
 
 // Anything finer than 10 cm is shorter than the samples, and would swamp the page with rows.
 pub type Length = Int where 100 <= it <= 1_000_000
@@ -20,6 +21,7 @@ pub data Settings {
   sample_overlaps: Precedence = :later,
   length: Length = 2000,
   leftover: Leftover = :spread,
+  splitting: Splitting = :allowed,
   is_down_negative: Bool = true,
 }
 
