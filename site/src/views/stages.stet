@@ -8,6 +8,7 @@ import ../rules/overlay { Precedence }
 import ../rules/rock { Role }
 import ../rules/samples { Retests }
 import ../rules/settings { Length, Settings }
+import ../rules/splits { Splitting }
 import ../screen
 import ../tables/cells
 import ../work
@@ -182,6 +183,16 @@ view CutStage() {
       chosen={work.choices.leftover}
       on.choose={work.choose(Settings { ..work.choices, leftover: value })}
     />
+    <Choice
+      label="Samples"
+      options={Splitting.all}
+      name_of={option => option.label}
+      chosen={work.choices.splitting}
+      on.choose={work.choose(Settings { ..work.choices, splitting: value })}
+    />
+    if work.choices.splitting == :avoided {
+      <small>"A protected boundary still splits a sample that runs across it."</small>
+    }
   </Stage>
 }
 
