@@ -18,6 +18,11 @@ function enter(table, text) {
   field.value = text
   field.dispatchEvent(new Event("input", { bubbles: true }))
 }
+function choose(label, text) {
+  const field = [...frame.contentDocument.querySelectorAll("label")].find(it => it.textContent.startsWith(label)).control
+  field.value = [...field.options].find(it => it.text == text).value
+  field.dispatchEvent(new Event("change", { bubbles: true }))
+}
 const tables = await (await fetch("/tables")).json()
 while (!frame.contentDocument.getElementById("table-rocks")) { button("Paste your own")?.click(); await pause() }
 const file = new Promise(done => frame.contentWindow.URL.createObjectURL = blob => (done(blob), "data:,"))
@@ -25,6 +30,8 @@ const seen = {}
 STEPS
 fetch("/result", { method: "POST", body: JSON.stringify({ times, seen, exported: await (await file).text() }) })
 </script>"""
+
+KEEP_WHOLE = 'choose("Samples", "Keep them whole")\n'
 
 
 class Handler(http.server.SimpleHTTPRequestHandler):

@@ -45,11 +45,12 @@ def check_grade(row, top, base, element):
         assert abs(Fraction(row[name]) - metal / sampled) <= Fraction("0.000005"), (name, top)
 
 
-def check(exported):
+def check(exported, parts):
+    """`parts` are how far below each rock's top its intervals begin, in millimeters."""
     rows = list(csv.DictReader(io.StringIO(exported)))
     assert sum(Fraction(row["Length"]) for row in rows) == SAMPLES + Fraction("0.3")
     # Every 5 m rock is cut in three, below 0.3 m that has samples and no rock.
-    cuts = [300 + 5000 * rock + part for rock in range(SAMPLES // 5) for part in (0, 1667, 3334)]
+    cuts = [300 + 5000 * rock + part for rock in range(SAMPLES // 5) for part in parts]
     depths = [0] + cuts + [SAMPLES * 1000 + 300]
     spans = [(Fraction(row["From"]) * 1000, Fraction(row["To"]) * 1000) for row in rows]
     assert spans == list(zip(depths, depths[1:]))
@@ -66,5 +67,24 @@ def check(exported):
         assert abs(metal - sum(grades)) <= len(grades) * Fraction("0.000005"), name
 
 
+def staggered_tables():
+    """Every other element is sampled half a meter lower, so only the hole's ends are inside no sample."""
+    rocks, assays = tables()["rocks"], [tables()["assays"].split("\n")[0]]
+    for half in range(2 * SAMPLES - 1):
+        results = ["1" if element % 2 == half % 2 else "" for element in range(ELEMENTS)]
+        assays.append("\t".join([str(half / 2), str(half / 2 + 1), *results]))
+    return {"rocks": rocks, "assays": "\n".join(assays)}
+
+
+def check_staggered(answer):
+    bases = [Fraction(row["To"]) * 1000 for row in csv.DictReader(io.StringIO(answer["exported"]))]
+    # The cuts in the lower half all land at the last sample's base.
+    boundaries = [300 + 5000 * rock for rock in range(SAMPLES // 5 + 1)]
+    assert bases == sorted(boundaries + [SAMPLES * 1000])
+    assert answer["times"]["edit the assays"] <= 10_000
+
+
 if __name__ == "__main__":
-    check(driving.run(STEPS, tables())["exported"])
+    check(driving.run(STEPS, tables())["exported"], (0, 1667, 3334))
+    check(driving.run(driving.KEEP_WHOLE + STEPS, tables())["exported"], (0, 1700, 3700))
+    check_staggered(driving.run(driving.KEEP_WHOLE + STEPS, staggered_tables()))

@@ -83,8 +83,7 @@ def check_totals(shown, holes, first):
     assert metal == sum(pasted) and abs(mean - metal / len(pasted)) <= Fraction("0.000505")
 
 
-if __name__ == "__main__":
-    answer = driving.run(STEPS, tables())
+def check_run(answer):
     holes = check_file(answer["exported"])
     check_totals(answer["seen"]["all"], holes, 0)
     check_totals(answer["seen"]["all_but_first"], holes, 1)
@@ -93,3 +92,16 @@ if __name__ == "__main__":
     for step in ["open the Holes tab", "export", "open the tab with assays that name no holes"]:
         assert answer["times"][step] <= 10_000, step
     assert answer["times"]["untick a hole"] <= 1000
+    return holes
+
+
+def check_samples_are_whole(holes):
+    """Each sample is a meter, and each contact is protected."""
+    for own in holes:
+        for upper, lower in zip(own, own[1:]):
+            assert upper["To"].endswith(".000") or upper["Rock"] != lower["Rock"], upper
+
+
+if __name__ == "__main__":
+    check_run(driving.run(STEPS, tables()))
+    check_samples_are_whole(check_run(driving.run(driving.KEEP_WHOLE + STEPS, tables())))
