@@ -122,10 +122,19 @@ expect lengths(5000, 2000, :spread) == [1667, 1667, 1666]
 
 // A depth makes no cut of its own if it's repeated, or is the end of a zone.
 pub fn cut_at(zones: Strip<Zone>, depths: [Depth]) -> Strip<Zone> {
+  claim result.top == zones.top and result.bottom == zones.bottom
+  claim every piece in result.bands { is_cut_at(piece, zones.bands, depths) }
+
   ordered = depths.sorted()
   var pieces = strip.starting_at<Zone>(zones.top)
-  for zone in zones.bands {
+  for i, zone in zones.bands {
+    invariant pieces.bottom == if i == 0 { zones.top } else { zones.bands[i - 1].span.to }
+    invariant every piece in pieces.bands { is_cut_at(piece, zones.bands, depths) }
+
     while pieces.bottom < zone.span.to {
+      invariant pieces.top == zones.top and zone.span.from <= pieces.bottom <= zone.span.to
+      invariant every piece in pieces.bands { is_cut_at(piece, zones.bands, depths) }
+
       top = pieces.bottom
       next = ordered.get(ordered.partition_point(depth => depth <= top))
       pieces.add(min(next else zone.span.to, zone.span.to), zone.value)
@@ -133,6 +142,16 @@ pub fn cut_at(zones: Strip<Zone>, depths: [Depth]) -> Strip<Zone> {
   }
 
   pieces
+}
+
+// A piece runs down to the first of the depths, or else to the end of its zone.
+pub spec fn is_cut_at(piece: Band<Zone>, zones: [Band<Zone>], depths: [Depth]) -> Bool {
+  (every depth in depths { not (piece.span.from < depth < piece.span.to) })
+    and (any zone in zones {
+      zone.span.contains(piece.span)
+        and zone.value == piece.value
+        and (piece.span.to == zone.span.to or depths.has(piece.span.to))
+    })
 }
 
 test "the lengths start again at each zone" {

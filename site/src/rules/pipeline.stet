@@ -11,7 +11,7 @@ import ./rock { Rock, Zone }
 import ./samples { Assay }
 import ./settings { Settings }
 import ./span { Span }
-import ./splits
+import ./splits { Splitting }
 import ./strip { Band, Strip }
 
 // A row of the rock table.
@@ -42,6 +42,7 @@ pub type Recut {
   // The intervals cover the logged length, to the millimeter.
   claim @log.top == @whole.from and @log.bottom == @whole.to
   claim @intervals.top == @whole.from and @intervals.bottom == @whole.to
+  claim @even.top == @whole.from and @even.bottom == @whole.to
   claim @intervals.bands.sum(interval => interval.span.length()) == @whole.length()
   // The zones run from each protected boundary to the next.
   claim @zones.top == @whole.from and @zones.bottom == @whole.to
@@ -90,8 +91,9 @@ pub fn run(units: [Unit], elements: [Element], settings: Settings) -> Recut? {
   claim if result is some(recut) { is_as_logged(recut.log.bands, units, settings) }
   claim if result is some(recut) {
     is_cut_as_asked(recut.even.bands, recut.zones.bands, settings)
-      and if settings.splitting == :allowed { identical(recut.intervals, recut.even) }
   }
+
+  claim if result is some(recut) { treats_samples_as_asked(recut, settings.splitting) }
 
   claim if result is some(recut) {
     recut.profiles.size == elements.size
@@ -175,6 +177,16 @@ spec fn counts_over(span: Span, unit: Unit, units: [Unit], precedence: Precedenc
 spec fn is_cut_as_asked(intervals: [Band<Zone>], zones: [Band<Zone>], settings: Settings) -> Bool {
   every interval in intervals {
     cut.is_part_of_a_zone(interval, zones, settings.length, settings.leftover)
+  }
+}
+
+spec fn treats_samples_as_asked(recut: Recut, splitting: Splitting) -> Bool {
+  cores = recut.profiles.map(profile => profile.core)
+  match splitting {
+    :allowed => identical(recut.intervals, recut.even)
+    :avoided => splits.is_moved_as_asked(
+      recut.intervals, recut.even.bands, recut.zones.bands, cores,
+    ) and splits.does_no_harm(recut.intervals.bands, recut.even.bands, recut.zones.bands, cores)
   }
 }
 
