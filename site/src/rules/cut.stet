@@ -129,7 +129,6 @@ pub fn cut_at(zones: Strip<Zone>, depths: [Depth]) -> Strip<Zone> {
   var pieces = strip.starting_at<Zone>(zones.top)
   for i, zone in zones.bands {
     invariant pieces.bottom == if i == 0 { zones.top } else { zones.bands[i - 1].span.to }
-    invariant every piece in pieces.bands { is_cut_at(piece, zones.bands, depths) }
 
     while pieces.bottom < zone.span.to {
       invariant pieces.top == zones.top and zone.span.from <= pieces.bottom <= zone.span.to

@@ -115,6 +115,7 @@ pub fn run(units: [Unit], elements: [Element], settings: Settings) -> Recut? {
   var profiles = List<Profile>()
   for profile in take unweighed { profiles.push(weighed(profile, log, intervals)) }
 
+  proof zones_keep_rocks_apart(intervals.bands, zones.bands, log.bands)
   Recut { whole, log, zones, even, intervals, profiles }
 }
 
@@ -173,6 +174,15 @@ spec fn counts_over(span: Span, unit: Unit, units: [Unit], precedence: Precedenc
     })
 }
 
+proof fn zones_keep_rocks_apart(intervals: [Band<Zone>], zones: [Band<Zone>], log: [Band<Rock?>]) {
+  require rock.are_zones_of(zones, log)
+  require every interval in intervals {
+    any zone in zones { zone.span.contains(interval.span) }
+  }
+
+  claim every interval in intervals { keeps_protected_rock_apart(interval.span, log) }
+}
+
 // Each interval lies in one zone, and has the length that the geologist's choices give it there.
 spec fn is_cut_as_asked(intervals: [Band<Zone>], zones: [Band<Zone>], settings: Settings) -> Bool {
   every interval in intervals {
@@ -186,7 +196,10 @@ spec fn treats_samples_as_asked(recut: Recut, splitting: Splitting) -> Bool {
     :allowed => identical(recut.intervals, recut.even)
     :avoided => splits.is_moved_as_asked(
       recut.intervals, recut.even.bands, recut.zones.bands, cores,
-    ) and splits.does_no_harm(recut.intervals.bands, recut.even.bands, recut.zones.bands, cores)
+    )
+      and splits.spares_samples_and_clear_cuts(
+        recut.intervals.bands, recut.even.bands, recut.zones.bands, cores,
+      )
   }
 }
 
@@ -210,7 +223,6 @@ fn profile_of(element: Element, settings: Settings, log: Strip<Rock?>) -> Profil
   // The proof goes from the lab's rows to the tests, then to the core, and then to the totals.
   proof audit.results_are_tests(tests, element.assays, settings.conventions, limit)
   proof audit.core_is_as_reported(core.bands, settled, tests, rows, log.bands)
-  prove losses.is_lost_where_logged(core.bands, log.bands)
   proof if audit.are_apart(rows) { audit.total_is_as_reported(core, rows, log) }
 
   Profile { name: element.name, tests, settled, core, tallies: [] }

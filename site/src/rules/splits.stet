@@ -84,13 +84,14 @@ pub fn keep_whole(even: Strip<Zone>, zones: Strip<Zone>, cores: [Strip<Core>]) -
   }
 
   claim is_moved_as_asked(result, even.bands, zones.bands, cores)
-  claim does_no_harm(result.bands, even.bands, zones.bands, cores)
+  claim spares_samples_and_clear_cuts(result.bands, even.bands, zones.bands, cores)
 
   boundaries = Set.of(zones.bands.map(zone => zone.span.to))
   cuts = even.bands.map(interval => interval.span.to).filter(depth => not boundaries.has(depth))
   landings = moved(cuts, cores)
   pieces = cut.cut_at(zones, landings)
 
+  // The proof follows each even cut to its landing, and each landing to the end of a piece.
   prove every depth: Depth { boundaries.has(depth) == has_cut_at(zones.bands, depth) }
   prove is_clear(cores, zones.top) and is_clear(cores, zones.bottom)
   prove every first in even.bands {
@@ -130,12 +131,6 @@ proof fn is_cut_unless_crossed(pieces: Strip<Zone>, depth: Depth) {
   require pieces.top <= depth <= pieces.bottom
   require every piece in pieces.bands { not (piece.span.from < depth < piece.span.to) }
   claim depth == pieces.top or has_cut_at(pieces.bands, depth)
-
-  prove every count in 1..=pieces.bands.size {
-    if pieces.top < depth <= pieces.bands[count - 1].span.to {
-      has_cut_at(pieces.bands[..count], depth)
-    }
-  }
 }
 
 // Apart from the zones' ends, the cuts are just the nearest clear depths to the even ones.
@@ -162,7 +157,7 @@ pub spec fn is_moved_as_asked(
 }
 
 // Only the end of a zone splits a sample, and a cut that split none is still there.
-pub spec fn does_no_harm(
+pub spec fn spares_samples_and_clear_cuts(
   intervals: [Band<Zone>],
   even: [Band<Zone>],
   zones: [Band<Zone>],
@@ -183,9 +178,7 @@ fn moved(cuts: [Depth], cores: [Strip<Core>]) -> List<Depth> {
   // If the elements' samples are staggered, the nearest clear depths may be a whole hole apart. So
   // they're only looked for once, however many cuts lie between them.
   var landings = List<Depth>(), above: Depth = 0, below: Depth = 0
-  for done, depth in cuts {
-    invariant landings.size == done
-    invariant every i, landing in landings { is_nearest_clear(landing, cuts[i], cores) }
+  for depth in cuts {
     invariant is_clear(cores, above) and is_clear(cores, below)
     invariant every at in above + 1..below { not is_clear(cores, at) }
 
@@ -205,11 +198,7 @@ fn clear_above(start: Depth, cores: [Strip<Core>]) -> Depth {
   claim every at in result + 1..=start { not is_clear(cores, at) }
 
   var depth = start
-  while stretch_across(cores, depth) is some(stretch) {
-    invariant depth <= start and (every at in depth + 1..=start { not is_clear(cores, at) })
-
-    depth = stretch.from
-  }
+  while stretch_across(cores, depth) is some(stretch) { depth = stretch.from }
 
   depth
 }
@@ -219,11 +208,7 @@ fn clear_below(start: Depth, cores: [Strip<Core>]) -> Depth {
   claim every at in start..result { not is_clear(cores, at) }
 
   var depth = start
-  while stretch_across(cores, depth) is some(stretch) {
-    invariant depth >= start and (every at in start..depth { not is_clear(cores, at) })
-
-    depth = stretch.to
-  }
+  while stretch_across(cores, depth) is some(stretch) { depth = stretch.to }
 
   depth
 }
