@@ -154,3 +154,13 @@ test "the chosen hole stays chosen when the rock log brings another spelling of 
 
   expect exported(tab, ["HoleID", "Rock", "Au"]) == ["Kd7a|BAS|4"]
 }
+
+test "a sample of 15 km that's kept whole is one interval, which can be shown and exported" {
+  set_time_limit(120s)
+  tab = open_tables("", "From,To,Au\n0,15000,1000000", helpers.survey)
+  tab.type("Samples", "Keep them whole")
+  tab.click(role(:tab, "Strips"))
+
+  expect tab.texts(css(".even .block")) == ["1000000.0"]
+  expect exported(tab, ["Length", "Au", "Au_sampled_pct"]) == ["15000.000|1000000|100"]
+}

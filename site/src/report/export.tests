@@ -2,6 +2,7 @@ import ../rules/cut
 import ../rules/model { Cell, Choices, Drawn, Interval }
 import ../rules/overlay { Precedence }
 import ../rules/settings { Settings }
+import ../rules/splits { Splitting }
 import ../rules/survey { Vector }
 import ../rules/ticks { Ticks }
 import ../rules/totals
@@ -49,12 +50,13 @@ type Usual = Int where 500 <= it <= 12_000
 test "the file's own figures add up, however the example is cut" (
   length: Usual,
   leftover: cut.Leftover,
+  splitting: Splitting,
 ) {
   // The totals were worked out from the example's tables, a millimeter at a time. The last row is
   // 1.2 m of 1.35, over two shorter samples that average 0.34 there.
   (sample_overlaps, total) =
     each((Precedence.later, 10_696_250_000), (Precedence.shorter, 10_575_050_000))
-  settings = Settings { length, leftover, sample_overlaps }
+  settings = Settings { length, leftover, splitting, sample_overlaps }
   var reader = csv.named_reader(exported(pasted.example, "KGD042", settings), ',')
   var bottom = 0, sampled = 0, metal = 0
   while reader.next() {
