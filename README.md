@@ -108,14 +108,19 @@ those are written as text.
   the intervals exactly. If no two results share any depth, that's the sum of each row's grade
   times its length, less any lost core in it. Grades are then rounded to five decimals, which moves
   the total by at most 0.000005 for each sampled meter.
-- **Lengths are regular.** The cutting starts again at each protected boundary, and on each side of
-  lost core that has intervals of its own, and nowhere else. In each stretch between those:
+- **Lengths are regular** while samples may be split, and otherwise that's true before the cuts are
+  moved. The cutting starts again at each protected boundary, and on each side of lost core that has
+  intervals of its own, and nowhere else. In each stretch between those:
   - If leftovers are spread, each interval is within a millimeter of an equal share. The shares are
     as many as the length asked for goes into the stretch, to the nearest one, and at least one.
   - If they're joined, each has that length but the last, which takes in a leftover of under half.
   - Either way, an interval is from half to one and a half times that length, to the millimeter,
     unless its whole stretch is shorter.
   - If they're kept, each has that length but the last, which may be shorter.
+- **Samples that are kept whole are only split by a protected boundary.** A cut that's inside no
+  sample never moves. Every other, unless it's such a boundary, goes to the nearest depth that's
+  inside no sample of any element, or to the shallower of two, and there are no cuts but these.
+  Under either choice no interval is empty, and every element has the same ones.
 - **Lost core is the rock log's.** Each interval has the same length of it for every element, and
   that's the length that is worked out for Lost_m.
 
@@ -140,6 +145,8 @@ These are proved beyond the pipeline:
   sums for its intervals, before their grades are rounded. The totals add those up, and their mean is
   weighted by sampled length. That the page adds up the ticked holes, and that the written file
   agrees, are only tested.
+- The samples that count as split are just those with a cut inside them. That stage 4 shows that
+  count, for the element that's showing, is only tested.
 - Ticking or unticking some holes changes no other hole's tick.
 - Every export and copy first passes the check of whether to ask, though that rests on Stet's
   experimental model of pages, and the check itself is only tested.
@@ -166,6 +173,8 @@ The rest is only tested:
 - 200 holes of 300 m with four elements, which test/large_program.py runs through the built site,
   checking the file and the totals. The Holes tab and the export each take about a second, a tick is
   immediate, and an edit to the assays takes about two seconds.
+- Both of those with samples kept whole, which is about as quick. So is the large hole when its
+  elements' samples are staggered, and a cut may have to move 750 m.
 
 It isn't proved that the page never panics. Indexes, sums and ranges that the compiler can't prove
 safe are checked as it runs, and the proofs are about the calls that return.
