@@ -89,55 +89,58 @@ between visits, and goes back with Reset the stages.
 These are proved for all rows and all choices. They're the claims in site/src/rules/, and most are
 on `Recut` and `run` in pipeline.stet. The proofs start from one hole's rows, once they've been
 read, so they can't tell if a row was misread or missed. They stop at the intervals' numbers, before
-those are written as text.
+those are written as text. Rocks and lost core are as they stand once overlaps in the rock log are
+settled, so a row of lost core that loses an overlap isn't lost there.
 
 - **No interval crosses a protected boundary.** If an interval has any of a protected rock, then
-  apart from lost core it has nothing else. That's once overlaps in the rock log are settled.
+  apart from lost core it has nothing else.
 - **Lengths add up.** The intervals lie end to end over the logged length, in whole millimeters,
   with no gap or overlap. They begin at the shallowest row's top, and end at the deepest's base.
-- **Grades are the lab's.** What a cell counts as, which limit BDL takes, and which retest or
-  overlapping row counts all follow the choices, as the next section describes. So do the passing
-  over of an over-range test, and the mark on a sample that one goes into. A sample's grade is never
-  outside the range of what its own rows count as.
+- **Grades are the lab's.** Traces, over-range results, retests and overlapping samples are settled
+  by the choices, as the next section describes. A sample's grade is never below the lowest of its
+  own tests, or above the highest.
 - **Resplits count.** As the stages start, a sample wins over any longer one that contains it.
 - **Unsampled core never counts as zero.** Core has a grade only where a row has a result under
   those choices, and never where it was lost. An interval's grade is the length-weighted mean of
   that core alone, and an interval with none has no grade.
-- **No result is passed over.** Core that has a result, and wasn't lost, always has a grade.
+- **Assayed core always has a grade,** unless it was lost.
 - **Recutting preserves grade times length.** The total for the settled samples equals the total for
   the intervals exactly. If no two results share any depth, that's the sum of each row's grade
   times its length, less any lost core in it. Grades are then rounded to five decimals, which moves
   the total by at most 0.000005 for each sampled meter.
-- **Lengths are regular** while samples may be split, and otherwise that's true before the cuts are
-  moved. The cutting starts again at each protected boundary, and on each side of lost core that has
-  intervals of its own, and nowhere else. In each stretch between those:
-  - If leftovers are spread, each interval is within a millimeter of an equal share. The shares are
-    as many as the length asked for goes into the stretch, to the nearest one, and at least one.
+- **Lengths are regular,** until "Keep them whole" moves the cuts. The cutting starts again at each
+  protected boundary, and on each side of lost core that has intervals of its own, and nowhere else.
+  In each stretch between those:
+  - If leftovers are spread, the intervals are equal to within a millimeter. Their number is the
+    stretch divided by the length asked for, rounded, and at least one.
   - If they're joined, each has that length but the last, which takes in a leftover of under half.
   - Either way, an interval is from half to one and a half times that length, to the millimeter,
     unless its whole stretch is shorter.
   - If they're kept, each has that length but the last, which may be shorter.
-- **Samples that are kept whole are only split by a protected boundary.** A cut that's inside no
-  sample never moves. Every other, unless it's such a boundary, goes to the nearest depth that's
-  inside no sample of any element, or to the shallower of two, and there are no cuts but these.
-  Under either choice no interval is empty, and every element has the same ones.
-- **Lost core is the rock log's.** Each interval has the same length of it for every element, and
-  that's the length that is worked out for Lost_m.
+- **With "Keep them whole", the only cuts inside samples are protected boundaries.** Any other cut
+  that's inside a sample moves to the nearest depth that's inside none, or to the shallower of two.
+  The rest stay, and none is added. But a sample can still be cut where lost core or an overlapping
+  sample interrupts it. It then feeds more than one interval, and doesn't count as split.
+- **No interval is empty,** and every element has the same intervals.
+- **Lost core is the rock log's.** An interval's Lost_m is the length that the log has as lost there,
+  and it's the same for every element.
 
 These are proved beyond the pipeline:
 
-- **An over-range test never gives way to a lower test without a note.** If a sample counts as less
-  than an over-range test of it, its element has a note to check at those depths. The note's words,
-  and that the page lists it, are only tested.
+- **An over-range test never gives way to a lower test at the same depths without a note to check.**
+  The note's words, and that the page lists it, are only tested. Where it loses to resplits or another
+  overlapping sample, there's no note to check, and their grades aren't marked as over range.
 - **-9 never becomes a grade or a limit.** A cell whose number is -9, or from -99 down, is not
   sampled. Which text is that number is only tested, and so are codes such as `NS`.
 - A grade is written as a blank just when it has no sampled core, and a share as 0 or 100 only if
   it's exactly that. Putting those in the right row and column is only tested.
-- **No row counts in two holes.** If a table names its holes, each hole gets just the rows that name
-  it, once they've been read. While a table names none, no holes are picked for a program's file.
+- **If a table names its holes, each hole gets just its own rows.** Recognizing the column of holes
+  is only tested. While a table names none, there's no program's file, but each hole's own export
+  takes all of that table.
 - **Each ticked hole is in a program's file once.** The Hole list has no name twice, in any case.
-  The ticked ones are picked in its order, and if they have rows to recut, each is written once and
-  no other is. That their cells are those of their own exports is only tested.
+  If the ticked holes have rows to recut, each is written once, in that order, and no other is. It's
+  only tested that their cells are those of their own exports, and that the list misses no hole. A
+  hole whose rocks and assays were all left out can be missing from both the list and the file.
 - **Offsets and grid positions never share a program's file.** Under the grid's headings only a hole
   with a collar is given positions, and under the others only a hole without one. The headings'
   words, and the positions' numbers, are only tested.
@@ -148,8 +151,9 @@ These are proved beyond the pipeline:
 - The samples that count as split are just those with a cut inside them. That stage 4 shows that
   count, for the element that's showing, is only tested.
 - Ticking or unticking some holes changes no other hole's tick.
-- Every export and copy first passes the check of whether to ask, though that rests on Stet's
-  experimental model of pages, and the check itself is only tested.
+- Nothing is exported or copied until the page has checked whether to ask first. That proof rests on
+  Stet's experimental model of pages. That it asks when it should, and stops on Cancel, is only
+  tested.
 
 The rest is only tested:
 
