@@ -79,3 +79,76 @@ Each of these follows README.md, or isn't ruled out by it, but could hurt. The w
 8. **Should README.md say how much a browser can keep?** 200 holes of 300 m with 14 elements (5.4 MB)
    can be worked on, and the page says that they couldn't be saved. After a reload, the assays and
    the tables pasted after them are empty.
+
+## 2027-01-09, at 427f7f5
+
+This looked where the review above didn't, and doesn't repeat its findings. The code is the same.
+Everything was seen in the built site, in Chromium, and inputs are written as they are above.
+
+**These were tried, and were right.** About 960 random sets of tables, some with stray quotes and
+control characters, were each followed by random clicks and choices, and nothing panicked. In 480 of
+them, the program's file was compared with the ticked holes' own exports and with the totals, and it
+agreed. The richest grades over 15,000 m add up exactly. Clicks on the strips at four zooms, the rock
+filter, a note's link past a cell of two lines, a length that's typed just before Export, opening a
+changed file again, files that aren't UTF-8, and names such as `__proto__` and `=1+1` all behave.
+The page still opens if what the browser kept is damaged. Exporting 597,000 intervals took about ten
+seconds, and no step took longer with 150,000 intervals in one hole, 75,000 samples in one hole, or
+5,000 rock codes.
+
+### Bugs
+
+**1. Two ditto marks in one row move its cells along, so copper is exported as gold without a word.**
+- Input: the rock log is `From,To,Rock / 0,4,BAS`, and the assays are
+  `From,To,Type,Lab,Au,Cu / 0,2,HQ,ALS,1,500 / 2,4,",",2,600`. It's the same with tabs, as a
+  spreadsheet would paste it.
+- Right answer: line 3 is left out and listed, and the export asks, or else it's read as Au 2 and
+  Cu 600. README.md says of ditto marks that "The rows from one to the next are left out and listed",
+  and that's what happens when each row has only one.
+- What it did: 2–4 m is exported with **Au 600 and no Cu**, and nothing is asked. Given readings and
+  a collar, Notes says "Every row was used just as it was pasted."
+- Likewise, with tabs, the rock log `From,To,Rock,Colour,Weathering / 0,2,BAS,grey,FR / 2,4,",green,"`
+  exports 2–4 m as a rock called `green`.
+
+**2. A `Site_ID` column is taken for the hole in place of `Drillhole_ID`, so holes are run together.**
+- Input: the rock log is `Site_ID,Drillhole_ID,From,To,Rock / KAL,A,0,2,BAS / KAL,B,0,2,BAS`, and the
+  assays are `Site_ID,Drillhole_ID,From,To,Au / KAL,A,0,2,50 / KAL,B,0,2,1`.
+- Right answer: hole A at 50 and hole B at 1. The page knows `Drillhole_ID` as a column of holes, and
+  `HoleID` does win over `Site_ID`.
+- What it did: it exported one hole, KAL, at 1, and asked nothing. **A's 50 is lost** as a test that
+  B's replaced, with only a Settled note. The Tables tab does say "Ignoring Drillhole_ID". No note to
+  check says that holes were run together, though with readings and collars there are notes that
+  those repeat.
+- `Borehole`, `BoreholeID` and `DDH` lose to `Site_ID` too, even when they come first.
+
+**3. Case does tell names apart if the letter has an accent.** This should be rare at this mine.
+- Input: the rock log is `HoleID,From,To,Rock / Kärr1,0,1,Grès / Kärr1,1,2,GRÈS`, and the assays are
+  `HoleID,From,To,Au / KÄRR1,0,2,5`. Press Export ticked holes.
+- Right answer: one row, for Kärr1 at 0–2 m, of Grès at 5. README.md says "Case doesn't tell two holes
+  or two rocks apart", and calls it proved that the Hole list "has no name twice, in any case".
+- What it did: the list and the file have both Kärr1, with two rocks and no grade, and KÄRR1, as Not
+  logged at 5. The total length is 4 m. A note to check does ask if the name is mistyped.
+
+### For the owner to decide
+
+Each of these follows README.md, or isn't plainly ruled out by it, but could hurt. The worst come
+first.
+
+1. **Should a longer sample give its grade to core that a row calls not sampled?** In the assays
+   `0,1,0.1 / 1,20,30 / 2,20,NS`, the first 20 is a slip for 2. All of 2–20 m is exported at 30 and
+   100% sampled, with no note about it of any kind.
+2. **Should a blank or a standard count as a retest?** Under `From,To,Type,Au`, the rows
+   `0,2,Core,30 / 0,2,BLANK,<0.01` give 0.005, with only a Settled note. No retest gets a note to
+   check for being far from the first result, unless one of them is over range.
+3. **Should a row with too many cells be doubted if the last is blank?** Under
+   `From,To,Cu,Au,Comment`, the row `0,2,1,250,0.5,` has an unquoted 1,250. It's exported as Cu 1 and
+   Au 250, with no note. With a comment, it would be left out.
+4. **Should a collar of `-9,-9,-9` be a position?** That's the mine's code for a missing result. The
+   hole is "On the grid", and is exported 6,600 km from the others, with no note and no question.
+5. **Should a mean be marked as over range?** A hole whose only assay is `>10` shows `>10.000` for its
+   interval, but a plain `10.000` for its mean, above the strips and on the Holes tab. README.md says
+   that a grade that it goes into is marked. The hole does have a note to check.
+6. **Should pasting over a table be undoable after a look at another tab?** Ctrl+Z brings the old
+   table back at once, but not after going to Strips and back, and no Undo is offered.
+7. **Should more batches be joined?** README.md says that they can be if their headings are the same.
+   One is left out, though it's listed, if it has tabs under a file with commas, if its headings end
+   in a blank cell, or if a batch with other headings came before it.
