@@ -67,6 +67,13 @@ pub fn exported(tab: BrowserTab, headings: [Text]) -> List<Text> {
   columns_of(tab.copied() else "", headings)
 }
 
+// The same for an export that has to ask first, since something was left out.
+pub fn exported_anyway(tab: BrowserTab, headings: [Text]) -> List<Text> {
+  expect exported(tab, headings).is_empty()
+  tab.click("Go on anyway")
+  columns_of(tab.copied() else "", headings)
+}
+
 pub fn columns_of(copied: Str, headings: [Text]) -> List<Text> {
   if copied.is_empty() { return [] }
   var reader = csv.named_reader(copied, '\t'), rows = List<Text>()
@@ -82,6 +89,12 @@ pub fn columns_of(copied: Str, headings: [Text]) -> List<Text> {
 pub fn notes_to_check(tab: BrowserTab) -> List<Text> {
   tab.click(css("[role=tab]", showing: "Notes"))
   tab.texts(css("tr:has(.badge.warning) td.wrap"))
+}
+
+// The table and the line of each thing that Notes lists as left out.
+pub fn lines_left_out(tab: BrowserTab) -> List<Text> {
+  tab.click(css("[role=tab]", showing: "Notes"))
+  tab.texts(css("tr:has(.badge.danger) button.link"))
 }
 
 pub fn retype(tab: BrowserTab, table: Str, text: Str) {

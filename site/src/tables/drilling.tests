@@ -101,3 +101,11 @@ test "a collar's row is used if it's whole, planned if it has only a name, and o
 
 expect read_collars("Hole,East,North,RL\nP9").planned == 1
 expect read_collars("Note,East,North,RL\nP9,,,").rows.problems.size == 1
+
+test "a color between two ditto marks isn't a rock" {
+  text = "From,To,Rock,Colour,Weathering\n0,2,BAS,grey,FR\n2,4,\",green,\""
+  log = read_rocks(text.replace(",", each(",", "\t")))
+
+  expect log.rows_of("").map(unit => unit.code) == ["BAS"]
+  expect log.problems.map(problem => problem.line) == [3]
+}

@@ -1,5 +1,7 @@
 import test_tabs { css, role }
-import ../helpers { exported, notes_to_check, open_small_hole, open_tables, retype }
+import ../helpers {
+  exported, exported_anyway, lines_left_out, notes_to_check, open_small_hole, open_tables, retype,
+}
 
 with test_tabs
 
@@ -95,4 +97,21 @@ test "a rock log whose column of holes isn't known is pointed out" {
 
   retype(tab, "Rock log", "HoleID,{rows}")
   expect not notes_to_check(tab).any(note => note.contains("several holes"))
+}
+
+const basalt = "From,To,Rock\n0,4,BAS"
+
+test "a row with two ditto marks is left out, so its copper isn't exported as gold" {
+  set_time_limit(120s)
+  top = "From,To,Type,Lab,Au,Cu\n0,2,HQ,ALS,1,500"
+  tab = open_tables(basalt, "")
+  for separator in [",", "\t"] {
+    retype(tab, "Assays", "{top}\n2,4,\",\",2,600".replace(",", separator))
+
+    expect lines_left_out(tab) == ["Assays, line 3"]
+    expect exported_anyway(tab, ["To", "Au", "Cu"]) == ["2.000|1|500", "4.000||"]
+  }
+
+  retype(tab, "Assays", "{top}\n2,4,\"HQ, half\",ALS,2,\"1,600\"")
+  expect exported(tab, ["To", "Au", "Cu"]) == ["2.000|1|500", "4.000|2|1600"]
 }
