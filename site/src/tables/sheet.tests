@@ -89,6 +89,63 @@ test "whatever its remarks, a table is read just as it was written, or says that
   if not remarks.any(remark => remark.opens_a_quote) { expect found.problems.is_empty() }
 }
 
+// What a cell holds, and how that's written. A comma stands for the table's separator.
+table Filling | holds: Str | written: Str {
+  blank       | ""         | ""
+  word        | "HQ"       | "HQ"
+  ditto       | "\""       | "\""
+  ditto_first | "\""       | "\" "
+  ditto_last  | "\""       | " \""
+  list        | "a,b"      | "\"a,b\""
+  leading     | ",b"       | "\",b\""
+  trailing    | "a,"       | "\"a,\""
+}
+
+// Row i is in hole Hi, and runs from i to i + 1. Each of those cells comes after one of the others.
+fn filled_row(i: Int, others: [Text]) -> List<Text> {
+  [others[0], others[1], "H{i}", others[2], "{i}", others[3], "{i + 1}", others[4]]
+}
+
+fn open_filled(rows: [[Filling; 5]], separator: Str) -> Sheet {
+  lines = List.filled_by(rows.size, i => filled_row(i, rows[i].map(it => Text(it.written))))
+  text = "A,B,Hole,C,From,D,To,E\n{lines.map(line => line.join(",")).join("\n")}"
+  open(text.replace(",", separator), [:from, :to])
+}
+
+test "wherever ditto marks are, no cell is read under another heading than its own" (
+  rows: List<[Filling; 5]>,
+) {
+  separator = each(",", "\t", ";", "|")
+  sheet = open_filled(rows, separator)
+  for row in sheet.rows {
+    i = row.line - 2
+    held = rows[i].map(it => Text(it.holds.replace(",", separator).trim()))
+    expect row.cells == filled_row(i, held)
+  }
+
+  expect (sheet.rows.size == rows.size) == sheet.problems.is_empty()
+}
+
+test "a row whose ditto marks pair up costs only itself, and only its own hole" (
+  dittos: List<[Bool; 4]>,
+) {
+  rows = dittos.map(marked => {
+    var row = [Filling.word; 5]
+    for column, is_ditto in marked[..] + [marked.count(it => it) % 2 == 1] {
+      if is_ditto { row[column] = :ditto }
+    }
+
+    row
+  })
+
+  sheet = open_filled(rows, each(",", "\t", ";", "|"))
+  marked = List.filled_by(rows.size, i => i).filter(i => rows[i].has(:ditto))
+
+  expect sheet.problems.map(problem => "{problem.line} {problem.hole}")
+    == marked.map(i => "{i + 2} H{i}")
+  expect sheet.rows.size == rows.size - marked.size
+}
+
 test "a table with tabs is split at them, however many commas its remarks have" {
   row = "\t\"1, 2\n3, 4, 5\"\t"
 
