@@ -13,7 +13,7 @@ pub data Problem { line: Size, hole: Text = "", text: Text }
 pub data Unreadable { reason: Text }
 
 // `hole` is empty if the table has no column for it.
-pub data Row { line: Size, hole: Text, cells: List<Text> }
+pub data Row { line: Size, hole: Text, cells: List<Text>, has_ditto_marks: Bool = false }
 
 pub data Sheet {
   headings: List<Text> = [],
@@ -46,6 +46,9 @@ pub fn open(text: Str, needed: [Field]) -> Sheet {
   }
 
   first = lines.first() else return Sheet { problems }
+  if first.has_ditto_marks {
+    return refused(first.line, "The table can't be read, because its headings have ditto marks.")
+  }
 
   var sheet = Sheet { headings: first.cells, heading_line: first.line, problems }
   for field in [Field.hole] + needed {
@@ -102,19 +105,28 @@ fn split(text: Str) -> (List<Row>, List<Problem>) {
       continue
     }
 
-    // Where semicolons separate the cells, a comma is likely to be a decimal mark.
-    row = reader.row.map(cell => if separator == ';' {
-      Text(unicode.trim(cell))
+    has_ditto_marks = reader.row.any(cell => is_between_ditto_marks(cell, separator))
+    row = if has_ditto_marks {
+      tidied(with_ditto_marks(reader.row, separator), separator)
     } else {
-      cells.without_thousands_marks(unicode.trim(cell))
-    })
+      tidied(reader.row, separator)
+    }
 
     if row.any(cell => not cell.is_empty()) {
-      rows.push(Row { line: reader.line, hole: "", cells: row })
+      rows.push(Row { line: reader.line, hole: "", cells: row, has_ditto_marks })
     }
   }
 
   (rows, problems)
+}
+
+// Where semicolons separate the cells, a comma is likely to be a decimal mark.
+fn tidied(row: [Text], separator: csv.Separator) -> List<Text> {
+  row.map(cell => if separator == ';' {
+    Text(unicode.trim(cell))
+  } else {
+    cells.without_thousands_marks(unicode.trim(cell))
+  })
 }
 
 // Quotes each cell such as `"Bucky" quartz`, so that it's read as it's written. csv's :allow_stray
@@ -163,13 +175,33 @@ fn separator_of(text: Str) -> csv.Separator {
 // row has two numbers or more. A description may list numbers too, but has spaces after its commas.
 fn holds_a_row(cell: Str, separator: csv.Separator) -> Bool {
   if not cell.has('\n') { return false }
+  if is_between_ditto_marks(cell, separator) { return true }
   parts = cell.replace(", ", " ").lines().flat_map(line => line.split(separator).list())
   parts.count(part => cells.number(cells.without_thousands_marks(part)) is not none) >= 2
 }
 
+// Each mark has a cell to itself, so what's between two of them begins and ends with a separator.
+fn is_between_ditto_marks(cell: Str, separator: csv.Separator) -> Bool {
+  cell.has(separator)
+    and cell.split(separator).list() is [first, .., last]
+    and unicode.trim(first).is_empty()
+    and unicode.trim(last).is_empty()
+}
+
+// Puts the marks back, so that the row's hole and depths are under their own headings again.
+fn with_ditto_marks(row: [Text], separator: csv.Separator) -> List<Text> {
+  row.flat_map(cell => if is_between_ditto_marks(cell, separator) {
+    "\"{cell}\"".split(separator).map(part => Text(part))
+  } else {
+    [cell]
+  })
+}
+
 fn Sheet.add(edit self, row: Row) {
   hole = @cell(row, :hole)
-  if row.cells.find_last_where(cell => not cell.is_empty()) is some(last)
+  if row.has_ditto_marks {
+    @problems.push(left_out(row.line, hole, "It seems to have ditto marks"))
+  } else if row.cells.find_last_where(cell => not cell.is_empty()) is some(last)
       and last >= @headings.size {
     @problems.push(left_out(row.line, hole, "It has more cells than there are headings"))
   } else if hole.is_empty() and @columns.has(:hole) {

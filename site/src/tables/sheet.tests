@@ -146,6 +146,9 @@ test "a row whose ditto marks pair up costs only itself, and only its own hole" 
   expect sheet.rows.size == rows.size - marked.size
 }
 
+expect problems("From,To,\",\",Au\n0,1,a,b,5")
+  == ["1: The table can't be read, because its headings have ditto marks."]
+
 test "a table with tabs is split at them, however many commas its remarks have" {
   row = "\t\"1, 2\n3, 4, 5\"\t"
 
