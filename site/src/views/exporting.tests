@@ -143,3 +143,16 @@ test "the file has the holes that were asked about, whatever another browser tab
 
   expect columns_of(tab.copied() else "", shown) == all_rows
 }
+
+test "Site_ID only names the hole in a table that has no other column for it" {
+  set_time_limit(120s)
+  tab = open_holes()
+  retype(tab, "Rock log", "Site_ID,Drillhole_ID,From,To,Rock\nKAL,A,0,2,BAS\nKAL,B,0,2,BAS")
+  retype(tab, "Assays", "DDH,Site_ID,From,To,Au\nA,KAL,0,2,50\nB,KAL,0,2,1")
+  expect tab.texts(css(".top-bar option")) == ["A", "B"]
+  expect copied(tab, ["HoleID", "Au"]) == ["A|50", "B|1"]
+
+  retype(tab, "Rock log", "Site_ID,From,To,Rock\nA,0,2,BAS\nB,0,2,BAS")
+  retype(tab, "Assays", "Site_ID,From,To,Au\nA,0,2,50\nB,0,2,1")
+  expect copied(tab, ["HoleID", "Au"]) == ["A|50", "B|1"]
+}
