@@ -96,3 +96,15 @@ test "a hole's column is found by any usual word for a hole, with any usual word
 // A spreadsheet's headings aren't always plain ASCII.
 expect find(:dip, ["Azimuth (°)", "Dip (°)"]) == 1
 expect is_grade("Au\u{a0}ppm")
+
+test "a site's column never takes the place of a hole's, and names the hole if there's none" {
+  site = Text(each("Site_ID", "SITEID", "Site id"))
+  usual = hole_words.words()
+    .list()
+    .flat_map(word => ["", "ID", "_Name", " No.", "_Number"].map(ending => "{word}{ending}"))
+  hole = each(usual + Field.hole.spellings.words().map(word => Text(word)))
+  if hole == "siteid" { return }
+
+  expect find(:hole, [site, "From", hole]) == 2 and find(:hole, [hole, "From", site]) == 0
+  expect find(:hole, ["From", site]) == 1
+}
