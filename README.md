@@ -29,8 +29,12 @@ undone for ten seconds.
 | Collar | East, North, RL. Without it, positions are offsets from the top of the hole |
 
 Common spellings such as `Depth_From` and `Lith` work, and each table says which columns it's
-reading. With a `HoleID` column, the tables can hold many holes. Batches can be pasted one under
-another if their headings are the same. Rows under other headings are left out.
+reading. With a `HoleID` column, the tables can hold many holes. `Site_ID` names the hole only in a
+table that has no other heading that the page knows for holes, such as `Drillhole_ID`, `Borehole` or
+`DDH`. So it's still taken in place of one that the page doesn't know, such as `Hole_Code`.
+
+Batches can be pasted one under another if their headings are the same. Rows under other headings
+are left out.
 
 ## A whole drilling program
 

@@ -2,7 +2,7 @@
 
 // The likeliest spellings come first, in case a table has several.
 pub table Field | label: Str | spellings: Str {
-  hole          | "Hole"     | "holeid hole bhid dhid holename holeno holenumber drillhole siteid"
+  hole          | "Hole"     | "holeid hole bhid dhid holename holeno holenumber drillhole"
   from          | "From"     | "from mfrom depthfrom fromdepth geolfrom sampfrom samplefrom top start"
   to            | "To"       | "to mto depthto todepth geolto sampto sampleto bottom base end"
   rock          | "Rock"     | "rock rocktype rockcode lith lith1 litho lithology lithcode lith1code geology code unit domain"
@@ -31,11 +31,18 @@ fn words_in(heading: Str) -> List<Text> {
 pub fn find(field: Field, headings: [Text]) -> Size? {
   keys = headings.map(heading => words_in(heading).join(""))
   for spelling in field.spellings.words() {
-    found = keys.find_where(key => key.strip_prefix(spelling) is some("" | "m" | "deg"))
+    found = keys.find_where(key => is_spelled(key, spelling))
     if found is not none { return found }
   }
 
-  if field == :hole { keys.find_where(key => is_hole_name(key)) } else { none }
+  if field != :hole { return none }
+
+  // Some databases call a hole a site, but in others a site has many holes.
+  keys.find_where(key => is_hole_name(key)) else keys.find_where(key => is_spelled(key, "siteid"))
+}
+
+fn is_spelled(key: Str, spelling: Str) -> Bool {
+  key.strip_prefix(spelling) is some("" | "m" | "deg")
 }
 
 const hole_words = "hole drillhole borehole dh bh ddh"
@@ -103,7 +110,6 @@ test "a site's column never takes the place of a hole's, and names the hole if t
     .list()
     .flat_map(word => ["", "ID", "_Name", " No.", "_Number"].map(ending => "{word}{ending}"))
   hole = each(usual + Field.hole.spellings.words().map(word => Text(word)))
-  if hole == "siteid" { return }
 
   expect find(:hole, [site, "From", hole]) == 2 and find(:hole, [hole, "From", site]) == 0
   expect find(:hole, ["From", site]) == 1
