@@ -115,3 +115,18 @@ test "a row with two ditto marks is left out, so its copper isn't exported as go
   retype(tab, "Assays", "{top}\n2,4,\"HQ, half\",ALS,2,\"1,600\"")
   expect exported(tab, ["To", "Au", "Cu"]) == ["2.000|1|500", "4.000|2|1600"]
 }
+
+test "a second batch under headings that the page doesn't know isn't read by the first one's" {
+  tab = open_tables(basalt, "From,To,Au,Cu\n0,2,1,500\nSAMP_FR,SAMP_TO,Cu,Au\n2,4,600,2")
+
+  expect lines_left_out(tab) == ["Assays, line 3", "Assays, line 4"]
+  expect exported_anyway(tab, ["To", "Au", "Cu"]) == ["2.000|1|500", "4.000||"]
+}
+
+test "a row of units or of blanks costs only itself, and the same headings again cost nothing" {
+  tab = open_tables(basalt, "From,To,Au\nm,m,ppm\n0,2,1\n,,<0.01\nNULL,NULL,5\nFrom,To,Au\n2,4,2")
+
+  // The last is for "ppm", which isn't a grade.
+  expect lines_left_out(tab) == [2, 4, 5, 2].map(line => "Assays, line {line}")
+  expect exported_anyway(tab, ["From", "To", "Au"]) == ["0.000|2.000|1", "2.000|4.000|2"]
+}
