@@ -124,3 +124,57 @@ test "under a second batch's headings, feet aren't read as meters, nor weatherin
   readings = read_survey("Depth,Azimuth,Dip\n0,90,-60\nMetres,Tilt,Heading\n2,60,80")
   expect readings.entries.size == 1 and lines_left_out(readings) == [3, 4]
 }
+
+// A cell of a row in the middle of a table. `word` is empty unless it begins with a letter.
+table Stray | text: Str | word: Str {
+  unit      | "m"       | "m"
+  capital   | "M"       | "m"
+  null      | "NULL"    | "null"
+  coded     | "SAMP_FR" | "samp_fr"
+  feet      | "To (ft)" | "to (ft)"
+  foreign   | "От"      | "от"
+  blank     | ""        | ""
+  depth     | "2m"      | ""
+  trace     | "<0.01"   | ""
+  bracketed | "(m)"     | ""
+}
+
+// The first two columns are those that tell a row of headings.
+table headings_of(kind: Kind) -> List<Text> {
+  :rocks  => ["From", "To", "Rock", "Hole"]
+  :assays => ["From", "To", "Au", "Hole"]
+  :survey => ["Depth", "Azimuth", "Dip", "Hole"]
+  :collar => ["East", "North", "RL", "Hole"]
+}
+
+// How many rows were read, and the lines that were listed.
+fn outcome(kind: Kind, text: Str) -> (Size, List<Size>) {
+  match kind {
+    :rocks => outcome_of(read_rocks(text))
+    :assays => outcome_of(read_assays(text).rows)
+    :survey => outcome_of(read_survey(text))
+    :collar => outcome_of(read_collars(text).rows)
+  }
+}
+
+fn outcome_of<T: Copy>(found: Table<T>) -> (Size, List<Size>) {
+  (found.entries.size, Set.of(lines_left_out(found)).keys().sorted())
+}
+
+type Place = Int where 0 <= it <= 3
+
+test "in any table, no row is read below other headings, and any other bad row costs only itself" (
+  first: Stray,
+  second: Stray,
+  has_number: Bool,
+  leading: List<Place>,
+) {
+  kind = each(Kind.all)
+  good: List<Text> = ["1", "2", "3", "A"]
+  stray: List<Text> = [first.text, second.text, if has_number { "5" } else { "ppm" }, "A"]
+  order = Set.of(leading + [0, 1, 2, 3]).keys()
+  lines = [headings_of(kind), good, stray, good, good].map(row => order.map(i => row[i]).join(","))
+  are_headings = first.word != "" and second.word != "" and first.word != second.word
+
+  expect outcome(kind, lines.join("\n")) == if are_headings { (1, [3, 4, 5]) } else { (3, [3]) }
+}
