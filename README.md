@@ -34,7 +34,7 @@ table that has no other heading that the page knows for holes, such as `Drillhol
 `DDH`. So it's still taken in place of one that the page doesn't know, such as `Hole_Code`.
 
 Batches can be pasted one under another if their headings are the same. Rows under other headings
-are left out.
+are left out and listed, to the end of the table.
 
 ## A whole drilling program
 
@@ -226,6 +226,13 @@ safe are checked as it runs, and the proofs are about the calls that return.
   decimals as they're read, so one under 0.000005 is a plain `0`.
 - **A row that can't be read** is left out and listed, and exporting without it has to be confirmed.
   That goes for every hole, unless the row names one that some good row names too.
+- **A later row counts as headings** if it has no numbers and names all of the table's needed
+  columns, or if it has two different words, each beginning with a letter, where From and To belong.
+  For readings that's Depth and Azimuth, and for collars East and North. Words that differ only in
+  case are the same. Unless it repeats the first row, it and every row below it are left out, even
+  if it was only a remark. Any other bad row, such as `m,m,ppm` or `NULL,NULL,5`, costs only itself.
+  So a batch is still read by the first one's headings if it has none, if its own are unknown and
+  have a blank in one of those places, or if they're among rows that ditto marks run over.
 - **A planned hole's collar** has a name, with East, North and RL all blank. It gives no collar,
   erases none, and isn't left out, and the Collar table says how many there are. It doesn't put its
   hole in the Hole list, or count as a good row that names it. A partly blank row is left out.

@@ -39,7 +39,8 @@ pub type Table<T: Copy> {
     identical(own, @entries.filter(entry => names.key(entry.hole) == key))
   }
 
-// If one of the `needed` columns is missing, the sheet has no rows, and a problem says why.
+// If one of the `needed` columns is missing, the sheet has no rows, and a problem says why. The
+// first two of them have to be columns of numbers, so that a later row of headings stands out.
 pub fn open(text: Str, needed: [Field]) -> Sheet {
   (lines, problems) = split(text) catch error {
     return refused(error.line, "The table can't be read, because {error.kind.message()}.")
@@ -67,7 +68,7 @@ pub fn open(text: Str, needed: [Field]) -> Sheet {
   for row in lines[1..] {
     if changed_at is some(line) {
       sheet.problems.push(left_out(row.line, "", "The headings changed at line {line}"))
-    } else if not row.is_headings(needed) {
+    } else if not sheet.is_headings(row, needed) {
       sheet.add(row)
     } else if row.cells != first.cells {
       sheet.problems.push(left_out(row.line, "", "These headings aren't the first row's"))
@@ -78,11 +79,22 @@ pub fn open(text: Str, needed: [Field]) -> Sheet {
   sheet
 }
 
-// Batches that are pasted one under another each bring their own headings.
-fn Row.is_headings(self, needed: [Field]) -> Bool {
-  @cells.all(cell => cells.number(cell) is none)
-    and needed.all(field => headings.find(field, @cells) is not none)
+// Batches that are pasted one under another each bring their own headings, which the page may not
+// know. A row of units or of blanks, such as `m,m` or `NULL,NULL`, has the same word twice.
+fn Sheet.is_headings(self, row: Row, needed: [Field]) -> Bool {
+  if needed is [first, second, ..] and are_different_words(@cell(row, first), @cell(row, second)) {
+    return true
+  }
+
+  row.cells.all(cell => cells.number(cell) is none)
+    and needed.all(field => headings.find(field, row.cells) is not none)
 }
+
+fn are_different_words(a: Str, b: Str) -> Bool {
+  begins_with_letter(a) and begins_with_letter(b) and not a.equals_no_case_ascii(b)
+}
+
+fn begins_with_letter(cell: Str) -> Bool { cell.first_chars(1).chars.any(unicode.is_letter) }
 
 pub fn refused(line: Size, text: Str) -> Sheet { Sheet { problems: [Problem { line, text }] } }
 
