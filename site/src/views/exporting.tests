@@ -1,5 +1,6 @@
 import test_tabs { BrowserTab, css, open_tab, role }
-import ../helpers { columns_of, exported, open_holes, retype, three_holes }
+import ../helpers { columns_of, exported, lines_left_out, open_holes, retype, three_holes }
+import ../tables/drilling { Kind }
 import ../tables/pasted { Pasted }
 
 with test_tabs
@@ -155,4 +156,26 @@ test "Site_ID only names the hole in a table that has no other column for it" {
   retype(tab, "Rock log", "Site_ID,From,To,Rock\nA,0,2,BAS\nB,0,2,BAS")
   retype(tab, "Assays", "Site_ID,From,To,Au\nA,0,2,50\nB,0,2,1")
   expect copied(tab, ["HoleID", "Au"]) == ["A|50", "B|1"]
+}
+
+test "a hole that has a collar, and no row that can be read, isn't dropped without a question" {
+  set_time_limit(120s)
+  var texts = Pasted {
+    rocks: "HoleID,From,To,Rock\nA,0,2,BAS\nB,0,2,BAS",
+    assays: "HoleID,From,To,Au\nA,0,2,1\nB,0,2,2",
+    collar: "HoleID,East,North,RL\nC,1,2,3",
+  }
+
+  (kind, row) = each((Kind.assays, "C,0m,2m,30"), (Kind.rocks, "C,0,2,"))
+  texts.text_of(kind).add("\n{row}")
+  tab = open_holes(texts)
+  expect tab.texts(css("tbody td:nth-child(7)")) == ["1", "1"]
+
+  tab.click("Export ticked holes")
+  expect question(tab)[1].starts_with("1 thing couldn't be read") and tab.downloads().is_empty()
+  tab.click("Cancel")
+  for name in ["A", "B"] {
+    tab.type("Hole", name)
+    expect lines_left_out(tab) == ["{kind.label}, line 4"]
+  }
 }
