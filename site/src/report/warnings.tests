@@ -1,4 +1,6 @@
+import ../rules/settings
 import ../rules/ticks { Ticks }
+import ../tables/drilling { Kind }
 import ../tables/pasted { Pasted }
 import ./program
 
@@ -57,4 +59,46 @@ test "only the first five holes without positions are named" {
 
   expect warning_for(plans, "")?.detail
     == "7 holes have no collar or no readings, and would have blank positions: H1, H3, H4, H5, H6 and 2 more."
+}
+
+// What follows the hole's name in a row. It would do for any of the four tables.
+table Cells     | text: Str {
+  good          | "1,2,3,"
+  bad_depths    | "1m,2m,3,"
+  blank         | "1,2,,"
+  extra         | "1,2,3,4,5"
+  ditto         | "1,2,3,\""
+  bad_and_ditto | "1m,2m,3,\""
+  two_dittos    | "1,2,\",\""
+  words         | "top,base,3,"
+}
+
+type Number = Int where 0 <= it <= 3
+
+test "no logged or assayed hole is missing from the file, unless it's unticked or that's asked" (
+  rows: List<(Kind, Number, Cells)>,
+  unticked: Number?,
+) {
+  var texts = Pasted {
+    rocks: "Hole,From,To,Rock,Note\nA,0,1,QV",
+    assays: "Hole,From,To,Au,Note",
+    survey: "Hole,Depth,Azimuth,Dip,Note",
+    collar: "Hole,East,North,RL,Note\nH0,1,2,3",
+  }
+
+  for (kind, number, cells) in rows { texts.text_of(kind).add("\nH{number},{cells.text}") }
+  tables = hole.read(texts)
+  var ticks = Ticks {}
+  ticks.set(tables.hole_names.filter(name => name == "H{unticked else -1}"), false)
+  holes = program.to_export(tables, ticks)
+  if holes.is_empty() or (about_program(tables, holes)?.title else "").contains("left out") {
+    return
+  }
+
+  file = export.write_program(holes, settings.starting, ',')
+  for (kind, number, _) in rows {
+    if kind is :rocks | :assays {
+      expect file.contains("\nH{number},") == ticks.has("H{number}")
+    }
+  }
 }
