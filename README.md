@@ -144,7 +144,8 @@ These are proved beyond the pipeline:
 - **Each ticked hole is in a program's file once.** The Hole list has no name twice, in any case.
   If the ticked holes have rows to recut, each is written once, in that order, and no other is. It's
   only tested that their cells are those of their own exports, and that the list misses no hole. A
-  hole whose rocks and assays were all left out can be missing from both the list and the file.
+  hole whose rocks and assays were all left out is missing from both the list and the file, and
+  it's only tested that the export then asks.
 - **Offsets and grid positions never share a program's file.** Under the grid's headings only a hole
   with a collar is given positions, and under the others only a hole without one. The headings'
   words, and the positions' numbers, are only tested.
@@ -225,7 +226,8 @@ safe are checked as it runs, and the proofs are about the calls that return.
   15,000, and are rounded to the millimeter. Grades go up to 1,000,000, and are rounded to five
   decimals as they're read, so one under 0.000005 is a plain `0`.
 - **A row that can't be read** is left out and listed, and exporting without it has to be confirmed.
-  That goes for every hole, unless the row names one that some good row names too.
+  A row of the rock log or the assays is in every hole's Notes, unless it names a hole in the Hole
+  list. A reading or a collar is in every hole's, unless it names one that some good row names too.
 - **A later row counts as headings** if it has no numbers and names all of the table's needed
   columns, or if it has two different words, each beginning with a letter, where From and To belong.
   For readings that's Depth and Azimuth, and for collars East and North. Words that differ only in

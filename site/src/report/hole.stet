@@ -15,6 +15,7 @@ pub data Tables {
   survey: Table<Reading>,
   collars: Collars,
   hole_names: List<Text>,  // Those that have something to recut, or else those that were surveyed.
+  listed_holes: Set<Text>,  // Their keys.
   known_holes: Set<Text>,  // The keys of those that any table has a good row for.
   rock_codes: Map<Text, Text>,  // Each rock as the log first writes it, in any hole, by its key.
   unlogged_assays: List<Entry<AssayRow>>,
@@ -40,8 +41,10 @@ pub fn read(pasted: Pasted) -> Tables {
   (readings, collars) = (drilling.read_survey(pasted.survey), drilling.read_collars(pasted.collar))
   logged = rocks.holes() + assays.rows.holes()
   surveyed = readings.holes() + collars.rows.holes()
+  listed = names.first_spellings(if logged.is_empty() { surveyed } else { logged })
   Tables {
-    hole_names: names.first_spellings(if logged.is_empty() { surveyed } else { logged }).values(),
+    hole_names: listed.values(),
+    listed_holes: Set.of(listed.keys()),
     known_holes: Set.of((logged + surveyed).map(name => names.key(name))),
     rock_codes: names.first_spellings(rocks.entries.map(entry => entry.value.code)),
     unlogged_assays: unlogged(assays.rows, rocks),

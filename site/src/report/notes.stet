@@ -23,7 +23,7 @@ pub fn left_out(tables: Tables, name: Str) -> List<Note> {
   own = names.key(name)
   Kind.all.flat_map(
     source => tables.problems_in(source)
-      .filter(problem => owner(tables, problem) is not some(key) or key == own)
+      .filter(problem => owner(tables, source, problem) is not some(key) or key == own)
       .map(problem => Note { level: :left_out, source, line: problem.line, text: problem.text })
   )
 }
@@ -34,7 +34,7 @@ pub type LeftOutCounts { by_owner: Map<Text?, Int> }
 pub fn count_left_out(tables: Tables) -> LeftOutCounts {
   var by_owner = Map<Text?, Int>()
   for source in Kind.all {
-    for problem in tables.problems_in(source) { by_owner.increment(owner(tables, problem)) }
+    for problem in tables.problems_in(source) { by_owner.increment(owner(tables, source, problem)) }
   }
 
   LeftOutCounts { by_owner }
@@ -47,10 +47,16 @@ pub fn LeftOutCounts.shown_by(self, holes: [Text]) -> Int {
 }
 
 // The key of the hole that a problem is known to be about. A bad row's cells may have slipped, so
-// the hole that it names is only believed if a good row names it too.
-fn owner(tables: Tables, problem: Problem) -> Text? {
+// the hole that it names is only believed if a good row names it too. Rocks or assays of a hole
+// that isn't listed would be missing from a program's file, so they're held against every hole.
+fn owner(tables: Tables, source: Kind, problem: Problem) -> Text? {
   key = names.key(problem.hole)
-  if tables.known_holes.has(key) { key } else { none }
+  is_believed = match source {
+    :rocks | :assays => tables.listed_holes.has(key)
+    :survey | :collar => tables.known_holes.has(key)
+  }
+
+  if is_believed { key } else { none }
 }
 
 // The rows of the rock log that lost some of their depths to another rock.
