@@ -255,11 +255,12 @@ safe are checked as it runs, and the proofs are about the calls that return.
   have run together, so the table is refused.
 - **Ditto marks** read as quotes. The rows from one to the next are left out and listed, and one
   with no partner makes its table unreadable. A cell of several lines that lists numbers, with no
-  spaces after its commas, can be taken for the same thing.
+  spaces after its commas, can be taken for the same thing. So can one that has a whole row's
+  separators, and a line break or a separator at each end.
 - **Two ditto marks in one row** read as a quoted cell that begins and ends with the table's
   separator, spaces aside. Any row with such a cell is left out and listed, even if the cell was
   meant, and a table whose headings have one is refused. Other quoted cells are read as they stand,
-  so a ditto mark and a later inch mark, as in `",5,2"`, still run cells together with no note.
+  so a ditto mark and a later inch mark, as in `",5,2"`, can still run cells together with no note.
 
 ## The code
 

@@ -108,7 +108,8 @@ fn split(text: Str) -> (List<Row>, List<Problem>) {
 
   var reader = csv.reader(repaired, separator), rows = List<Row>(), problems = List<Problem>()
   while reader.next() {
-    if reader.row.any(cell => holds_a_row(cell, separator)) {
+    width = rows.first()?.cells.size
+    if reader.row.any(cell => holds_a_row(cell, separator, width)) {
       problems.push(Problem {
         line: reader.line,
         text: "A quote here runs on over other rows, so they're left out. Take out any ditto marks.",
@@ -185,19 +186,28 @@ fn separator_of(text: Str) -> csv.Separator {
 
 // Two ditto marks read as the quotes around one cell, which takes in the rows between them. Every
 // row has two numbers or more. A description may list numbers too, but has spaces after its commas.
-fn holds_a_row(cell: Str, separator: csv.Separator) -> Bool {
+// `width` is the number of headings, once they've been read.
+fn holds_a_row(cell: Str, separator: csv.Separator, width: Size?) -> Bool {
   if not cell.has('\n') { return false }
   if is_between_ditto_marks(cell, separator) { return true }
+
+  // Marks in the first or last column have a line break on one side, and a row's cells between.
+  if width is some(count)
+      and cell.split(separator).list().size >= count
+      and is_between_ditto_marks(cell.replace("\n", "{Char(separator)}"), separator) {
+    return true
+  }
+
   parts = cell.replace(", ", " ").lines().flat_map(line => line.split(separator).list())
   parts.count(part => cells.number(cells.without_thousands_marks(part)) is not none) >= 2
 }
 
 // Each mark has a cell to itself, so what's between two of them begins and ends with a separator.
 fn is_between_ditto_marks(cell: Str, separator: csv.Separator) -> Bool {
-  cell.has(separator)
-    and cell.split(separator).list() is [first, .., last]
-    and unicode.trim(first).is_empty()
-    and unicode.trim(last).is_empty()
+  if not cell.has(separator) { return false }
+  spaced = cell.replace("\u{a0}", " ")
+  bare = spaced.trim_chars(ascii_set(" "))
+  bare[0] == separator and bare[bare.size - 1] == separator
 }
 
 // Puts the marks back, so that the row's hole and depths are under their own headings again.

@@ -56,6 +56,14 @@ test "ditto marks can't hide the rows between them" {
     == ["3: A quote here runs on over other rows, so they're left out. Take out any ditto marks."]
 }
 
+test "ditto marks in the first or last column can't hide a row whose depths aren't numbers" {
+  text = each("From,To,Note\n0,2,\"\n2m,4m,\"", "Note,From,To\n\",0m,2m\n\",2,4")
+
+  expect problems(text) is [only] and only.starts_with("2: A quote here runs on")
+}
+
+expect problems("From,To,Note\n0,1,\"{each("\na, b\n", ",\n", "a,b,c\nd,")}\"").is_empty()
+
 // What a logger might write, as it arrives. The last two are quoted as a spreadsheet would.
 table Remark | text: Str           | opens_a_quote: Bool {
   plain      | "basalt"            | false
