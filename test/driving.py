@@ -25,10 +25,10 @@ function choose(label, text) {
 }
 const tables = await (await fetch("/tables")).json()
 while (!frame.contentDocument.getElementById("table-rocks")) { button("Paste your own")?.click(); await pause() }
-const file = new Promise(done => frame.contentWindow.URL.createObjectURL = blob => (done(blob), "data:,"))
+const file = new Promise(done => frame.contentWindow.URL.createObjectURL = blob => (done(blob.text()), "data:,"))
 const seen = {}
 STEPS
-fetch("/result", { method: "POST", body: JSON.stringify({ times, seen, exported: await (await file).text() }) })
+fetch("/result", { method: "POST", body: JSON.stringify({ times, seen, exported: await file }) })
 </script>"""
 
 KEEP_WHOLE = 'choose("Samples", "Keep them whole")\n'
