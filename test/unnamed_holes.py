@@ -22,13 +22,32 @@ seen.kept = frame.contentDocument.getElementById("table-assays").value == tables
 """
 
 
-def check(tables):
-    answer = driving.run(STEPS, tables)
+def check(tables, choices=""):
+    answer = driving.run(choices + STEPS, tables)
     assert answer["seen"]["kept"]
     assert answer["times"]["open Strips"] <= 5000
+    assert answer["times"]["show the whole hole"] <= 5000
     assert answer["times"]["reload and reach the tables"] <= 10_000
+
+
+def without_holes(table):
+    return "\n".join(line.partition(",")[2] for line in table.split("\n"))
+
+
+def staggered(assays):
+    """Each hole is sampled 3 mm lower than the last, so its rows are overlaps and not retests."""
+    lines = assays.split("\n")
+    for i, line in enumerate(lines[1:]):
+        name, top, base, results = line.split(",", 3)
+        shift = f".{i // large_program.METERS * 3:03}"
+        lines[i + 1] = ",".join([name, top + shift, base + shift, results])
+    return "\n".join(lines)
 
 
 if __name__ == "__main__":
     program = large_program.tables()
-    check({**program, "assays": program["assays"].replace("HoleID", "Hole_Code")})
+    assays = program["assays"]
+    check({**program, "assays": assays.replace("HoleID", "Hole_Code")})
+    check({**program, "assays": without_holes(assays)})
+    check({kind: table.replace("HoleID", "Name") for kind, table in program.items()})
+    check({**program, "assays": without_holes(staggered(assays))}, driving.KEEP_WHOLE)

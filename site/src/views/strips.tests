@@ -1,5 +1,5 @@
 import test_tabs { BrowserTab, css, role, wait }
-import ../helpers { open_small_hole, open_tables }
+import ../helpers { open_small_hole, open_tables, retype }
 
 with test_tabs
 
@@ -85,4 +85,22 @@ test "zooming stretches the strips, and zooming out undoes that" {
   expect tops(tab, ".even .block") == "0.0 2.0 4.0 5.0 7.0"
   tab.click("Zoom out")
   expect tab.bounding_box(css(".plot")).height == 480.0
+}
+
+test "however many rows overlap, a strip draws only a few, and counts the rest" {
+  set_time_limit(120s)
+  tab = open_tables("", "")
+  for (units, results) in [(1, 8), (9, 1), (30, 40)] {
+    retype(tab, "Rock log", "From,To,Rock{"\n0,2,BAS".repeat(units)}\n2,3,QV")
+    retype(tab, "Assays", "From,To,Au{"\n0,2,1".repeat(results)}\n2,3,5")
+    tab.click(role(:tab, "Strips"))
+
+    expect tab.count(css(".logged .block")) == min(units, 8) + 1
+    expect tab.count(css(".reported .block")) == min(results, 8) + 1
+    expect tab.texts(css(".undrawn b")) == match units {
+      1 => []
+      9 => ["1 row of the rock log"]
+      else => ["22 rows of the rock log and 32 rows of the assays"]
+    }
+  }
 }
