@@ -21,6 +21,10 @@ lists what was left out, what looks doubtful, and what was settled for the eleme
 Then **Export CSV**, or **Copy**. Clearing or replacing the tables, and resetting the stages, can be
 undone for ten seconds.
 
+The two strips of rows as they were pasted draw at most eight side by side, and a line above them
+counts any that aren't drawn, anywhere in the hole. Those may include the row that counts. The
+settled strips, the intervals and the export take every row into account.
+
 | Table | Columns |
 |-|-|
 | Rock log | From, To, Rock |
@@ -184,6 +188,8 @@ The rest is only tested:
   immediate, and an edit to the assays takes about two seconds.
 - Both of those with samples kept whole, which is about as quick. So is the large hole when its
   elements' samples are staggered, and a cut may have to move 750 m.
+- Those 200 holes when the assays, or all the tables, name no holes (test/unnamed_holes.py). Strips
+  opens in about a second, and after a reload Tables can be reached in three or four.
 
 It isn't proved that the page never panics. Indexes, sums and ranges that the compiler can't prove
 safe are checked as it runs, and the proofs are about the calls that return.

@@ -35,23 +35,29 @@ pub fn Scale.ticks(self, shown: Span) -> List<Int> {
 // Rows that overlap share their strip's width. This one is in lane `index` of `count`.
 pub data Lane { index: Size = 0, count: Size = 1 }
 
-// A lane for each span, in the same order.
-pub fn lanes(spans: [Span]) -> List<Lane> {
-  var placed = List.filled(spans.size, Lane {})
+// More than this are too thin to see, and a whole program's rows would freeze the page.
+const most_lanes = 8
+
+// A lane for each span, in the same order. It's none if every lane is taken where the span begins.
+pub fn lanes(spans: [Span]) -> List<Lane?> {
+  var placed = List<Lane?>.filled(spans.size, none)
 
   // A group is a run of spans that overlap, and `ends` has the depth that each of its lanes
   // reaches.
   var group = List<Size>(), ends = List<Int>()
   for i in List.filled_by(spans.size, i => i).sorted_by(i => spans[i].from) {
     if ends.all(end => end <= spans[i].from) { (group, ends) = ([], []) }
-    group.push(i)
     free = ends.find_where(end => end <= spans[i].from)
+    if free is none and ends.size == most_lanes { continue }
+    group.push(i)
     placed[i] = Lane { index: free else ends.size, count: ends.size }
     if free is some(lane) {
       ends[lane] = spans[i].to
     } else {
       ends.push(spans[i].to)
-      for member in group { placed[member].count = ends.size }
+      for member in group {
+        if edit placed[member] is some(lane) { lane.count = ends.size }
+      }
     }
   }
 

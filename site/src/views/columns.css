@@ -1,3 +1,5 @@
+.undrawn { margin: 0; font-size: 0.9rem }
+
 .block {
   position: absolute;
   display: flex;

@@ -13,6 +13,27 @@ import ./paint { rock_class }
 // A block that's shorter than this has no room for its words.
 const line_height = 11.0
 
+live rock_lanes = layout.lanes(work.drilled.units.map(unit => unit.span))
+live assay_lanes = layout.lanes(work.element?.assays.map(assay => assay.span) else [])
+
+// Counts the rows that have no lane, anywhere in the hole.
+pub view Undrawn() {
+  live counts = [
+    ("rock log", @rock_lanes.count(lane => lane is none)),
+    ("assays", @assay_lanes.count(lane => lane is none)),
+  ]
+    .filter(((_, count)) => count > 0)
+    .map(((table, count)) => "{count.with_noun("row", "rows")} of the {table}")
+
+  if not @counts.is_empty() {
+    <p class="undrawn pasted muted" role="status">
+      "Too many rows overlap to draw them all. Not drawn: "
+      <b>{@counts.join(" and ")}</b>
+      ". They're still settled with the rest."
+    </p>
+  }
+}
+
 view Block(scale: Scale, span: Span, label: Str, lane: Lane = Lane {}, children: view(), ...div) {
   live height = scale.pixels(span.length())
 
@@ -41,14 +62,13 @@ pub view Depths(scale: Scale, shown: Span) {
 }
 
 pub view LoggedRocks(scale: Scale, shown: Span) {
-  live units = work.drilled.units
-  live lanes = layout.lanes(@units.map(unit => unit.span))
-
-  for i, unit in @units if unit.span.overlaps(shown) key i {
+  for i, unit in work.drilled.units
+      if unit.span.overlaps(shown) and @rock_lanes[i] is some(lane)
+      key i {
     <Block
       scale={scale}
       span={unit.span}
-      lane={@lanes[i]}
+      lane={lane}
       class={rock_class(Rock { code: unit.code, role: work.choices.role(unit.code) })}
       title="Line {unit.line}: {unit.code}, {figures.depths(unit.span)}"
       label={unit.code}
@@ -82,18 +102,19 @@ fn reported_text(reported: Reported) -> Text {
 
 // A result that counts nowhere, such as one that a retest replaced, is struck out.
 pub view ReportedAssays(element: Element, profile: Profile, scale: Scale, shown: Span) {
-  live lanes = layout.lanes(element.assays.map(assay => assay.span))
   live counted = Set.of(profile.core.bands.flat_map(band => if band.value is :assayed(sample) {
     sample.lines
   } else {
     []
   }))
 
-  for i, assay in element.assays if assay.span.overlaps(shown) key i {
+  for i, assay in element.assays
+      if assay.span.overlaps(shown) and @assay_lanes[i] is some(lane)
+      key i {
     <Block
       scale={scale}
       span={assay.span}
-      lane={@lanes[i]}
+      lane={lane}
       class="result"
       class.unused={not @counted.has(assay.line)}
       class.absent={assay.reported == :absent}

@@ -73,6 +73,7 @@ pub view Strips(recut: Recut, selected: Span) {
   }
 
   <div class="strips-frame">
+    <columns.Undrawn/>
     <div
       id="strips"
       role="group"
