@@ -384,3 +384,32 @@ test "samples may be split in a browser that kept its choices before there was t
   expect cutting(tab) == "4 intervals of 2 m, 1 sample split"
   expect tab.value("Sample overlaps") == "0"
 }
+
+test "a sample is kept whole across lost core, unless that's at a protected boundary" {
+  set_time_limit(120s)
+  shown: List<Text> = ["From", "To", "Au", "Au_sampled_m", "Lost_m"]
+  tab = open_whole("0,2,BAS\n2,2.4,CL\n2.4,4.4,BAS", "0,1,1\n1,3.4,9\n3.4,4.4,2")
+  expect exported(tab, shown) == ["0.000|1.000|1|1.000|0.000", "1.000|4.400|6.66667|3.000|0.400"]
+  expect cutting(tab).ends_with(", 0 samples split")
+
+  tab.type("Samples", "May be split")
+  expect gold(tab) == ["0.000|2.200|5", "2.200|4.400|5.5"]
+  expect cutting(tab).ends_with(", 1 sample split")
+
+  retype(tab, "Rock log", "From,To,Rock\n0,2,BAS\n2,2.4,CL\n2.4,4.4,QV")
+  for choice in ["May be split", "Keep them whole"] {
+    tab.type("Samples", choice)
+
+    expect exported(tab, ["To", "Rock", "Au"])
+      == ["2.000|BAS|5", "2.400|Lost core|", "4.400|QV|5.5"]
+    expect cutting(tab).ends_with(", 1 sample split")
+  }
+}
+
+test "a sample is kept whole around a resplit, unless it gives its grade to no core" {
+  tab = open_whole("0,4,BAS", "0,4,9\n1,2,1")
+  expect gold(tab) == ["0.000|4.000|7"]
+
+  retype(tab, "Assays", "From,To,Au\n0,4,9\n0,2,1\n2,4,3")
+  expect gold(tab) == ["0.000|2.000|1", "2.000|4.000|3"]
+}
