@@ -200,6 +200,7 @@ spec fn treats_samples_as_asked(recut: Recut, splitting: Splitting) -> Bool {
       and splits.spares_samples_and_clear_cuts(
         recut.intervals.bands, recut.even.bands, recut.zones.bands, cores,
       )
+      and splits.feeds_two_only_across_zones(recut.intervals.bands, recut.zones.bands, cores)
   }
 }
 

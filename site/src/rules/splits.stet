@@ -43,6 +43,34 @@ spec fn has_cut_at(bands: [Band<Zone>], depth: Int) -> Bool {
   any band in bands { band.span.to == depth }
 }
 
+// Whether the sample at `own` gives its grade to some core in both of two intervals.
+spec fn feeds_both(core: [Band<Core>], own: Span, upper: Span, lower: Span) -> Bool {
+  upper.to <= lower.from and feeds(core, own, upper) and feeds(core, own, lower)
+}
+
+spec fn feeds(core: [Band<Core>], own: Span, interval: Span) -> Bool {
+  any band in core {
+    band.span.overlaps(interval) and band.value is :assayed(sample) and sample.span == own
+  }
+}
+
+// What keeping samples whole is for, whatever counts as being inside one.
+pub spec fn feeds_two_only_across_zones(
+  intervals: [Band<Zone>],
+  zones: [Band<Zone>],
+  cores: [Strip<Core>],
+) -> Bool {
+  every core in cores {
+    every own: Span {
+      every upper in intervals {
+        if intervals.any(lower => feeds_both(core.bands, own, upper.span, lower.span)) {
+          has_cut_at(zones, upper.span.to)
+        }
+      }
+    }
+  }
+}
+
 // The depths of the sample that a depth is inside, over a stretch where that sample gives the
 // grade. Once retests are settled, no two samples have the same depths.
 fn sample_across(core: Strip<Core>, depth: Depth) -> Band<Span>? {
@@ -70,6 +98,15 @@ pub fn split_samples(core: Strip<Core>, intervals: Strip<Zone>) -> Set<Span> {
       == any interval in intervals.bands { is_inside(core.bands, interval.span.to, own) }
   }
 
+  // No sample feeds two intervals without being counted.
+  claim every own: Span {
+    every upper in intervals.bands {
+      if intervals.bands.any(lower => feeds_both(core.bands, own, upper.span, lower.span)) {
+        result.has(own)
+      }
+    }
+  }
+
   Set.of(intervals.bands.filter_map(interval => sample_across(core, interval.span.to)?.value))
 }
 
@@ -85,6 +122,7 @@ pub fn keep_whole(even: Strip<Zone>, zones: Strip<Zone>, cores: [Strip<Core>]) -
 
   claim is_moved_as_asked(result, even.bands, zones.bands, cores)
   claim spares_samples_and_clear_cuts(result.bands, even.bands, zones.bands, cores)
+  claim feeds_two_only_across_zones(result.bands, zones.bands, cores)
 
   boundaries = Set.of(zones.bands.map(zone => zone.span.to))
   cuts = even.bands.map(interval => interval.span.to).filter(depth => not boundaries.has(depth))
