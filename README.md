@@ -78,19 +78,20 @@ Stage 4's **Samples** is "May be split" or "Keep them whole". It starts at "May 
 browser that has kept earlier choices. Like the others, it's for every hole and every export, is kept
 between visits, and goes back with Reset the stages.
 
-- **A depth is inside a sample** if, for any element, the core on both sides of it takes its grade
-  from the same sample, once retests and overlaps are settled. So unsampled core can be cut anywhere,
-  and so can lost core, even where a sample's depths run across it.
+- **A depth is inside a sample** if, for any element, that sample gives its grade to some core above
+  the depth and to some below it, once retests and overlaps are settled. Lost core or a resplit may
+  lie between. A sample that gives its grade to no core, as when resplits cover it, holds no cut back.
 - **With "Keep them whole",** the cuts are first worked out from the length and the Leftover choice.
   Each that's inside a sample then moves to the nearest depth that's inside none, or to the shallower
   of two that are equally near. Cuts that land at the same depth become one, so intervals may be much
   longer or shorter than the length asked for. Every element has the same intervals.
 - **A protected boundary never moves,** so it still splits a sample that runs across it. Set the
-  rocks on both sides to Blend to keep that sample whole. Any other cut in that sample moves as usual,
-  even if the nearest depth is beyond the boundary.
+  rocks on both sides to Blend to keep that sample whole. The ends of lost core that has intervals of
+  its own don't move either. Any other cut in that sample moves as usual, even one within that lost
+  core, and even if the nearest depth is beyond the boundary.
 - **The line under stage 4's title** says, under either choice, how many samples of the element that's
   showing have a cut inside them. A protected boundary is a cut, and a sample counts once however many
-  it has.
+  it has. One cut can split two samples, such as a resplit and the sample around it.
 
 ## The rules
 
@@ -125,10 +126,10 @@ settled, so a row of lost core that loses an overlap isn't lost there.
   - Either way, an interval is from half to one and a half times that length, to the millimeter,
     unless its whole stretch is shorter.
   - If they're kept, each has that length but the last, which may be shorter.
-- **With "Keep them whole", the only cuts inside samples are protected boundaries.** Any other cut
-  that's inside a sample moves to the nearest depth that's inside none, or to the shallower of two.
-  The rest stay, and none is added. But a sample can still be cut where lost core or an overlapping
-  sample interrupts it. It then feeds more than one interval, and doesn't count as split.
+- **With "Keep them whole", a sample feeds two intervals only across a protected boundary,** or
+  across the lost core that has intervals of its own at one. Any other cut that's inside a sample
+  moves to the nearest depth that's inside none, or to the shallower of two. The rest stay, and none
+  is added.
 - **No interval is empty,** and every element has the same intervals.
 - **Lost core is the rock log's.** An interval's Lost_m is the length that the log has as lost there,
   and it's the same for every element.
@@ -157,8 +158,9 @@ These are proved beyond the pipeline:
   sums for its intervals, before their grades are rounded. The totals add those up, and their mean is
   weighted by sampled length. That the page adds up the ticked holes, and that the written file
   agrees, are only tested.
-- The samples that count as split are just those with a cut inside them. That stage 4 shows that
-  count, for the element that's showing, is only tested.
+- The samples that count as split are just those with a cut inside them, and every sample that feeds
+  two intervals is among them. That stage 4 shows that count, for the element that's showing, is only
+  tested.
 - Ticking or unticking some holes changes no other hole's tick.
 - Nothing is exported or copied until the page has checked whether to ask first. That proof rests on
   Stet's experimental model of pages. That it asks when it should, and stops on Cancel, is only

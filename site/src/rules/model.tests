@@ -250,16 +250,29 @@ fn lengths(whole: Int, choices: Choices) -> List<Int> {
 // A column has the sample that each millimeter takes its grade from, for one element.
 type Column = List<Row<Value>?>
 
-// The sample that's on both sides of a depth, which counts from the top of the hole.
-fn sample_around(column: Column, at: Int) -> Row<Value>? {
-  if 0 < at < column.size and column[at - 1] == column[at] { column[at] } else { none }
+// For each depth from the top of the hole to its base, the lines of the samples that give their
+// grade to some core above it and to some below.
+type Around = List<List<Size>>
+
+fn samples_around(column: Column) -> Around {
+  lines = column.map(sample => sample?.line)
+  var around = List.filled(lines.size + 1, List<Size>())
+  for line in Set.of(lines.filter_map(it => it)) {
+    var above = 0, below = lines.count(it => it == line)
+    for at, here in lines {
+      if above > 0 and below > 0 { around[at].push(line) }
+      if here == line { (above, below) = (above + 1, below - 1) }
+    }
+  }
+
+  around
 }
 
-fn nearest_clear(cut: Int, columns: [Column]) -> Int {
+fn nearest_clear(cut: Int, arounds: [Around]) -> Int {
   var distance = 0
   loop {
     for at in [cut - distance, cut + distance] {
-      if columns.all(column => sample_around(column, at) is none) { return at }
+      if arounds.all(around => around[at].is_empty()) { return at }
     }
 
     distance += 1
@@ -267,35 +280,35 @@ fn nearest_clear(cut: Int, columns: [Column]) -> Int {
 }
 
 // Where the intervals end, counting from the top of the hole.
-fn cuts(labeled: [Text], columns: [Column], choices: Choices) -> List<Int> {
+fn cuts(labeled: [Text], arounds: [Around], choices: Choices) -> List<Int> {
   var found = Set<Int>(), start = 0
   for end in 1..=labeled.size {
     if end < labeled.size and labeled[end] == labeled[start] { continue }
     for part in lengths(end - start, choices) {
       start += part
       stays = choices.splitting == :allowed or start == end
-      found.add(if stays { start } else { nearest_clear(start, columns) })
+      found.add(if stays { start } else { nearest_clear(start, arounds) })
     }
   }
 
   found.keys().filter(at => at > 0).sorted()
 }
 
-// `split` is the line of the sample that the interval's base is inside, if there is one.
-pub data Weight { sampled: Int, metal: Int, is_over_range: Bool, split: Size? }
+// `split` has the lines of the samples that the interval's base is inside.
+pub data Weight { sampled: Int, metal: Int, is_over_range: Bool, split: List<Size> }
 
 // `codes` has the rock of each millimeter, and `weights` has one for each element.
 pub data Interval { from: Int, to: Int, codes: List<Code?>, weights: List<Weight> }
 
 pub fn Interval.lost(self) -> Int { @codes.count(code => is_lost(code)) }
 
-fn weight(column: Column, start: Int, end: Int) -> Weight {
+fn weight(column: Column, around: Around, start: Int, end: Int) -> Weight {
   found = column[start..end].filter_map(sample => sample?.value)
   Weight {
     sampled: found.size,
     metal: found.sum(value => value.grade),
     is_over_range: found.any(value => value.is_over_range),
-    split: sample_around(column, end)?.line,
+    split: around[end],
   }
 }
 
@@ -315,13 +328,14 @@ pub fn intervals(drawn: Drawn, choices: Choices) -> List<Interval> {
     })
   })
 
+  arounds = columns.map(column => samples_around(column))
   var found = List<Interval>(), start = 0
-  for end in cuts(labels(codes), columns, choices) {
+  for end in cuts(labels(codes), arounds, choices) {
     found.push(Interval {
       from: top + start,
       to: top + end,
       codes: codes[start..end],
-      weights: columns.map(column => weight(column, start, end)),
+      weights: List.filled_by(columns.size, i => weight(columns[i], arounds[i], start, end)),
     })
 
     start = end

@@ -37,7 +37,7 @@ test "every cut and every tally agrees with the model" (drawn: Drawn, choices: C
 
   for element, profile in recut.profiles {
     expect splits.split_samples(profile.core, recut.intervals).size
-      == Set.of(expected.filter_map(interval => interval.weights[element].split)).size
+      == Set.of(expected.flat_map(interval => interval.weights[element].split)).size
   }
 }
 

@@ -12,6 +12,9 @@ pub fn Span.length(self) -> Int { @to - @from }
 
 pub fn Span.has(self, depth: Int) -> Bool { @from <= depth < @to }
 
+// Whether a cut at this depth would leave some of the span on each side.
+pub fn Span.surrounds(self, depth: Int) -> Bool { @from < depth < @to }
+
 pub fn Span.contains(self, other: Span) -> Bool {
   claim result == every depth in other.from..other.to { @has(depth) }
 
@@ -51,6 +54,41 @@ pub fn extent(spans: [Span]) -> Span? {
   highest = try spans.min_by(span => span.from)
   lowest = try spans.max_by(span => span.to)
   Span { from: highest.from, to: lowest.to }
+}
+
+// Joins the spans that overlap, but not those that only meet. The result is in order of depth.
+pub fn merged(spans: [Span]) -> List<Span> {
+  claim are_in_order(result)
+  claim every depth: Int {
+    result.any(span => span.surrounds(depth)) == spans.any(span => span.surrounds(depth))
+  }
+
+  ordered = spans.sorted_by(span => span.from)
+  var joined = List<Span>()
+  for done, span in ordered {
+    invariant are_in_order(joined)
+    invariant every later in done..ordered.size {
+      joined.all(above => above.from <= ordered[later].from)
+    }
+
+    invariant every depth: Int {
+      joined.any(it => it.surrounds(depth)) == ordered[..done].any(it => it.surrounds(depth))
+    }
+
+    if joined.last() is some(above) and span.from < above.to {
+      joined[joined.size - 1] = Span { from: above.from, to: max(above.to, span.to) }
+    } else {
+      joined.push(span)
+    }
+  }
+
+  joined
+}
+
+pub spec fn are_in_order(spans: [Span]) -> Bool {
+  every later in 0..spans.size {
+    every earlier in 0..later { spans[earlier].to <= spans[later].from }
+  }
 }
 
 expect extent([Span { from: 5, to: 9 }, Span { from: 2, to: 4 }]) == Span { from: 2, to: 9 }

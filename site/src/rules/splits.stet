@@ -11,16 +11,15 @@ pub table Splitting | label: Str {
   avoided           | "Keep them whole"
 }
 
-// Whether the core on both sides of a depth takes its grade from the sample at `own`. It's for
-// claims, and shares nothing with the code.
+// Whether the sample at `own` gives its grade to some core above a depth and to some below it,
+// whatever lies between. It's for claims, and shares nothing with the code.
 spec fn is_inside(core: [Band<Core>], depth: Int, own: Span) -> Bool {
-  has_grade_from(core, depth - 1, own) and has_grade_from(core, depth, own)
+  core.any(band => has_grade_from(band, own) and band.span.from < depth)
+    and core.any(band => has_grade_from(band, own) and depth < band.span.to)
 }
 
-spec fn has_grade_from(core: [Band<Core>], depth: Int, own: Span) -> Bool {
-  any band in core {
-    band.span.has(depth) and band.value is :assayed(sample) and sample.span == own
-  }
+spec fn has_grade_from(band: Band<Core>, own: Span) -> Bool {
+  band.value is :assayed(sample) and sample.span == own
 }
 
 // Whether a depth is inside no sample of any element.
@@ -33,10 +32,14 @@ spec fn is_clear(cores: [Strip<Core>], depth: Int) -> Bool {
 spec fn is_nearest_clear(landing: Int, start: Int, cores: [Strip<Core>]) -> Bool {
   is_clear(cores, landing)
     and (every other: Int {
-      is_nearer = (other - start).abs() < (landing - start).abs()
-      wins_tie = (other - start).abs() == (landing - start).abs() and other < landing
-      if is_nearer or wins_tie { not is_clear(cores, other) }
+      if is_preferred(other, landing, start) { not is_clear(cores, other) }
     })
+}
+
+spec fn is_preferred(other: Int, landing: Int, start: Int) -> Bool {
+  is_nearer = (other - start).abs() < (landing - start).abs()
+  wins_tie = (other - start).abs() == (landing - start).abs() and other < landing
+  is_nearer or wins_tie
 }
 
 spec fn has_cut_at(bands: [Band<Zone>], depth: Int) -> Bool {
@@ -49,9 +52,7 @@ spec fn feeds_both(core: [Band<Core>], own: Span, upper: Span, lower: Span) -> B
 }
 
 spec fn feeds(core: [Band<Core>], own: Span, interval: Span) -> Bool {
-  any band in core {
-    band.span.overlaps(interval) and band.value is :assayed(sample) and sample.span == own
-  }
+  core.any(band => has_grade_from(band, own) and band.span.overlaps(interval))
 }
 
 // What keeping samples whole is for, whatever counts as being inside one.
@@ -71,24 +72,37 @@ pub spec fn feeds_two_only_across_zones(
   }
 }
 
-// The depths of the sample that a depth is inside, over a stretch where that sample gives the
-// grade. Once retests are settled, no two samples have the same depths.
-fn sample_across(core: Strip<Core>, depth: Depth) -> Band<Span>? {
-  claim every own: Span { is_inside(core.bands, depth, own) == (result?.value == own) }
-  claim if result is some(found) {
-    core.top <= found.span.from < depth < found.span.to <= core.bottom
-      and (every at in found.span.from..found.span.to {
-        has_grade_from(core.bands, at, found.value)
-      })
+// A sample's reach runs from the top of the first core that has its grade to the base of the last.
+// They're by the samples' own depths, since no two have the same once retests are settled.
+fn reaches(core: Strip<Core>) -> Map<Span, Span> {
+  claim every own: Span {
+    every depth: Int {
+      is_inside(core.bands, depth, own)
+        == (result.get(own) is some(reach) and reach.surrounds(depth))
+    }
   }
 
-  if depth <= core.top or depth >= core.bottom { return none }
-  (first, end) = core.positions_in(Span { from: depth - 1, to: depth + 1 })
-  (upper, lower) = (core.bands[first], core.bands[end - 1])
-  :assayed(sample) = upper.value else return none
-  :assayed(other) = lower.value else return none
-  if other.span != sample.span { return none }
-  Band { span: Span { from: upper.span.from, to: lower.span.to }, value: sample.span }
+  var found = Map<Span, Span>()
+  for done, band in core.bands {
+    invariant every i in 0..done {
+      if core.bands[i].value is :assayed(sample) {
+        found.get(sample.span) is some(reach)
+          and reach.from <= core.bands[i].span.from
+          and core.bands[i].span.to <= reach.to
+      }
+    }
+
+    invariant every own, reach in found {
+      core.bands[..done].any(it => has_grade_from(it, own) and it.span.from == reach.from)
+        and core.bands[..done].any(it => has_grade_from(it, own) and it.span.to == reach.to)
+    }
+
+    :assayed(sample) = band.value else continue
+    from = found.get(sample.span)?.from else band.span.from
+    found[sample.span] = Span { from, to: band.span.to }
+  }
+
+  found
 }
 
 // The samples that have a cut inside them, by their depths.
@@ -107,7 +121,14 @@ pub fn split_samples(core: Strip<Core>, intervals: Strip<Zone>) -> Set<Span> {
     }
   }
 
-  Set.of(intervals.bands.filter_map(interval => sample_across(core, interval.span.to)?.value))
+  Set.of(reaches(core).filter((_, reach) => has_cut_within(intervals, reach)).keys())
+}
+
+fn has_cut_within(intervals: Strip<Zone>, reach: Span) -> Bool {
+  claim result == intervals.bands.any(interval => reach.surrounds(interval.span.to))
+
+  first = intervals.bands.partition_point(interval => interval.span.to <= reach.from)
+  intervals.bands.get(first) is some(interval) and interval.span.to < reach.to
 }
 
 // `even` has the cuts as they were first worked out, and there's a core for each element. The ends
@@ -213,55 +234,38 @@ fn moved(cuts: [Depth], cores: [Strip<Core>]) -> List<Depth> {
   claim result.size == cuts.size
   claim every i, landing in result { is_nearest_clear(landing, cuts[i], cores) }
 
-  // If the elements' samples are staggered, the nearest clear depths may be a whole hole apart. So
-  // they're only looked for once, however many cuts lie between them.
-  var landings = List<Depth>(), above: Depth = 0, below: Depth = 0
-  for depth in cuts {
-    invariant is_clear(cores, above) and is_clear(cores, below)
-    invariant every at in above + 1..below { not is_clear(cores, at) }
-
-    if not (above < depth < below) {
-      (above, below) = (clear_above(depth, cores), clear_below(depth, cores))
-    }
-
-    landings.push(if depth - above <= below - depth { above } else { below })
-  }
-
-  landings
+  stretches = unclear_stretches(cores)
+  cuts.map(depth => moved_out(depth, stretches))
 }
 
-// The first depth that's inside no sample, going up from `start`.
-fn clear_above(start: Depth, cores: [Strip<Core>]) -> Depth {
-  claim result <= start and is_clear(cores, result)
-  claim every at in result + 1..=start { not is_clear(cores, at) }
+// If the elements' samples are staggered, one of these may be the whole hole.
+fn unclear_stretches(cores: [Strip<Core>]) -> List<Span> {
+  claim span.are_in_order(result)
+  claim every depth: Int { is_clear(cores, depth) == is_outside(result, depth) }
 
-  var depth = start
-  while stretch_across(cores, depth) is some(stretch) { depth = stretch.from }
+  var found = List<Span>()
+  for done, core in cores {
+    invariant every depth: Int { is_clear(cores[..done], depth) == is_outside(found, depth) }
 
-  depth
-}
-
-fn clear_below(start: Depth, cores: [Strip<Core>]) -> Depth {
-  claim result >= start and is_clear(cores, result)
-  claim every at in start..result { not is_clear(cores, at) }
-
-  var depth = start
-  while stretch_across(cores, depth) is some(stretch) { depth = stretch.to }
-
-  depth
-}
-
-// A stretch around a depth that's all one sample's, for any of the elements.
-fn stretch_across(cores: [Strip<Core>], depth: Depth) -> Span? {
-  claim (result is none) == is_clear(cores, depth)
-  claim if result is some(stretch) {
-    stretch.from < depth < stretch.to
-      and (every at in stretch.from + 1..stretch.to { not is_clear(cores, at) })
+    found.append(reaches(core).values())
   }
 
-  for core in cores {
-    if sample_across(core, depth) is some(band) { return band.span }
+  span.merged(found)
+}
+
+spec fn is_outside(stretches: [Span], depth: Int) -> Bool {
+  not stretches.any(stretch => stretch.surrounds(depth))
+}
+
+fn moved_out(depth: Depth, stretches: [Span]) -> Depth {
+  proved require span.are_in_order(stretches)
+  claim is_outside(stretches, result)
+  claim every other: Int {
+    if is_preferred(other, result, depth) { not is_outside(stretches, other) }
   }
 
-  none
+  first = stretches.partition_point(stretch => stretch.to <= depth)
+  stretch = stretches.get(first) else return depth
+  if not stretch.surrounds(depth) { return depth }
+  if depth - stretch.from <= stretch.to - depth { stretch.from } else { stretch.to }
 }

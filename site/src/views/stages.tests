@@ -260,12 +260,12 @@ test "stage 4 counts each split sample once, for the element that's showing" {
   // Gold's first sample has a cut on each side of its resplit, and its second has one in lost core.
   tab = open_tables(
     "From,To,Rock\n0,7.5,BAS\n7.5,8.5,CL\n8.5,10,BAS",
-    "From,To,Au,Cu\n0,7,1,\n3,3.5,2,\n7,10,3,\n1,3,,5\n3,5,,5\n5,6,,5",
+    "From,To,Au,Cu\n0,7,1,\n3,3.5,2,\n7,10,3,\n1,3,,5\n3,5,,5\n5,6.5,,5\n6.5,8,,5",
   )
-  expect cutting(tab) == "5 intervals of 2 m, 1 sample split"
+  expect cutting(tab) == "5 intervals of 2 m, 2 samples split"
 
   tab.type("Element", "Cu")
-  expect cutting(tab) == "5 intervals of 2 m, 2 samples split"
+  expect cutting(tab) == "5 intervals of 2 m, 3 samples split"
 
   tab.type("Assays", "")
   expect cutting(tab) == "5 intervals of 2 m"
@@ -304,14 +304,17 @@ test "cuts that land at the hole's ends leave one interval" {
   expect cutting(tab) == "4 intervals of 2 m, 1 sample split"
 }
 
-test "unsampled core can be cut anywhere, and so can lost core within a sample" {
+test "unsampled core can be cut anywhere, and so can lost core unless a sample goes on below it" {
   tab = open_whole("0,8,BAS", "0,5,NS\n5,6.5,4\n6.5,8,2")
   expect exported(tab, ["From", "To", "Au", "Au_sampled_m"])
     == ["0.000|2.000||0.000", "2.000|4.000||0.000", "4.000|6.500|4|1.500", "6.500|8.000|2|1.500"]
 
   retype(tab, "Rock log", "From,To,Rock\n0,1.5,BAS\n1.5,2.5,CL\n2.5,4,BAS")
   retype(tab, "Assays", "From,To,Au\n0,4,3")
-  expect gold(tab) == ["0.000|2.000|3", "2.000|4.000|3"]
+  expect gold(tab) == ["0.000|4.000|3"]
+
+  retype(tab, "Assays", "From,To,Au\n0,2.5,3\n2.5,4,5")
+  expect gold(tab) == ["0.000|2.000|3", "2.000|4.000|5"]
 }
 
 test "resplits can be cut apart, unless another element has only the sample that they came from" {
@@ -412,4 +415,10 @@ test "a sample is kept whole around a resplit, unless it gives its grade to no c
 
   retype(tab, "Assays", "From,To,Au\n0,4,9\n0,2,1\n2,4,3")
   expect gold(tab) == ["0.000|2.000|1", "2.000|4.000|3"]
+}
+
+test "a cut inside both a resplit and the sample around it splits two samples" {
+  tab = open_tables("From,To,Rock\n0,4,BAS", "From,To,Au\n0,4,9\n1,3,1")
+
+  expect cutting(tab) == "2 intervals of 2 m, 2 samples split"
 }
