@@ -3,7 +3,9 @@
 A drill hole's rocks are logged over one set of depths, and its assays over another. This page
 merges the two into regular lengths with weighted grades, and exports each interval with its
 position underground and the share of it that was sampled. It all runs in the browser, which also
-keeps the tables, choices and ticks between visits.
+keeps the tables, choices and ticks between visits. A browser keeps only about 5 MB. Larger tables can
+still be worked on and exported, but the page says that they couldn't be saved, and what was pasted
+from then on is gone after a reload.
 
 It's written in Stet, whose pages are experimental. It has only been tried in Chromium.
 
@@ -146,11 +148,11 @@ These are proved beyond the pipeline:
 - **If a table names its holes, each hole gets just its own rows.** Recognizing the column of holes
   is only tested. While a table names none, there's no program's file, but each hole's own export
   takes all of that table.
-- **Each ticked hole is in a program's file once.** The Hole list has no name twice, in any case.
-  If the ticked holes have rows to recut, each is written once, in that order, and no other is. It's
-  only tested that their cells are those of their own exports, and that the list misses no hole. A
-  hole whose rocks and assays were all left out is missing from both the list and the file, and
-  it's only tested that the export then asks.
+- **Each ticked hole is in a program's file once.** The Hole list has no name twice, whatever the
+  case of its letters A to Z. If the ticked holes have rows to recut, each is written once, in that
+  order, and no other is. It's only tested that their cells are those of their own exports, and that
+  the list misses no hole. A hole whose rocks and assays were all left out is missing from both the
+  list and the file, and it's only tested that the export then asks.
 - **Offsets and grid positions never share a program's file.** Under the grid's headings only a hole
   with a collar is given positions, and under the others only a hole without one. The headings'
   words, and the positions' numbers, are only tested.
@@ -173,7 +175,9 @@ The rest is only tested:
   with a slow model that decides each millimeter by itself (rules/model.tests). Others have stray
   quotes, slipped cells or several rows of headings, to see that no row vanishes without a word,
   or names that differ in case or between the tables. Drawn programs of three holes, with drawn
-  ticks, collars and readings, are compared with each hole's own export, and with the totals.
+  ticks, collars and readings, are compared with each hole's own export, and with the totals. Others
+  have unreadable rows in any table, to see that no logged or assayed hole is missing from the file
+  unless it's unticked or the export asks.
 - Planned collars, what the stages offer, and that ticks and the chosen hole are kept.
 - Which codes start out as lost core, that an average stands at its last test's line, and which
   intervals are marked as over range.
@@ -221,7 +225,8 @@ safe are checked as it runs, and the proofs are about the calls that return.
 - **Not sampled** is a blank, a code such as `NS`, `IS` or `LNR`, the number -9 however it's
   written, or a number from -99 down. None of those is ever the limit that BDL takes, but `<9` is a
   limit. `ND` is refused, since labs disagree about it. A plain `0` is a result, with a note to
-  check it.
+  check it. `NS` and the like erase no overlapping sample's grade, so with `0,4,9` and `1,2,NS`, all
+  four meters count as 9, with no note.
 - **Over range,** such as `>10`, is passed over only if another test of that sample is a plain
   number at or above its limit, or is over a higher limit. Otherwise it's a test like any other,
   worth its limit, and a grade that it goes into is marked as over range, even by an average. If it
@@ -236,6 +241,9 @@ safe are checked as it runs, and the proofs are about the calls that return.
 - **A row that can't be read** is left out and listed, and exporting without it has to be confirmed.
   A row of the rock log or the assays is in every hole's Notes, unless it names a hole in the Hole
   list. A reading or a collar is in every hole's, unless it names one that some good row names too.
+- **A short row is read from the left,** and its last cells are taken to be blank. So if it has lost a
+  cell in the middle, those after it are read under the wrong headings, with no note. Under
+  `From,To,SampleID,Au,Cu`, the row `2,4,2,600` gives Au 600.
 - **A later row counts as headings** if it has no numbers and names all of the table's needed
   columns, or if it has two different words, each beginning with a letter, where From and To belong.
   For readings that's Depth and Azimuth, and for collars East and North. Words that differ only in
@@ -249,7 +257,8 @@ safe are checked as it runs, and the proofs are about the calls that return.
 - **Case** doesn't tell two holes or two rocks apart, so `Cl` is lost core too. Each is shown and
   exported as it's first written, looking in the rock log, and then the assays, the direction
   readings and the collar. A rock has that spelling in every hole, and rows that are left out don't
-  count. Where one hole's rock log writes a code in two ways, there's a note to check.
+  count. Where one hole's rock log writes a code in two ways, there's a note to check. Here and
+  everywhere else, case is ignored only for A to Z, so `Kärr1` and `KÄRR1` are two holes.
 - **A slip in a hole's name** changes no row, since the page can't know what was meant. There are
   three notes to check instead:
   - A hole that has no rows of assays says so.
