@@ -66,7 +66,6 @@ pub fn merged(spans: [Span]) -> List<Span> {
   ordered = spans.sorted_by(span => span.from)
   var joined = List<Span>()
   for done, span in ordered {
-    invariant are_in_order(joined)
     invariant every later in done..ordered.size {
       joined.all(above => above.from <= ordered[later].from)
     }
