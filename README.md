@@ -3,9 +3,9 @@
 A drill hole's rocks are logged over one set of depths, and its assays over another. This page
 merges the two into regular lengths with weighted grades, and exports each interval with its
 position underground and the share of it that was sampled. It all runs in the browser, which also
-keeps the tables, choices and ticks between visits. A browser keeps only about 5 MB. Larger tables can
-still be worked on and exported, but the page says that they couldn't be saved, and what was pasted
-from then on is gone after a reload.
+keeps the tables, choices and ticks between visits. A browser keeps only about 5 MB. Larger tables
+can still be worked on and exported, but the page says that they couldn't be saved, and a reload
+brings back the last that could.
 
 It's written in Stet, whose pages are experimental. It has only been tried in Chromium.
 
