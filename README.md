@@ -82,15 +82,16 @@ between visits, and goes back with Reset the stages.
 
 - **A depth is inside a sample** if, for any element, that sample gives its grade to some core above
   the depth and to some below it, once retests and overlaps are settled. Lost core or a resplit may
-  lie between. A sample that gives its grade to no core, as when resplits cover it, holds no cut back.
+  lie between. A sample that gives its grade to no core, as when resplits cover it, holds no cut
+  back.
 - **With "Keep them whole",** the cuts are first worked out from the length and the Leftover choice.
   Each that's inside a sample then moves to the nearest depth that's inside none, or to the shallower
   of two that are equally near. Cuts that land at the same depth become one, so intervals may be much
   longer or shorter than the length asked for. Every element has the same intervals.
 - **A protected boundary never moves,** so it still splits a sample that runs across it. Set the
-  rocks on both sides to Blend to keep that sample whole. The ends of lost core that has intervals of
-  its own don't move either. Any other cut in that sample moves as usual, even one within that lost
-  core, and even if the nearest depth is beyond the boundary.
+  rocks on both sides to Blend to keep that sample whole. The ends of lost core that has intervals
+  of its own don't move either. Any other cut in that sample moves as usual, even one within that
+  lost core, and even if the nearest depth is beyond the boundary.
 - **The line under stage 4's title** says, under either choice, how many samples of the element that's
   showing have a cut inside them. A protected boundary is a cut, and a sample counts once however many
   it has. One cut can split two samples, such as a resplit and the sample around it.
@@ -161,8 +162,8 @@ These are proved beyond the pipeline:
   weighted by sampled length. That the page adds up the ticked holes, and that the written file
   agrees, are only tested.
 - The samples that count as split are just those with a cut inside them, and every sample that feeds
-  two intervals is among them. That stage 4 shows that count, for the element that's showing, is only
-  tested.
+  two intervals is among them. That stage 4 shows that count, for the element that's showing, is
+  only tested.
 - Ticking or unticking some holes changes no other hole's tick.
 - Nothing is exported or copied until the page has checked whether to ask first. That proof rests on
   Stet's experimental model of pages. That it asks when it should, and stops on Cancel, is only
@@ -241,8 +242,8 @@ safe are checked as it runs, and the proofs are about the calls that return.
 - **A row that can't be read** is left out and listed, and exporting without it has to be confirmed.
   A row of the rock log or the assays is in every hole's Notes, unless it names a hole in the Hole
   list. A reading or a collar is in every hole's, unless it names one that some good row names too.
-- **A short row is read from the left,** and its last cells are taken to be blank. So if it has lost a
-  cell in the middle, those after it are read under the wrong headings, with no note. Under
+- **A short row is read from the left,** and its last cells are taken to be blank. So if it has lost
+  a cell in the middle, those after it are read under the wrong headings, with no note. Under
   `From,To,SampleID,Au,Cu`, the row `2,4,2,600` gives Au 600.
 - **A later row counts as headings** if it has no numbers and names all of the table's needed
   columns, or if it has two different words, each beginning with a letter, where From and To belong.
