@@ -178,3 +178,16 @@ test "in any table, no row is read below other headings, and any other bad row c
 
   expect outcome(kind, lines.join("\n")) == if are_headings { (1, [3, 4, 5]) } else { (3, [3]) }
 }
+
+test "of several headings for holes, the likeliest names the hole, and then the leftmost" {
+  (offered, taken) = each(
+    ("Site_ID,DDH,BHID,HoleID", "HoleID"),
+    ("Site_ID,DDH,BHID", "BHID"),
+    ("Site_ID,DDH,Drillhole", "Drillhole"),
+    ("Site_ID,DDH,Borehole", "DDH"),
+    ("Site_ID,Borehole,DDH", "Borehole"),
+  )
+
+  // Each of those columns has its own heading as the hole's name.
+  expect read_assays("{offered},From,To,Au\n{offered},0,1,5").rows.holes() == [Text(taken)]
+}

@@ -181,3 +181,35 @@ test "a planned hole's collar is counted, erases nothing, and isn't left out unl
   tab.click("Export CSV")
   expect tab.is_visible("Go on anyway")
 }
+
+test "each bad row gets one reason, and its table lists the first five where Notes has them all" {
+  tab = open_tables(
+    "",
+    """
+      HoleID,From,To,Type,Lab,Au
+      A,0,2,HQ,ALS,1
+      ,2,4,",",2,7
+      ,4,6,HQ,ALS,3,7
+      ,6,x,HQ,ALS,4
+      HoleID,From,To,Lab,Type,Au
+      A,8,10,",",5
+      HoleID,From,To,Type,Lab,Au
+      A,10,12,HQ,ALS,6
+      """,
+  )
+  reasons = [
+    "It seems to have ditto marks",
+    "It has more cells than there are headings",
+    "It doesn't name its hole",
+    "These headings aren't the first row's",
+    "The headings changed at line 6",
+    "The headings changed at line 6",
+    "The headings changed at line 6",
+  ].map(reason => "{reason}, so the row is left out.")
+
+  expect tab.texts(css(".problems li"))
+    == List.filled_by(5, i => "Line {i + 3}: {reasons[i]}") + ["And 2 more."]
+  expect helpers.lines_left_out(tab) == List.filled_by(7, i => "Assays, line {i + 3}")
+  expect tab.texts(css("tr:has(.badge.danger) td.wrap")) == reasons
+  expect helpers.exported_anyway(tab, ["From", "To", "Au"]) == ["0.000|2.000|1"]
+}

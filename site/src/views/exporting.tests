@@ -1,5 +1,7 @@
 import test_tabs { BrowserTab, css, open_tab, role }
-import ../helpers { columns_of, exported, lines_left_out, open_holes, retype, three_holes }
+import ../helpers {
+  columns_of, exported, lines_left_out, open_holes, open_tables, retype, three_holes,
+}
 import ../tables/drilling { Kind }
 import ../tables/pasted { Pasted }
 
@@ -63,6 +65,36 @@ test "a hole with no collar has blank positions beside holes on the grid, and th
   tab.click("Tick all holes")
   retype(tab, "Collar", "")
   expect copied(tab, ["Mid_RL_offset"]) == ["-1.000", "-3.000", "0.000", "-1.000"]
+}
+
+test "a program's positions follow the choice of dip" {
+  tab = open_holes(Pasted {
+    rocks: "HoleID,From,To,Rock\nA,0,2,BAS\nB,0,2,BAS",
+    assays: "HoleID,From,To,Au\nA,0,2,1\nB,0,2,2",
+    survey: "HoleID,Depth,Azimuth,Dip\nA,0,90,30\nB,0,0,90",
+    collar: "HoleID,East,North,RL\nA,100,200,300\nB,110,200,300",
+  })
+
+  tab.type("A downward dip", "Is positive")
+  tab.click("Export ticked holes")
+  expect question(tab).is_empty()
+  expect columns_of(tab.downloads()[0].text().replace(",", "\t"), [
+    "HoleID", "Base_East", "Base_North", "Base_RL",
+  ]) == ["A|101.732|200.000|299.000", "B|110.000|200.000|298.000"]
+}
+
+test "a hole with no name and no collar is saved as intervals.csv, with offsets from its top" {
+  tab = open_tables("From,To,Rock\n0,4,BAS", "From,To,Au\n0,4,1", "Depth,Azimuth,Dip\n0,90,-30")
+  tab.click(role(:tab, "Intervals"))
+  expect tab.screen().contains("in metres from the collar")
+
+  tab.click("Export CSV")
+  expect question(tab).is_empty()
+  file = tab.downloads()[0]
+  expect file.name == "intervals.csv"
+  expect columns_of(file.text().replace(",", "\t"), [
+    "HoleID", "Base_East_offset", "Base_RL_offset",
+  ]) == ["|1.732|-1.000", "|3.464|-2.000"]
 }
 
 test "only ticked holes are exported together, and one hole's export takes no notice of ticks" {

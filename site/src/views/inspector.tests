@@ -1,5 +1,5 @@
 import test_tabs { BrowserTab, css, open_tab, role, wait }
-import ../helpers { open_small_hole }
+import ../helpers { exported, open_small_hole, open_tables }
 
 with test_tabs
 
@@ -23,6 +23,21 @@ test "the richest interval is selected at first, and a click shows another's wor
   expect tab.texts(css(".working button")) == ["line 3", "line 3", "line 5"]
   expect tab.texts(css(".position dd")) == ["102.60", "200.00", "298.50"]
   expect tab.bounding_box(css(".selection")).y == tab.bounding_boxes(css(".even .block"))[1].y
+}
+
+test "the working says which grades are a trace, a mean of retests and over range" {
+  tab = open_tables("From,To,Rock\n0,2,BAS", "From,To,Au\n0,0.5,<0.2\n0.5,1,2\n0.5,1,4\n1,1.5,>10")
+  tab.type("Retests", "Use the average")
+  tab.click(role(:tab, "Strips"))
+
+  expect tab.texts(css(".working span, .working button, .working .total")) == [
+    "0.500 m × 0.1", "trace, line 2",
+    "0.500 m × 3", "mean of lines 3, 4",
+    "0.500 m × 10", "over range, line 5",
+    "0.500 m not sampled",
+    "6.550 ÷ 1.500 m sampled = 4.367",
+  ]
+  expect exported(tab, ["Au", "Au_sampled_pct", "Over_range"]) == ["4.36667|75.0|Au"]
 }
 
 test "the arrows move the selection, which stops at the ends and outlasts a recut" {

@@ -20,6 +20,29 @@ test "the notes say what was done to each row that was changed" {
   expect tab.is_focused("Assays")
 }
 
+test "Notes lists what was left out, then what to check, and then what was settled, by depth" {
+  tab = open_tables(
+    "From,To,Rock\n0,3,BAS\n1,2,QV\n3.5,4,CL\n4,6,BAS",
+    "From,To,Au\n0,2,<0.02\n0,2,3\n1,2,0\n3,5,>10\n5,6,oops",
+    "Depth,Azimuth,Dip\n0,90,-60",
+  )
+  tab.click(role(:tab, "Notes 1 left out"))
+
+  expect tab.texts(css("tbody td:nth-child(-n+3)")).chunks(3).list().map(row => row.join(" | "))
+    == [
+      "Left out | Assays, line 6 | Au is “oops”, which isn't a grade, so it counts as unsampled.",
+      "Check | Rock log | No rock is logged at 3–3.5 m.",
+      "Check | Assays, line 4 | Au is exactly 0 in 1 row. If that means it wasn't sampled, say so in stage 2.",
+      "Check | Assays, line 5 | Au at 3–3.5 m is over range. It counts as 10, which is too low.",
+      "Check | Assays, line 5 | Au at 4–5 m is over range. It counts as 10, which is too low.",
+      "Check | Collar | This hole has no collar, so positions are measured from its top.",
+      "Settled | Assays, line 3 | Au at 0–2 m was below detection, then 3. It counts as 3.",
+      "Settled | Assays, line 2 | Au at 0–2 m gives up 1 m to a sample that overlaps it.",
+      "Settled | Rock log, line 2 | BAS at 0–3 m gives up 1 m to QV.",
+      "Settled | Assays, line 5 | Au at 3–5 m runs across 0.5 m of lost core, which gets no grade.",
+    ]
+}
+
 test "a bad row is counted on the tab, and exporting without it has to be confirmed" {
   tab = open_tables("Hole,From,To,Rock\nA,0,2,QV\nA,2,x,BAS\nB,0,1,QV", "")
   expect tab.is_visible("1 left out")
