@@ -1,10 +1,10 @@
-// Splits a pasted table into rows and cells, and keeps track of what couldn't be read.
-import csv
+// Decides which of a pasted table's records are rows, and says why each of the others is left out.
 import unicode
 import ../rules/names
 import ../rules/span { Depth, Span }
 import ./cells
 import ./headings { Field }
+import ./records { Record }
 
 // Something that was left out. `hole` is empty if it isn't known which hole it's about.
 pub data Problem { line: Size, hole: Text = "", text: Text }
@@ -13,7 +13,7 @@ pub data Problem { line: Size, hole: Text = "", text: Text }
 pub data Unreadable { reason: Text }
 
 // `hole` is empty if the table has no column for it.
-pub data Row { line: Size, hole: Text, cells: List<Text>, has_ditto_marks: Bool = false }
+pub data Row { line: Size, hole: Text, cells: List<Text> }
 
 pub data Sheet {
   headings: List<Text> = [],
@@ -39,14 +39,28 @@ pub type Table<T: Copy> {
     identical(own, @entries.filter(entry => names.key(entry.hole) == key))
   }
 
+// Every reason to leave a row out.
+type Flaw =
+  | runs_on
+  | below_other_headings(line: Size)
+  | other_headings
+  | ditto_marks
+  | extra_cells
+  | no_hole
+  | unreadable(reason: Text)
+
+// What becomes of a record below the first. One that only repeats the headings is skipped.
+type Verdict = keep | skip | leave_out(Flaw)
+
 // If one of the `needed` columns is missing, the sheet has no rows, and a problem says why. The
 // first two of them have to be columns of numbers, so that a later row of headings stands out.
 pub fn open(text: Str, needed: [Field]) -> Sheet {
-  (lines, problems) = split(text) catch error {
+  split = records.split(text) catch error {
     return refused(error.line, "The table can't be read, because {error.kind.message()}.")
   }
 
-  first = lines.first() else return Sheet { problems }
+  problems = split.run_ons.map(line => left_out(line, "", :runs_on))
+  first = split.records.first() else return Sheet { problems }
   if first.has_ditto_marks {
     return refused(first.line, "The table can't be read, because its headings have ditto marks.")
   }
@@ -65,18 +79,69 @@ pub fn open(text: Str, needed: [Field]) -> Sheet {
   }
 
   var changed_at: Size? = none
-  for row in lines[1..] {
-    if changed_at is some(line) {
-      sheet.problems.push(left_out(row.line, "", "The headings changed at line {line}"))
-    } else if not sheet.is_headings(row, needed) {
-      sheet.add(row)
-    } else if row.cells != first.cells {
-      sheet.problems.push(left_out(row.line, "", "These headings aren't the first row's"))
-      changed_at = row.line
+  for record in split.records[1..] {
+    row = Row { line: record.line, hole: sheet.hole_in(record), cells: record.cells }
+    match sheet.judge(row, record.has_ditto_marks, needed, changed_at) {
+      :keep => sheet.rows.push(row)
+      :skip => {}
+      :leave_out(flaw) => {
+        if flaw is :other_headings { changed_at = row.line }
+        sheet.problems.push(left_out(row.line, row.hole, flaw))
+      }
     }
   }
 
   sheet
+}
+
+// A row gets only the first of these reasons that fits it. One that's kept may still turn out to be
+// `:unreadable`, in `Sheet.read`.
+fn Sheet.judge(
+  self,
+  row: Row,
+  has_ditto_marks: Bool,
+  needed: [Field],
+  changed_at: Size?,
+) -> Verdict {
+  if changed_at is some(line) { return :leave_out(:below_other_headings(line)) }
+  if @is_headings(row, needed) {
+    return if row.cells == @headings { :skip } else { :leave_out(:other_headings) }
+  }
+
+  if has_ditto_marks { return :leave_out(:ditto_marks) }
+  if row.cells.find_last_where(cell => not cell.is_empty()) is some(last)
+      and last >= @headings.size {
+    return :leave_out(:extra_cells)
+  }
+
+  if row.hole.is_empty() and @columns.has(:hole) { :leave_out(:no_hole) } else { :keep }
+}
+
+fn left_out(line: Size, hole: Str, flaw: Flaw) -> Problem {
+  reason: Text = match flaw {
+    :runs_on => return Problem {
+      line,
+      text: "A quote here runs on over other rows, so they're left out. Take out any ditto marks.",
+    }
+    :below_other_headings(changed_at) => "The headings changed at line {changed_at}"
+    :other_headings => "These headings aren't the first row's"
+    :ditto_marks => "It seems to have ditto marks"
+    :extra_cells => "It has more cells than there are headings"
+    :no_hole => "It doesn't name its hole"
+    :unreadable(why) => why
+  }
+
+  // Under other headings, the column of holes may hold anything.
+  is_in_doubt = flaw is :other_headings | :below_other_headings(_)
+  Problem {
+    line,
+    hole: if is_in_doubt { "" } else { hole },
+    text: "{reason}, so the row is left out.",
+  }
+}
+
+fn Sheet.hole_in(self, record: Record) -> Text {
+  record.cells.get(@columns.get(:hole) else return "") else ""
 }
 
 // Batches that are pasted one under another each bring their own headings, which the page may not
@@ -98,145 +163,6 @@ fn begins_with_letter(cell: Str) -> Bool { cell.first_chars(1).chars.any(unicode
 
 pub fn refused(line: Size, text: Str) -> Sheet { Sheet { problems: [Problem { line, text }] } }
 
-fn split(text: Str) -> (List<Row>, List<Problem>) {
-  separator = separator_of(text)
-
-  // Descriptions have bare quotes in them, as in `2" vein`.
-  repaired = csv.repair(with_remarks_quoted(text, separator), separator, csv.Leniency {
-    quotes: :allow_bare,
-  })
-
-  var reader = csv.reader(repaired, separator), rows = List<Row>(), problems = List<Problem>()
-  while reader.next() {
-    width = rows.first()?.cells.size
-    if reader.row.any(cell => holds_a_row(cell, separator, width)) {
-      problems.push(Problem {
-        line: reader.line,
-        text: "A quote here runs on over other rows, so they're left out. Take out any ditto marks.",
-      })
-
-      continue
-    }
-
-    has_ditto_marks = reader.row.any(cell => is_between_ditto_marks(cell, separator))
-    row = if has_ditto_marks {
-      tidied(with_ditto_marks(reader.row, separator), separator)
-    } else {
-      tidied(reader.row, separator)
-    }
-
-    if row.any(cell => not cell.is_empty()) {
-      rows.push(Row { line: reader.line, hole: "", cells: row, has_ditto_marks })
-    }
-  }
-
-  (rows, problems)
-}
-
-// Where semicolons separate the cells, a comma is likely to be a decimal mark.
-fn tidied(row: [Text], separator: csv.Separator) -> List<Text> {
-  row.map(cell => if separator == ';' {
-    Text(unicode.trim(cell))
-  } else {
-    cells.without_thousands_marks(unicode.trim(cell))
-  })
-}
-
-// Quotes each cell such as `"Bucky" quartz`, so that it's read as it's written. csv's :allow_stray
-// would also take a separator between the quotes, where a ditto mark may have run cells together.
-fn with_remarks_quoted(text: Str, separator: csv.Separator) -> Text {
-  if not text.has('"') { return text }
-
-  ends = ascii_set_where(c => c == separator or c is '\r' | '\n')
-  var quoted = "", rest = text.trim_prefix("\u{feff}"), is_in_quotes = false
-  loop {
-    (piece, after) = rest.cut_in(ends)
-    if not is_in_quotes and has_text_after_quotes(piece) {
-      quoted.add("\"{piece.replace("\"", "\"\"")}\"")
-    } else {
-      quoted.add(piece)
-      if (is_in_quotes or piece.starts_with("\"")) and piece.count("\"") % 2 == 1 {
-        is_in_quotes = not is_in_quotes
-      }
-    }
-
-    next = after else return quoted
-    quoted.add(rest[piece.size..=piece.size])
-    rest = next
-  }
-}
-
-// A doubled quote doesn't close a pair.
-fn has_text_after_quotes(cell: Str) -> Bool {
-  opened = (cell.strip_prefix("\"") else return false).replace("\"\"", "")
-  opened.find('"') is some(closed_at) and closed_at + 1 < opened.size
-}
-
-// The punctuation in remarks of several lines can outvote the real separator, so the headings have
-// the first say.
-fn separator_of(text: Str) -> csv.Separator {
-  (first_line, _) = text.trim().cut('\n')
-  candidates: List<csv.Separator> = ['\t', ',', ';', '|']
-  if candidates.filter(it => first_line.has(it)) is [only] {
-    only
-  } else {
-    csv.guess_separator(text)
-  }
-}
-
-// Two ditto marks read as the quotes around one cell, which takes in the rows between them. Every
-// row has two numbers or more. A description may list numbers too, but has spaces after its commas.
-// `width` is the number of headings, once they've been read.
-fn holds_a_row(cell: Str, separator: csv.Separator, width: Size?) -> Bool {
-  if not cell.has('\n') { return false }
-  if is_between_ditto_marks(cell, separator) { return true }
-
-  // Marks in the first or last column have a line break on one side, and a row's cells between.
-  if width is some(count)
-      and cell.split(separator).list().size >= count
-      and is_between_ditto_marks(cell.replace("\n", "{Char(separator)}"), separator) {
-    return true
-  }
-
-  parts = cell.replace(", ", " ").lines().flat_map(line => line.split(separator).list())
-  parts.count(part => cells.number(cells.without_thousands_marks(part)) is not none) >= 2
-}
-
-// Each mark has a cell to itself, so what's between two of them begins and ends with a separator.
-fn is_between_ditto_marks(cell: Str, separator: csv.Separator) -> Bool {
-  if not cell.has(separator) { return false }
-  spaced = cell.replace("\u{a0}", " ")
-  bare = spaced.trim_chars(ascii_set(" "))
-  bare[0] == separator and bare[bare.size - 1] == separator
-}
-
-// Puts the marks back, so that the row's hole and depths are under their own headings again.
-fn with_ditto_marks(row: [Text], separator: csv.Separator) -> List<Text> {
-  row.flat_map(cell => if is_between_ditto_marks(cell, separator) {
-    "\"{cell}\"".split(separator).map(part => Text(part))
-  } else {
-    [cell]
-  })
-}
-
-fn Sheet.add(edit self, row: Row) {
-  hole = @cell(row, :hole)
-  if row.has_ditto_marks {
-    @problems.push(left_out(row.line, hole, "It seems to have ditto marks"))
-  } else if row.cells.find_last_where(cell => not cell.is_empty()) is some(last)
-      and last >= @headings.size {
-    @problems.push(left_out(row.line, hole, "It has more cells than there are headings"))
-  } else if hole.is_empty() and @columns.has(:hole) {
-    @problems.push(left_out(row.line, hole, "It doesn't name its hole"))
-  } else {
-    @rows.push(Row { ..row, hole })
-  }
-}
-
-fn left_out(line: Size, hole: Str, reason: Str) -> Problem {
-  Problem { line, hole, text: "{reason}, so the row is left out." }
-}
-
 // `more_columns` are those that `read_row` uses besides the sheet's own.
 pub fn Sheet.read<T: Copy>(
   self,
@@ -246,7 +172,7 @@ pub fn Sheet.read<T: Copy>(
   var entries = List<Entry<T>>(), problems = @problems, used = List<Text>(), ignored = List<Text>()
   for row in @rows {
     value = read_row(row) catch unreadable {
-      problems.push(left_out(row.line, row.hole, unreadable.reason))
+      problems.push(left_out(row.line, row.hole, :unreadable(unreadable.reason)))
       continue
     }
 
@@ -317,5 +243,5 @@ pub fn Table.first_entries<T: Copy>(self) -> List<Entry<T>> {
 // Each hole that's named, as it's first written here.
 pub fn Table.holes<T: Copy>(self) -> List<Text> { @first_entries().map(entry => entry.hole) }
 
-// Either every entry names its hole or none does, since `Sheet.add` leaves out a blank name.
+// Either every entry names its hole or none does, since `Sheet.judge` leaves out a blank name.
 pub fn Table.names_no_hole(self) -> Bool { @by_hole.has("") }

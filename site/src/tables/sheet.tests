@@ -1,3 +1,5 @@
+import csv
+
 fn spans(text: Str) -> Table<(Int, Int)> {
   sheet = open(text, [:from, :to])
   sheet.read(row => {
