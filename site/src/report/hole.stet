@@ -5,7 +5,7 @@ import ../rules/settings { Settings }
 import ../rules/survey { Course, Reading, Vector }
 import ../tables/drilling { AssayRow, Assays, Collars }
 import ../tables/pasted { Pasted }
-import ../tables/sheet { Entry, Problem, Table }
+import ../tables/table { Entry, Problem, Table }
 
 // In the four tables, holes and rocks are as each row writes them. The rest is worked out once, so
 // that picking out every hole doesn't go through the tables again for each.

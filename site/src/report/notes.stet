@@ -5,7 +5,7 @@ import ../rules/pipeline { Profile, Recut, Unit }
 import ../rules/samples { Retests }
 import ../rules/span { Span }
 import ../tables/drilling { Kind }
-import ../tables/sheet { Problem }
+import ../tables/table { Problem }
 import ./figures
 import ./hole { Tables }
 

@@ -6,7 +6,9 @@ import ../rules/span { Span }
 import ../rules/survey { Reading, Vector }
 import ./cells
 import ./headings { Field }
-import ./sheet { Problem, Row, Sheet, Table, Unreadable }
+import ./rows { Row, Unreadable }
+import ./sheet { Sheet }
+import ./table { Problem, Table }
 
 pub table Kind | label: Str {
   rocks        | "Rock log"
@@ -24,10 +26,9 @@ pub data Assays { names: List<Text>, rows: Table<AssayRow> }
 pub data Collars { rows: Table<Vector>, planned: Int }
 
 pub fn read_rocks(text: Str) -> Table<Unit> {
-  log = sheet.open(text, [:from, :to, :rock])
-  log.read(row => {
-    span = log.span(row)
-    code = log.cell(row, :rock)
+  sheet.open(text, [:from, :to, :rock]).read(row => {
+    span = row.span()
+    code = row.text(:rock)
     if code.is_empty() { fail Unreadable { reason: "Rock is blank" } }
     Unit { line: row.line, span, code }
   })
@@ -46,7 +47,7 @@ pub fn read_assays(text: Str) -> Assays {
   var rows = assays.read(
     row => AssayRow {
       line: row.line,
-      span: assays.span(row),
+      span: row.span(),
       results: columns.map(column => cells.result(row.cell(column))),
     },
     more_columns: columns,
@@ -71,7 +72,7 @@ fn unreadable_results(assays: Sheet, columns: [Size]) -> List<Problem> {
     for column in columns {
       if cells.result(row.cell(column)) is not none { continue }
       text = "{assays.headings[column]} is “{row.cell(column)}”, which isn't a grade, so it counts as unsampled."
-      problems.push(Problem { line: row.line, hole: row.hole, text })
+      problems.push(Problem { line: row.line, hole: row.text(:hole), text })
     }
   }
 
@@ -107,12 +108,11 @@ pub fn Assays.elements_of(self, hole: Str) -> List<Element> {
 }
 
 pub fn read_survey(text: Str) -> Table<Reading> {
-  readings = sheet.open(text, [:depth, :azimuth, :dip])
-  readings.read(row => Reading {
+  sheet.open(text, [:depth, :azimuth, :dip]).read(row => Reading {
     line: row.line,
-    depth: readings.depth(row, :depth),
-    azimuth: readings.number(row, :azimuth, 0, 360),
-    dip: readings.number(row, :dip, -90, 90),
+    depth: row.depth(:depth),
+    azimuth: row.number(:azimuth, 0, 360),
+    dip: row.number(:dip, -90, 90),
   })
 }
 
@@ -123,16 +123,16 @@ const axes: List<Field> = [:east, :north, :level]
 
 pub fn read_collars(text: Str) -> Collars {
   whole = sheet.open(text, axes)
-  placed = Sheet { ..whole, rows: whole.rows.filter(row => not is_planned(whole, row)) }
+  placed = Sheet { ..whole, rows: whole.rows.filter(row => not is_planned(row)) }
   rows = placed.read(row => Vector {
-    east: placed.number(row, :east, -furthest, furthest),
-    north: placed.number(row, :north, -furthest, furthest),
-    up: placed.number(row, :level, -furthest, furthest),
+    east: row.number(:east, -furthest, furthest),
+    north: row.number(:north, -furthest, furthest),
+    up: row.number(:level, -furthest, furthest),
   })
 
   Collars { rows, planned: whole.rows.size - placed.rows.size }
 }
 
-fn is_planned(collars: Sheet, row: Row) -> Bool {
-  not row.hole.is_empty() and axes.all(axis => collars.cell(row, axis).is_empty())
+fn is_planned(row: Row) -> Bool {
+  not row.text(:hole).is_empty() and axes.all(axis => row.text(axis).is_empty())
 }

@@ -41,6 +41,11 @@ pub fn find(field: Field, headings: [Text]) -> Size? {
   keys.find_where(key => is_hole_name(key)) else keys.find_where(key => is_spelled(key, "siteid"))
 }
 
+// The column of each of these fields that has one.
+pub fn find_each(fields: [Field], headings: [Text]) -> Map<Field, Size> {
+  Map.of_pairs(fields.filter_map(field => (field, try find(field, headings))))
+}
+
 fn is_spelled(key: Str, spelling: Str) -> Bool {
   key.strip_prefix(spelling) is some("" | "m" | "deg")
 }

@@ -1,9 +1,8 @@
 import csv
 
 fn spans(text: Str) -> Table<(Int, Int)> {
-  sheet = open(text, [:from, :to])
-  sheet.read(row => {
-    span = sheet.span(row)
+  open(text, [:from, :to]).read(row => {
+    span = row.span()
     (Int(span.from), Int(span.to))
   })
 }

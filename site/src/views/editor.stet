@@ -6,7 +6,7 @@ import widgets/toasts
 import ../screen
 import ../tables/drilling { Kind }
 import ../tables/pasted { Pasted }
-import ../tables/sheet { Table }
+import ../tables/table { Table }
 import ../work
 
 // A wholly wrong table has a problem on every line, and the first few are enough to show why.
