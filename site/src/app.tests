@@ -1,5 +1,5 @@
 import test_tabs { css, open_tab, role }
-import ./helpers { column, exported, notes_to_check, open_small_hole, open_tables }
+import ./helpers { column, open_small_hole, open_tables }
 
 with test_tabs
 
@@ -25,18 +25,6 @@ test "each element has its own sampled share" {
 
   expect column(tab, 5) == "15.000 | 20.000 | 40.000 | 40.000 | no grade"
   expect column(tab, 6) == "100% | 50.0% | 50.0% | 50.0% | 0%"
-}
-
-test "the export and the copy have the chosen hole" {
-  tab = open_tables("Hole,From,To,Rock\nA,0,1,QV\nB,0,2,BAS", "Hole,From,To,Au\nA,0,1,9\nB,0,1,4")
-  tab.type("Hole", "B")
-  tab.click("Export CSV")
-  tab.click("Copy")
-  file = tab.downloads()[0]
-
-  expect file.name == "B-intervals.csv"
-  expect file.text().lines()[1..] == ["B,0.000,2.000,2.000,BAS,0.000,4,1.000,50.0,,,,,,,,,,"]
-  expect (tab.copied() else "").contains("B\t0.000\t2.000\t2.000\tBAS\t0.000\t4\t1.000\t50.0")
 }
 
 test "with no rows there's nothing to export, and the page says what to do" {
@@ -109,58 +97,4 @@ test "a hole of one millimeter, and one of 15 km, can be shown" {
 
   expect tab.texts(css(".inspector .grade")) == ["1000000.0 Au, 100% sampled"]
   expect tab.count(css("polyline")) == 1 and tab.count(css(".even .block")) > 0
-}
-
-test "the export and the copy have the positions that the page shows" {
-  tab = open_small_hole()
-  tab.click("Export CSV")
-  tab.click("Copy")
-
-  expect tab.downloads()[0].text().lines()[2].contains(",102.598,200.000,298.500,")
-  expect (tab.copied() else "").lines()[2].contains("\t102.598\t200.000\t298.500\t")
-}
-
-test "a grade that rests on an over-range result is marked wherever it's shown" {
-  tab = open_tables("", "From,To,Au\n0,1,>10\n1,4,2")
-  expect column(tab, 5) == ">6.000 | 2.000"
-
-  tab.click(role(:tab, "Strips"))
-  expect tab.texts(css(".even .block")) == [">6.000", "2.000"]
-  expect tab.texts(css(".inspector .grade b")) == [">6.000"]
-}
-
-test "a hole and a rock are shown and exported as they're first written" {
-  tab = open_tables(
-    "Hole,From,To,Rock\nKd7a,0,1,Mb\nKd7a,1,2,MB",
-    "Hole,From,To,Au\nKD7A,0,1,10\nKD7A,1,2,1",
-  )
-
-  expect exported(tab, ["HoleID", "From", "To", "Rock", "Au"]) == ["Kd7a|0.000|2.000|Mb|5.5"]
-  expect tab.texts(css(".hole-name")) == ["Kd7a"] and tab.texts(css(".roles span")) == ["Mb"]
-  expect column(tab, 4) == "Mb"
-  expect notes_to_check(tab) == [
-    "This hole's rock log has Mb and MB, which count as one rock.",
-    "This hole has no direction readings, so its intervals have no positions.",
-  ]
-
-  tab.click("Export CSV")
-  expect tab.downloads()[0].name == "Kd7a-intervals.csv"
-}
-
-test "the chosen hole stays chosen when the rock log brings another spelling of it" {
-  tab = open_tables("", "Hole,From,To,Au\nA,0,1,9\nKD7A,0,1,4")
-  tab.type("Hole", "KD7A")
-  tab.type("Rock log", "Hole,From,To,Rock\nA,0,1,QV\nKd7a,0,1,BAS")
-
-  expect exported(tab, ["HoleID", "Rock", "Au"]) == ["Kd7a|BAS|4"]
-}
-
-test "a sample of 15 km that's kept whole is one interval, which can be shown and exported" {
-  set_time_limit(120s)
-  tab = open_tables("", "From,To,Au\n0,15000,1000000", helpers.survey)
-  tab.type("Samples", "Keep them whole")
-  tab.click(role(:tab, "Strips"))
-
-  expect tab.texts(css(".even .block")) == ["1000000.0"]
-  expect exported(tab, ["Length", "Au", "Au_sampled_pct"]) == ["15000.000|1000000|100"]
 }

@@ -1,4 +1,5 @@
-// A small hole for page tests, whose answers are easy to work out by hand.
+// What the tests share: small holes whose answers are easy to work out by hand, and ways to read
+// the page back.
 import csv
 import json
 import test_tabs { BrowserTab, css, open_tab, role }
@@ -59,18 +60,25 @@ pub fn column(tab: BrowserTab, number: Int) -> Text {
   tab.texts(css("tbody td:nth-child({number})")).filter(cell => not cell.is_empty()).join(" | ")
 }
 
-// These columns of each row of the export. It's copied, since Chromium drops a burst of downloads
-// after the tenth.
-pub fn exported(tab: BrowserTab, headings: [Text]) -> List<Text> {
-  tab.set_clipboard("")
-  tab.click("Copy")
-  columns_of(tab.copied() else "", headings)
+// These columns of each row of the chosen hole's export.
+pub fn exported(tab: BrowserTab, headings: [Text]) -> List<Text> { copy_by(tab, "Copy", headings) }
+
+// The same for the ticked holes.
+pub fn exported_ticked(tab: BrowserTab, headings: [Text]) -> List<Text> {
+  tab.click(role(:tab, "Holes"))
+  copy_by(tab, "Copy ticked holes", headings)
 }
 
 // The same for an export that has to ask first, since something was left out.
 pub fn exported_anyway(tab: BrowserTab, headings: [Text]) -> List<Text> {
   expect exported(tab, headings).is_empty()
-  tab.click("Go on anyway")
+  copy_by(tab, "Go on anyway", headings)
+}
+
+// An export is copied and not saved, since Chromium drops a burst of downloads after the tenth.
+fn copy_by(tab: BrowserTab, button: Str, headings: [Text]) -> List<Text> {
+  tab.set_clipboard("")
+  tab.click(button)
   columns_of(tab.copied() else "", headings)
 }
 

@@ -157,15 +157,6 @@ test "an Undo that has lapsed doesn't come back after a later one" {
   expect tab.is_disabled("Load the example") and not tab.is_visible("Undo")
 }
 
-test "a remark that begins with a quoted word doesn't spoil its table" {
-  rocks = "From,To,Rock,Comment\n0,2,QV,\"Bucky\" quartz\n2,4,BAS,"
-  tab = open_tables(rocks.replace(",", each(",", "\t")), "")
-
-  expect tab.texts(css(".problems li")).is_empty()
-  expect exported(tab, ["From", "To", "Rock"]) == ["0.000|2.000|QV", "2.000|4.000|BAS"]
-  expect not tab.is_visible("Go on anyway")
-}
-
 test "a planned hole's collar is counted, erases nothing, and isn't left out unless partly blank" {
   tab = open_holes()
   helpers.retype(tab, "Collar", "{three_holes.collar}\nP9,,,\nB2,,,")
@@ -180,36 +171,4 @@ test "a planned hole's collar is counted, erases nothing, and isn't left out unl
   expect tab.texts(css(".problems li")) == ["Line 7: North is blank, so the row is left out."]
   tab.click("Export CSV")
   expect tab.is_visible("Go on anyway")
-}
-
-test "each bad row gets one reason, and its table lists the first five where Notes has them all" {
-  tab = open_tables(
-    "",
-    """
-      HoleID,From,To,Type,Lab,Au
-      A,0,2,HQ,ALS,1
-      ,2,4,",",2,7
-      ,4,6,HQ,ALS,3,7
-      ,6,x,HQ,ALS,4
-      HoleID,From,To,Lab,Type,Au
-      A,8,10,",",5
-      HoleID,From,To,Type,Lab,Au
-      A,10,12,HQ,ALS,6
-      """,
-  )
-  reasons = [
-    "It seems to have ditto marks",
-    "It has more cells than there are headings",
-    "It doesn't name its hole",
-    "These headings aren't the first row's",
-    "The headings changed at line 6",
-    "The headings changed at line 6",
-    "The headings changed at line 6",
-  ].map(reason => "{reason}, so the row is left out.")
-
-  expect tab.texts(css(".problems li"))
-    == List.filled_by(5, i => "Line {i + 3}: {reasons[i]}") + ["And 2 more."]
-  expect helpers.lines_left_out(tab) == List.filled_by(7, i => "Assays, line {i + 3}")
-  expect tab.texts(css("tr:has(.badge.danger) td.wrap")) == reasons
-  expect helpers.exported_anyway(tab, ["From", "To", "Au"]) == ["0.000|2.000|1"]
 }

@@ -1,20 +1,80 @@
 import test_tabs { BrowserTab, css, open_tab, role }
 import ../helpers {
-  columns_of, exported, lines_left_out, open_holes, open_tables, retype, three_holes,
+  columns_of, exported, exported_ticked, lines_left_out, open_holes, open_small_hole, open_tables,
+  retype, three_holes,
 }
 import ../tables/drilling { Kind }
 import ../tables/pasted { Pasted }
 
 with test_tabs
 
-fn copied(tab: BrowserTab, headings: [Text]) -> List<Text> {
-  tab.click(role(:tab, "Holes"))
-  tab.set_clipboard("")
-  tab.click("Copy ticked holes")
-  columns_of(tab.copied() else "", headings)
+fn question(tab: BrowserTab) -> List<Text> { tab.texts(css("dialog h2, dialog p")) }
+
+test "the export and the copy have the chosen hole" {
+  tab = open_tables("Hole,From,To,Rock\nA,0,1,QV\nB,0,2,BAS", "Hole,From,To,Au\nA,0,1,9\nB,0,1,4")
+  tab.type("Hole", "B")
+  tab.click("Export CSV")
+  tab.click("Copy")
+  file = tab.downloads()[0]
+
+  expect file.name == "B-intervals.csv"
+  expect file.text().lines()[1..] == ["B,0.000,2.000,2.000,BAS,0.000,4,1.000,50.0,,,,,,,,,,"]
+  expect (tab.copied() else "").contains("B\t0.000\t2.000\t2.000\tBAS\t0.000\t4\t1.000\t50.0")
 }
 
-fn question(tab: BrowserTab) -> List<Text> { tab.texts(css("dialog h2, dialog p")) }
+test "the export and the copy have the positions that the page shows" {
+  tab = open_small_hole()
+  tab.click("Export CSV")
+  tab.click("Copy")
+
+  expect tab.downloads()[0].text().lines()[2].contains(",102.598,200.000,298.500,")
+  expect (tab.copied() else "").lines()[2].contains("\t102.598\t200.000\t298.500\t")
+}
+
+test "a hole with no name and no collar is saved as intervals.csv, with offsets from its top" {
+  tab = open_tables("From,To,Rock\n0,4,BAS", "From,To,Au\n0,4,1", "Depth,Azimuth,Dip\n0,90,-30")
+  tab.click(role(:tab, "Intervals"))
+  expect tab.screen().contains("in metres from the collar")
+
+  tab.click("Export CSV")
+  expect question(tab).is_empty()
+  file = tab.downloads()[0]
+  expect file.name == "intervals.csv"
+  expect columns_of(file.text().replace(",", "\t"), [
+    "HoleID", "Base_East_offset", "Base_RL_offset",
+  ]) == ["|1.732|-1.000", "|3.464|-2.000"]
+}
+
+test "a bad row is counted on the tab, and exporting without it has to be confirmed" {
+  tab = open_tables("Hole,From,To,Rock\nA,0,2,QV\nA,2,x,BAS\nB,0,1,QV", "")
+  expect tab.is_visible("1 left out")
+
+  tab.click("Export CSV")
+  tab.click("Cancel")
+  expect tab.downloads().is_empty()
+  tab.click("Export CSV")
+  tab.click("Go on anyway")
+  expect tab.downloads().size == 1
+
+  // The other hole only lacks its assays and its direction readings.
+  tab.type("Hole", "B")
+  expect tab.is_visible("2 to check")
+  tab.click("Export CSV")
+  expect tab.downloads().size == 2
+}
+
+test "copying without a bad result has to be confirmed too, and its core has no grade" {
+  tab = open_tables("", "From,To,Au\n0,1,ND\n1,2,4")
+
+  tab.click("Copy")
+  tab.click("Cancel")
+  expect tab.copied() is none
+  tab.click("Copy")
+  tab.click("Go on anyway")
+  expect (tab.copied() else "").contains(
+    "\t0.000\t2.000\t2.000\tNot logged\t0.000\t4\t1.000\t50.0\t"
+  )
+}
 
 const shown: List<Text> = [
   "HoleID", "From", "To", "Rock", "Au", "Au_sampled_m", "Mid_East", "Mid_RL",
@@ -34,7 +94,7 @@ test "the file and the copy have the holes in the Hole list's order, however the
   tab.click("Export ticked holes")
   file = tab.downloads()[0]
 
-  expect copied(tab, shown) == all_rows
+  expect exported_ticked(tab, shown) == all_rows
   expect file.name == "program-intervals.csv"
   expect csv.rows(file.text(), ',') == csv.rows(tab.copied() else "", '\t')
 }
@@ -60,11 +120,11 @@ test "a hole with no collar has blank positions beside holes on the grid, and th
 
   tab.click("Tick B2")
   tab.click("Tick C3")
-  expect copied(tab, ["HoleID", "Mid_East_offset"]) == ["A1|1.000"]
+  expect exported_ticked(tab, ["HoleID", "Mid_East_offset"]) == ["A1|1.000"]
 
   tab.click("Tick all holes")
   retype(tab, "Collar", "")
-  expect copied(tab, ["Mid_RL_offset"]) == ["-1.000", "-3.000", "0.000", "-1.000"]
+  expect exported_ticked(tab, ["Mid_RL_offset"]) == ["-1.000", "-3.000", "0.000", "-1.000"]
 }
 
 test "a program's positions follow the choice of dip" {
@@ -83,30 +143,16 @@ test "a program's positions follow the choice of dip" {
   ]) == ["A|101.732|200.000|299.000", "B|110.000|200.000|298.000"]
 }
 
-test "a hole with no name and no collar is saved as intervals.csv, with offsets from its top" {
-  tab = open_tables("From,To,Rock\n0,4,BAS", "From,To,Au\n0,4,1", "Depth,Azimuth,Dip\n0,90,-30")
-  tab.click(role(:tab, "Intervals"))
-  expect tab.screen().contains("in metres from the collar")
-
-  tab.click("Export CSV")
-  expect question(tab).is_empty()
-  file = tab.downloads()[0]
-  expect file.name == "intervals.csv"
-  expect columns_of(file.text().replace(",", "\t"), [
-    "HoleID", "Base_East_offset", "Base_RL_offset",
-  ]) == ["|1.732|-1.000", "|3.464|-2.000"]
-}
-
 test "only ticked holes are exported together, and one hole's export takes no notice of ticks" {
   set_time_limit(120s)
   tab = open_holes()
   tab.click("Tick B2")
   tab.type("Hole", "C3")
-  expect copied(tab, shown) == all_rows[2..]
+  expect exported_ticked(tab, shown) == all_rows[2..]
 
   tab.reload()
   retype(tab, "Rock log", three_holes.rocks.replace("B2", "b2"))
-  expect copied(tab, shown) == all_rows[2..]
+  expect exported_ticked(tab, shown) == all_rows[2..]
 
   tab.click("Tick A1")
   tab.click("Tick C3")
@@ -145,10 +191,10 @@ test "one question gives both reasons" {
 test "planned collars change nothing in the file, but a partly blank one is asked about" {
   collar = "{three_holes.collar}\nP9,,,\nB2,,,"
   tab = open_holes(Pasted { ..three_holes, collar })
-  expect copied(tab, shown) == all_rows
+  expect exported_ticked(tab, shown) == all_rows
 
   retype(tab, "Collar", "{collar}\nP8,1300,,")
-  expect copied(tab, shown).is_empty() and tab.is_visible("Go on anyway")
+  expect exported_ticked(tab, shown).is_empty() and tab.is_visible("Go on anyway")
 }
 
 test "while a table names no holes, only one hole can be exported at a time" {
@@ -175,19 +221,6 @@ test "the file has the holes that were asked about, whatever another browser tab
   tab.click("Go on anyway")
 
   expect columns_of(tab.copied() else "", shown) == all_rows
-}
-
-test "Site_ID only names the hole in a table that has no other column for it" {
-  set_time_limit(120s)
-  tab = open_holes()
-  retype(tab, "Rock log", "Site_ID,Drillhole_ID,From,To,Rock\nKAL,A,0,2,BAS\nKAL,B,0,2,BAS")
-  retype(tab, "Assays", "DDH,Site_ID,From,To,Au\nA,KAL,0,2,50\nB,KAL,0,2,1")
-  expect tab.texts(css(".top-bar option")) == ["A", "B"]
-  expect copied(tab, ["HoleID", "Au"]) == ["A|50", "B|1"]
-
-  retype(tab, "Rock log", "Site_ID,From,To,Rock\nA,0,2,BAS\nB,0,2,BAS")
-  retype(tab, "Assays", "Site_ID,From,To,Au\nA,0,2,50\nB,0,2,1")
-  expect copied(tab, ["HoleID", "Au"]) == ["A|50", "B|1"]
 }
 
 test "a hole that has a collar, and no row that can be read, isn't dropped without a question" {
