@@ -110,19 +110,19 @@ test "a color between two ditto marks isn't a rock" {
   expect log.problems.map(problem => problem.line) == [3]
 }
 
-fn lines_left_out<T: Copy>(found: Table<T>) -> List<Size> {
+fn problem_lines<T: Copy>(found: Table<T>) -> List<Size> {
   found.problems.map(problem => problem.line)
 }
 
 test "under a second batch's headings, feet aren't read as meters, nor weathering as rock" {
   assays = read_assays("From,To,Au\n0,2,1\nFrom_ft,To_ft,Au\n10,20,5").rows
-  expect assays.rows_of("").map(row => row.span.to) == [2000] and lines_left_out(assays) == [3, 4]
+  expect assays.rows_of("").map(row => row.span.to) == [2000] and problem_lines(assays) == [3, 4]
 
   log = read_rocks("From,To,Rock\n0,4,BAS\nFrom,To,Weathering\n0,3,OX\n3,4,FR")
-  expect log.rows_of("").map(unit => unit.code) == ["BAS"] and lines_left_out(log) == [3, 4, 5]
+  expect log.rows_of("").map(unit => unit.code) == ["BAS"] and problem_lines(log) == [3, 4, 5]
 
   readings = read_survey("Depth,Azimuth,Dip\n0,90,-60\nMetres,Tilt,Heading\n2,60,80")
-  expect readings.entries.size == 1 and lines_left_out(readings) == [3, 4]
+  expect readings.entries.size == 1 and problem_lines(readings) == [3, 4]
 }
 
 // A cell of a row in the middle of a table. `word` is empty unless it begins with a letter.
@@ -158,7 +158,7 @@ fn outcome(kind: Kind, text: Str) -> (Size, List<Size>) {
 }
 
 fn outcome_of<T: Copy>(found: Table<T>) -> (Size, List<Size>) {
-  (found.entries.size, Set.of(lines_left_out(found)).keys().sorted())
+  (found.entries.size, Set.of(problem_lines(found)).keys().sorted())
 }
 
 type Place = Int where 0 <= it <= 3
