@@ -30,6 +30,9 @@ pub const three_holes = Pasted {
   collar: "HoleID,East,North,RL\nA1,1100,2000,300\nB2,1000,2000,300\nC3,1200,2000,300",
 }
 
+// How one hole of a drawn program is set up.
+pub data HoleSetup { is_ticked: Bool, has_collar: Bool, has_readings: Bool, has_bad_row: Bool }
+
 // What the first release saved, once MB had been set to Blend.
 pub const kept_choices = `{"rock_overlaps":"shorter","roles":{"MB":"blended"},"conventions":{"substitute":"half","is_negative_below_detection":true,"is_zero_a_result":true},"limits":{},"retests":"latest","sample_overlaps":"later","length":2000,"leftover":"spread","is_down_negative":true}`
 

@@ -1,13 +1,20 @@
 import ../rules/core
 import ../rules/lab { Conventions }
 import ../rules/samples { Retests }
-import ../rules/survey { Vector }
 
-fn about_gold(results: [Text], settings: Settings = Settings {}) -> List<Text> {
-  rows = List.filled_by(results.size, i => "{i},{i + 1},{results[i]}").join("\n")
-  elements = hole.read(Pasted { assays: "From,To,Au\n{rows}" }).hole("").elements
-  recut = pipeline.run([], elements, settings) else panic("it has rows")
-  about_element(elements[0], recut.profiles[0], settings).map(note => note.text)
+// A hole that has only these rows of assays, under the headings From, To and Au.
+data Gold { profile: Profile, notes: List<Note> }
+
+fn gold_from(rows: [Text], chosen: Settings) -> Gold? {
+  elements = hole.read(Pasted { assays: "From,To,Au\n{rows.join("\n")}" }).hole("").elements
+  profile = (try pipeline.run([], elements, chosen)).profiles[0]
+  Gold { notes: about_element(elements[0], profile, chosen), profile }
+}
+
+// Each result is of a meter of its own, and the stages are as they start.
+fn about_gold(results: [Text]) -> List<Text> {
+  rows = List.filled_by(results.size, i => "{i},{i + 1},{results[i]}")
+  (gold_from(rows, settings.starting) else panic("it has rows")).notes.map(note => note.text)
 }
 
 expect about_gold(["<0.01", "BDL", "0.01", "NS"]).is_empty()
@@ -25,26 +32,26 @@ expect about_gold(["0.2", each("-5", "<9")]) == [
 
 expect about_gold([">10"]) == ["Au at 0–1 m is over range. It counts as 10, which is too low."]
 
-fn about_one_sample(results: [Text], settings: Settings) -> List<Text> {
-  rows = results.map(result => "0,1,{result}").join("\n")
-  elements = hole.read(Pasted { assays: "From,To,Au\n{rows}" }).hole("").elements
-  recut = pipeline.run([], elements, settings) else panic("it has rows")
-  about_retests(recut.profiles[0]).map(note => note.text)
+fn about_one_sample(results: [Text], chosen: Settings) -> List<Text> {
+  gold = gold_from(results.map(result => "0,1,{result}"), chosen) else panic("it has rows")
+  about_retests(gold.profile).map(note => note.text)
 }
 
-expect about_one_sample(["0.8", ">100"], Settings { retests: :first }) == [
+fn choosing(retests: Retests) -> Settings { Settings { ..settings.starting, retests } }
+
+expect about_one_sample(["0.8", ">100"], choosing(:first)) == [
   "Au at 0–1 m has a lower result beside one that's over range: 0.8, then >100. It counts as 0.8.",
 ]
 
 test "a test that was passed over is still noted, if the sample ends up under its limit" {
-  expect about_one_sample([">10", "25", "5"], Settings { retests: :latest }).size == 1
-  expect about_one_sample([">10", "25", "5"], Settings { retests: :first }).is_empty()
+  expect about_one_sample([">10", "25", "5"], choosing(:latest)).size == 1
+  expect about_one_sample([">10", "25", "5"], choosing(:first)).is_empty()
 }
 
 test "a trace is lower than an over-range test, even where both count as the same limit" {
-  settings = Settings { conventions: Conventions { substitute: :limit } }
+  chosen = Settings { ..settings.starting, conventions: Conventions { substitute: :limit } }
 
-  expect about_one_sample([">10", "<10"], settings).size == 1
+  expect about_one_sample([">10", "<10"], chosen).size == 1
 }
 
 // There are few grades, so that tests often tie.
@@ -61,25 +68,21 @@ test "an over-range test never gives way to a lower one without a note to check"
     :above(limit) => "0,1,>{limit}"
   })
 
-  elements = hole.read(Pasted { assays: "From,To,Au\n{rows.join("\n")}" }).hole("").elements
-  settings = Settings { retests }
-  profile = (pipeline.run([], elements, settings) else return).profiles[0]
-  is_noted = about_element(elements[0], profile, settings)
-    .any(note => note.level == :check and note.text.contains("lower result"))
+  gold = gold_from(rows, choosing(retests)) else return
+  is_noted = gold.notes.any(note => note.level == :check and note.text.contains("lower result"))
 
   limit =
     tests.filter_map(it => if it is :above(floor) { some(Int(floor)) } else { none }).max() else 0
   is_reached = tests.any(it => it is :number(grade) and grade >= limit)
   has_lower = tests.any(it => it is :number(grade) | :below(grade) and grade <= limit)
-  has_given_way = profile.settled[0].grade < limit * core.grade_scale
+  has_given_way = gold.profile.settled[0].grade < limit * core.grade_scale
   expect is_noted == (has_given_way or (has_lower and not is_reached))
 }
 
 fn about_readings(rows: Str) -> List<Text> {
   drilled =
     hole.read(Pasted { survey: "Depth,Azimuth,Dip\n{rows}", collar: "X,Y,Z\n1,2,3" }).hole("")
-  about_course(drilled, survey.course(drilled.readings, Vector {}, true), 100_000)
-    .map(note => note.text)
+  about_course(drilled, drilled.course(settings.starting), 100_000).map(note => note.text)
 }
 
 expect about_readings("0,0,-60\n90,0,-45").is_empty()

@@ -1,9 +1,9 @@
+import ../helpers { HoleSetup }
 import ../rules/cut
 import ../rules/model { Cell, Choices, Drawn, Interval }
 import ../rules/overlay { Precedence }
 import ../rules/settings { Settings }
 import ../rules/splits { Splitting }
-import ../rules/survey { Vector }
 import ../rules/ticks { Ticks }
 import ../rules/totals
 import ../tables/cells
@@ -11,10 +11,11 @@ import ../tables/drilling { Kind }
 import ../tables/pasted { Pasted }
 import ./program
 
-fn exported(tables: Pasted, name: Str, settings: Settings = Settings {}) -> Text {
-  drilled = hole.read(tables).hole(name)
-  recut = pipeline.run(drilled.units, drilled.elements, settings) else panic("it has rows")
-  write(drilled, recut, survey.course(drilled.readings, drilled.collar else Vector {}, true), ',')
+// One hole's file, as Export CSV writes it.
+fn file_of(texts: Pasted, name: Str, chosen: Settings = settings.starting) -> Text {
+  drilled = hole.read(texts).hole(name)
+  recut = pipeline.run(drilled.units, drilled.elements, chosen) else panic("it has rows")
+  write(drilled, recut, drilled.course(chosen), ',')
 }
 
 test "each interval has its grades, its sampled share and its position" {
@@ -25,7 +26,7 @@ test "each interval has its grades, its sampled share and its position" {
     collar: "Hole,East,North,RL\nDD1,100,200,300",
   }
 
-  expect exported(tables, "DD1").lines() == [
+  expect file_of(tables, "DD1").lines() == [
     "HoleID,From,To,Length,Rock,Lost_m,Au,Au_sampled_m,Au_sampled_pct,Cu,Cu_sampled_m,Cu_sampled_pct,"
       + "Mid_East,Mid_North,Mid_RL,Top_East,Top_North,Top_RL,Base_East,Base_North,Base_RL,Over_range",
     "DD1,0.000,2.000,2.000,BAS,0.000,1.5,2.000,100,,0.000,0,"
@@ -37,8 +38,16 @@ test "each interval has its grades, its sampled share and its position" {
   ]
 }
 
+test "a hole's positions follow the choice of dip" {
+  texts = Pasted { rocks: "From,To,Rock\n0,2,BAS", survey: "Depth,Azimuth,Dip\n0,90,30" }
+  (is_down_negative, level) = each((true, "1.000"), (false, "-1.000"))
+  lines = lines_of(file_of(texts, "", Settings { ..settings.starting, is_down_negative }))
+
+  expect lines.map(line => line.text("Base_RL_offset")) == [Text(level)]
+}
+
 test "positions are blank with no readings, and are called offsets with no collar" {
-  lines = exported(Pasted { rocks: "From,To,Rock\n0,1,=QV" }, "").lines()
+  lines = file_of(Pasted { rocks: "From,To,Rock\n0,1,=QV" }, "").lines()
 
   expect lines[0].contains("Lost_m,Mid_East_offset,")
   expect csv.rows(lines[1], ',')
@@ -57,7 +66,7 @@ test "the file's own figures add up, however the example is cut" (
   (sample_overlaps, total) =
     each((Precedence.later, 10_696_250_000), (Precedence.shorter, 10_575_050_000))
   settings = Settings { length, leftover, splitting, sample_overlaps }
-  var reader = csv.named_reader(exported(pasted.example, "KGD042", settings), ',')
+  var reader = csv.named_reader(file_of(pasted.example, "KGD042", settings), ',')
   var bottom = 0, sampled = 0, metal = 0
   while reader.next() {
     expect cells.depth(reader.get("From") else "") == bottom
@@ -192,7 +201,7 @@ test "every cell of the file agrees with the model, whatever the other hole has"
   for (name, drawn, north) in [("A", first, 200_000), ("B", second, 300_000)] {
     expected = model.intervals(drawn, choices)
     if expected.is_empty() { continue }
-    lines = lines_of(exported(tables, name, choices.settings()))
+    lines = lines_of(file_of(tables, name, choices.settings()))
 
     expect lines.size == expected.size
     for i, line in lines {
@@ -250,8 +259,8 @@ test "case changes nothing but the names, which are exported as they're first wr
 
   basalt = rocks.first_where(row => not row.is_lost)?.rock() else ""
   for name in firsts {
-    file = exported(texts, name)
-    expect file.upper_ascii() == exported(capitals, name.upper_ascii()).upper_ascii()
+    file = file_of(texts, name)
+    expect file.upper_ascii() == file_of(capitals, name.upper_ascii()).upper_ascii()
     for line in lines_of(file) {
       expect line.text("HoleID") == name
       expect line.text("Rock") is "Lost core" | "Not logged" or line.text("Rock") == basalt
@@ -259,11 +268,9 @@ test "case changes nothing but the names, which are exported as they're first wr
   }
 }
 
-data Planned { is_ticked: Bool, has_collar: Bool, has_readings: Bool }
-
 // A and B are as they were drawn, and C has one sample. The readings and the collars have their
 // names in lower case.
-fn pasted_program(first: Drawn, second: Drawn, plans: Map<Text, Planned>) -> Pasted {
+fn pasted_program(first: Drawn, second: Drawn, setups: Map<Text, HoleSetup>) -> Pasted {
   var texts = Pasted {
     ..pasted_holes(first, second),
     survey: "Hole,Depth,Azimuth,Dip",
@@ -271,9 +278,10 @@ fn pasted_program(first: Drawn, second: Drawn, plans: Map<Text, Planned>) -> Pas
   }
 
   texts.assays.add("\nC,1,2,BDL,7")
-  for name, plan in plans {
-    if plan.has_readings { texts.survey.add("\n{name.lower_ascii()},0,90,-30") }
-    texts.collar.add("\n{name.lower_ascii()},{if plan.has_collar { "500,600,700" } else { ",," }}")
+  for name, setup in setups {
+    if setup.has_bad_row { texts.assays.add("\n{name},0,x,9,9") }
+    if setup.has_readings { texts.survey.add("\n{name.lower_ascii()},0,90,-30") }
+    texts.collar.add("\n{name.lower_ascii()},{if setup.has_collar { "500,600,700" } else { ",," }}")
   }
 
   texts
@@ -308,21 +316,21 @@ test "a program's file has each ticked hole's own rows once, in one frame, and t
   first: Drawn,
   second: Drawn,
   choices: Choices,
-  drawn_plans: [Planned; 3],
+  drawn_setups: [HoleSetup; 3],
 ) {
   set_time_limit(120s)
-  plans = Map.of([0, 1, 2], i => (Text(["A", "B", "C"][i]), drawn_plans[i]))
-  (texts, settings) = (pasted_program(first, second, plans), choices.settings())
+  setups = Map.of([0, 1, 2], i => (Text(["A", "B", "C"][i]), drawn_setups[i]))
+  (texts, settings) = (pasted_program(first, second, setups), choices.settings())
   tables = hole.read(texts)
-  ticks = Ticks { unticked: Set.of(plans.filter((_, plan) => not plan.is_ticked).keys()) }
-  ticked = tables.hole_names.filter(name => plans[name].is_ticked)
+  ticks = Ticks { unticked: Set.of(setups.filter((_, setup) => not setup.is_ticked).keys()) }
+  ticked = tables.hole_names.filter(name => setups[name].is_ticked)
   holes = program.to_export(tables, ticks)
   expect holes.is_empty() == ticked.is_empty()
   if ticked.is_empty() { return }
 
   lines = lines_of(write_program(holes, settings, ','))
-  own = ticked.flat_map(name => lines_of(exported(texts, name, settings)))
-  has_a_collar = ticked.any(name => plans[name].has_collar)
+  own = ticked.flat_map(name => lines_of(file_of(texts, name, settings)))
+  has_a_collar = ticked.any(name => setups[name].has_collar)
   expect lines == if has_a_collar { own.map(line => line.on_grid()) } else { own }
 
   // The collars are far from the origin, so an offset can be told from a position on the grid.

@@ -1,12 +1,11 @@
+import ../helpers { HoleSetup }
 import ../rules/settings
 import ../rules/ticks { Ticks }
 import ../tables/drilling { Kind }
 import ../tables/pasted { Pasted }
 import ./program
 
-data Planned { is_ticked: Bool, has_collar: Bool, has_readings: Bool, has_bad_row: Bool }
-
-fn warning_for(plans: [Planned], more_rocks: Str) -> Warning? {
+fn warning_for(setups: [HoleSetup], more_rocks: Str) -> Warning? {
   var ticks = Ticks {}
   var texts = Pasted {
     rocks: "Hole,From,To,Rock{more_rocks}",
@@ -14,12 +13,12 @@ fn warning_for(plans: [Planned], more_rocks: Str) -> Warning? {
     collar: "Hole,East,North,RL",
   }
 
-  for i, plan in plans {
-    ticks.set(["H{i}"], plan.is_ticked)
+  for i, setup in setups {
+    ticks.set(["H{i}"], setup.is_ticked)
     texts.rocks.add("\nH{i},0,1,QV")
-    if plan.has_bad_row { texts.rocks.add("\nh{i},1,x,QV") }
-    if plan.has_readings { texts.survey.add("\nH{i},0,0,-90") }
-    if plan.has_collar { texts.collar.add("\nH{i},1,2,3") }
+    if setup.has_bad_row { texts.rocks.add("\nh{i},1,x,QV") }
+    if setup.has_readings { texts.survey.add("\nH{i},0,0,-90") }
+    if setup.has_collar { texts.collar.add("\nH{i},1,2,3") }
   }
 
   tables = hole.read(texts)
@@ -27,20 +26,20 @@ fn warning_for(plans: [Planned], more_rocks: Str) -> Warning? {
 }
 
 test "it asks just when a ticked hole shows something left out, or only some have positions" (
-  plans: List<Planned>,
+  setups: List<HoleSetup>,
   has_nameless_row: Bool,
 ) {
-  ticked = plans.filter(plan => plan.is_ticked)
+  ticked = setups.filter(setup => setup.is_ticked)
   if ticked.is_empty() { return }
-  things = ticked.count(plan => plan.has_bad_row) + if has_nameless_row { 1 } else { 0 }
-  placed = if ticked.any(plan => plan.has_collar) {
-    ticked.count(plan => plan.has_readings and plan.has_collar)
+  things = ticked.count(setup => setup.has_bad_row) + if has_nameless_row { 1 } else { 0 }
+  placed = if ticked.any(setup => setup.has_collar) {
+    ticked.count(setup => setup.has_readings and setup.has_collar)
   } else {
-    ticked.count(plan => plan.has_readings)
+    ticked.count(setup => setup.has_readings)
   }
 
   is_mixed = 0 < placed < ticked.size
-  warning = warning_for(plans, if has_nameless_row { "\n,0,1,QV" } else { "" })
+  warning = warning_for(setups, if has_nameless_row { "\n,0,1,QV" } else { "" })
   (title, detail) = (warning?.title else "", " {warning?.detail else ""}")
 
   expect (warning is not none) == (things > 0 or is_mixed)
@@ -50,14 +49,14 @@ test "it asks just when a ticked hole shows something left out, or only some hav
 }
 
 test "only the first five holes without positions are named" {
-  plans = List.filled_by(9, i => Planned {
+  setups = List.filled_by(9, i => HoleSetup {
     is_ticked: i != 2,
     has_collar: i != 1,
     has_readings: i < 2,
     has_bad_row: false,
   })
 
-  expect warning_for(plans, "")?.detail
+  expect warning_for(setups, "")?.detail
     == "7 holes have no collar or no readings, and would have blank positions: H1, H3, H4, H5, H6 and 2 more."
 }
 
