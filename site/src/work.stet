@@ -37,7 +37,7 @@ pub live ticks = @saved_ticks.value
 pub live is_example = @texts == pasted.example
 
 pub live tables = hole.read(@texts)
-pub live hole_names = @tables.hole_names
+pub live hole_names = @tables.hole_names()
 
 pub live drilled = @tables.hole(
   @hole_names.first_where(name => names.key(name) == names.key(@chosen_hole))
@@ -78,7 +78,7 @@ fn settled(cut: Recut) -> List<Note> {
 pub live summaries = program.summarize(@texts, @tables, @choices)
 pub live ticked = @summaries.filter(summary => @ticks.has(summary.name))
 pub live can_list_holes = not program.repeats_too_much(@tables)
-pub live tables_naming_no_hole = program.tables_naming_no_hole(@tables)
+pub live tables_naming_no_hole = @tables.naming_no_hole()
 
 pub fn tick(holes: [Text], is_ticked: Bool) { @saved_ticks.change(it => it.set(holes, is_ticked)) }
 

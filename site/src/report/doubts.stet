@@ -39,18 +39,19 @@ pub fn about_hole(
 // Tables that may belong to another hole, and names that may not be what was meant.
 pub fn about_tables(texts: Pasted, tables: Tables, name: Str) -> List<Note> {
   var found = List<Note>()
+  unnamed = tables.naming_no_hole()
 
   // The example's tables all name its hole, so one that names none is someone's own.
-  is_own_hole = Kind.all.any(kind => tables.names_no_hole(kind))
-    or (texts.rocks != example.rocks and texts.assays != example.assays)
+  is_own_hole =
+    not unnamed.is_empty() or (texts.rocks != example.rocks and texts.assays != example.assays)
   for kind in Kind.all {
     if is_own_hole and texts.text_of(kind) == example.text_of(kind) {
       found.push(doubt(kind, "This table is still the example's."))
     }
   }
 
-  for kind in Kind.all {
-    if tables.hole_names.size > 1 and tables.names_no_hole(kind) {
+  if tables.hole_list.size > 1 {
+    for kind in unnamed {
       found.push(doubt(kind, "This table names no holes, so all of it is taken to be {name}."))
     }
   }
@@ -71,8 +72,8 @@ pub fn about_tables(texts: Pasted, tables: Tables, name: Str) -> List<Note> {
 
 // A mistyped name makes a hole of its own, whose rows could have been meant for any other.
 fn unlogged_holes(tables: Tables) -> List<Note> {
-  first = tables.unlogged_assays.first() else return []
-  holes = tables.unlogged_assays.map(row => row.hole)
+  (_, first) = tables.unlogged_assays.first() else return []
+  holes = tables.unlogged_assays.map(((hole, _)) => hole)
   subject = if holes.size == 1 {
     "1 hole of the assays isn't"
   } else {
@@ -80,13 +81,12 @@ fn unlogged_holes(tables: Tables) -> List<Note> {
   }
 
   text = "{subject} in the rock log: {figures.first_names(holes)}. Is a name mistyped?"
-  [Note { ..doubt(:assays, text), line: first.value.line }]
+  [Note { ..doubt(:assays, text), line: first.line }]
 }
 
 // This is only a guess, since one hole's top may be logged twice, and two holes may begin apart.
 fn holes_run_together(tables: Tables) -> List<Note> {
-  if not tables.rocks.names_no_hole() { return [] }
-  units = tables.rocks.rows_of("")
+  units = tables.rocks.shared_rows()
   top = units.map(unit => unit.span.from).min() else return []
   at_top = units.filter(unit => unit.span.from == top)
   second = at_top.get(1) else return []

@@ -254,7 +254,7 @@ test "case changes nothing but the names, which are exported as they're first wr
   logged = rocks + assays
   named = if logged.is_empty() { readings + collars } else { logged }
   firsts = named.group_by(row => row.is_second_hole).values().map(rows => rows[0].hole())
-  expect hole.read(texts).hole_names == firsts
+  expect hole.read(texts).hole_names() == firsts
   if logged.is_empty() { return }
 
   basalt = rocks.first_where(row => not row.is_lost)?.rock() else ""
@@ -323,7 +323,7 @@ test "a program's file has each ticked hole's own rows once, in one frame, and t
   (texts, settings) = (pasted_program(first, second, setups), choices.settings())
   tables = hole.read(texts)
   ticks = Ticks { unticked: Set.of(setups.filter((_, setup) => not setup.is_ticked).keys()) }
-  ticked = tables.hole_names.filter(name => setups[name].is_ticked)
+  ticked = tables.hole_names().filter(name => setups[name].is_ticked)
   holes = program.to_export(tables, ticks)
   expect holes.is_empty() == ticked.is_empty()
   if ticked.is_empty() { return }

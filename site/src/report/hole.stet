@@ -3,9 +3,9 @@ import ../rules/names
 import ../rules/pipeline { Element, Unit }
 import ../rules/settings { Settings }
 import ../rules/survey { Course, Reading, Vector }
-import ../tables/drilling { AssayRow, Assays, Collars }
+import ../tables/drilling { AssayRow, Assays, Collars, Kind }
 import ../tables/pasted { Pasted }
-import ../tables/table { Entry, Problem, Table }
+import ../tables/table { Problem, Table }
 
 // In the four tables, holes and rocks are as each row writes them. The rest is worked out once, so
 // that picking out every hole doesn't go through the tables again for each.
@@ -14,11 +14,13 @@ pub data Tables {
   assays: Assays,
   survey: Table<Reading>,
   collars: Collars,
-  hole_names: List<Text>,  // Those that have something to recut, or else those that were surveyed.
-  listed_holes: Set<Text>,  // Their keys.
-  known_holes: Set<Text>,  // The keys of those that any table has a good row for.
-  rock_codes: Map<Text, Text>,  // Each rock as the log first writes it, in any hole, by its key.
-  unlogged_assays: List<Entry<AssayRow>>,
+  // The Hole list, by key: the holes that have something to recut, or else those that were
+  // surveyed.
+  hole_list: Map<Text, Text>,
+  // Each rock as the log first writes it, in any hole, by its key.
+  rock_codes: Map<Text, Text>,
+  // The first assay of each hole that the rock log doesn't name, if it names any.
+  unlogged_assays: List<(Text, AssayRow)>,
 }
 
 // `name` is empty if no table names its holes. Each rock has one spelling, so that the pipeline can
@@ -33,19 +35,16 @@ pub data Hole {
 
 pub fn read(pasted: Pasted) -> Tables {
   // No hole is listed twice, however it's written.
-  claim every i, name in result.hole_names {
-    every earlier in result.hole_names[..i] { names.key(earlier) != names.key(name) }
+  claim every i, name in result.hole_names() {
+    every earlier in result.hole_names()[..i] { names.key(earlier) != names.key(name) }
   }
 
   (rocks, assays) = (drilling.read_rocks(pasted.rocks), drilling.read_assays(pasted.assays))
   (readings, collars) = (drilling.read_survey(pasted.survey), drilling.read_collars(pasted.collar))
   logged = rocks.holes() + assays.rows.holes()
   surveyed = readings.holes() + collars.rows.holes()
-  listed = names.first_spellings(if logged.is_empty() { surveyed } else { logged })
   Tables {
-    hole_names: listed.values(),
-    listed_holes: Set.of(listed.keys()),
-    known_holes: Set.of((logged + surveyed).map(name => names.key(name))),
+    hole_list: names.first_spellings(if logged.is_empty() { surveyed } else { logged }),
     rock_codes: names.first_spellings(rocks.entries.map(entry => entry.value.code)),
     unlogged_assays: unlogged(assays.rows, rocks),
     rocks,
@@ -55,16 +54,29 @@ pub fn read(pasted: Pasted) -> Tables {
   }
 }
 
-// The first assay of each hole that the rock log doesn't name, if it names any. A row of the log
-// that was left out still names its hole, since these good rows name it too.
-fn unlogged(assays: Table<AssayRow>, rocks: Table<Unit>) -> List<Entry<AssayRow>> {
+// A row of the log that was left out still names its hole, since these good rows name it too.
+fn unlogged(assays: Table<AssayRow>, rocks: Table<Unit>) -> List<(Text, AssayRow)> {
   if rocks.holes().is_empty() { return [] }
-  logged = names.first_spellings(rocks.holes() + rocks.problems.map(problem => problem.hole))
-  assays.first_entries().filter(row => not logged.has(names.key(row.hole)))
+  logged = names.first_spellings(rocks.holes() + rocks.problems.filter_map(problem => problem.hole))
+  assays.first_rows().filter(((hole, _)) => not logged.has(names.key(hole)))
 }
 
-// Whether a table has rows that would be taken for any hole's.
-pub fn Tables.names_no_hole(self, kind: drilling.Kind) -> Bool {
+pub fn Tables.hole_names(self) -> List<Text> { @hole_list.values() }
+
+pub fn Tables.is_in_hole_list(self, name: Str) -> Bool { @hole_list.has(names.key(name)) }
+
+// Unlike the Hole list, this takes in a hole that has only readings or a collar.
+pub fn Tables.has_good_row_naming(self, name: Str) -> Bool {
+  @rocks.has_rows_naming(name)
+    or @assays.rows.has_rows_naming(name)
+    or @survey.has_rows_naming(name)
+    or @collars.rows.has_rows_naming(name)
+}
+
+// The tables whose rows would count in every hole.
+pub fn Tables.naming_no_hole(self) -> List<Kind> { Kind.all.filter(kind => @names_no_hole(kind)) }
+
+pub fn Tables.names_no_hole(self, kind: Kind) -> Bool {
   match kind {
     :rocks => @rocks.names_no_hole()
     :assays => @assays.rows.names_no_hole()
@@ -73,7 +85,7 @@ pub fn Tables.names_no_hole(self, kind: drilling.Kind) -> Bool {
   }
 }
 
-pub fn Tables.problems_in(self, kind: drilling.Kind) -> [Problem] {
+pub fn Tables.problems_in(self, kind: Kind) -> [Problem] {
   match kind {
     :rocks => @rocks.problems
     :assays => @assays.rows.problems
@@ -107,7 +119,7 @@ test "one hole never gets another's rows" {
     collar: "Hole,East,North,RL\nZ,1,2,3\nA,4,5,6",
   })
 
-  expect tables.hole_names == ["B", "A", "C"]
+  expect tables.hole_names() == ["B", "A", "C"]
   expect tables.hole("B").units.map(unit => unit.code) == ["QV", "DOL"]
   expect tables.hole("B").elements[0].assays.is_empty() and tables.hole("B").collar is none
   expect tables.hole("A").collar?.east == 4.0
@@ -116,7 +128,7 @@ test "one hole never gets another's rows" {
 test "holes under the heading Drillhole_ID aren't run together" {
   tables = read(Pasted { assays: "Drillhole_ID,From,To,Au\nA,0,2,1\nB,0,2,50" })
 
-  expect tables.hole_names == ["A", "B"]
+  expect tables.hole_names() == ["A", "B"]
 }
 
 test "a hole whose rocks were left out isn't said to be missing from the rock log" {
@@ -125,5 +137,5 @@ test "a hole whose rocks were left out isn't said to be missing from the rock lo
     assays: "Hole,From,To,Au\nB,0,1,5\nC,0,1,2",
   })
 
-  expect tables.unlogged_assays.map(row => row.hole) == ["C"]
+  expect tables.unlogged_assays.map(((hole, _)) => hole) == ["C"]
 }

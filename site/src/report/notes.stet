@@ -50,13 +50,13 @@ pub fn LeftOutCounts.shown_by(self, holes: [Text]) -> Int {
 // the hole that it names is only believed if a good row names it too. Rocks or assays of a hole
 // that isn't listed would be missing from a program's file, so they're held against every hole.
 fn owner(tables: Tables, source: Kind, problem: Problem) -> Text? {
-  key = names.key(problem.hole)
+  named = try problem.hole
   is_believed = match source {
-    :rocks | :assays => tables.listed_holes.has(key)
-    :survey | :collar => tables.known_holes.has(key)
+    :rocks | :assays => tables.is_in_hole_list(named)
+    :survey | :collar => tables.has_good_row_naming(named)
   }
 
-  if is_believed { key } else { none }
+  if is_believed { names.key(named) } else { none }
 }
 
 // The rows of the rock log that lost some of their depths to another rock.

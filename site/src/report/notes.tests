@@ -25,7 +25,7 @@ test "however a row has slipped, some hole that can be chosen has it or says tha
 
   tables =
     hole.read(Pasted { rocks: [headings, good, slipped].map(row => row.join(",")).join("\n") })
-  is_accounted_for = tables.hole_names.any(
+  is_accounted_for = tables.hole_names().any(
     name => tables.hole(name).units.any(unit => unit.line == 3)
       or left_out(tables, name).any(note => note.line == 3)
   )
@@ -78,7 +78,7 @@ test "a hole's count of what was left out is the number of those that its notes 
 
   for (kind, name) in bad_rows { texts.text_of(kind).add("\n{spellings[name]},x,1,1") }
   tables = hole.read(texts)
-  for i, name in tables.hole_names {
+  for i, name in tables.hole_names() {
     shown = bad_rows.count(row => row.1 / 2 == i or row.1 >= 4)
     expect left_out(tables, name).size == shown and count_left_out(tables).shown_by([name]) == shown
   }

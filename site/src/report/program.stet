@@ -28,7 +28,7 @@ pub data Summary {
 
 pub fn summarize(texts: Pasted, tables: Tables, settings: Settings) -> List<Summary> {
   left_out = notes.count_left_out(tables)
-  tables.hole_names.map(name => {
+  tables.hole_names().map(name => {
     drilled = tables.hole(name)
     var summary = Summary {
       name,
@@ -53,21 +53,15 @@ fn placing_of(drilled: Hole) -> Placing {
   if drilled.collar is none { :no_collar } else { :on_grid }
 }
 
-// The tables whose rows would count in every hole.
-pub fn tables_naming_no_hole(tables: Tables) -> List<Kind> {
-  Kind.all.filter(kind => tables.names_no_hole(kind))
-}
-
 // Settling this many depths and results takes about four seconds.
 const most_repeated = 5_000_000
 
 // Every hole goes through all of a table that names none. If that's the assays of 200 holes, the
 // page would freeze for most of a minute before it could say what's wrong.
 pub fn repeats_too_much(tables: Tables) -> Bool {
-  shared = tables.hole("")
-  each_hole =
-    shared.units.size + shared.readings.size + shared.elements.sum(element => element.assays.size)
-  each_hole * tables.hole_names.size > most_repeated
+  results = tables.assays.rows.shared_rows().size * tables.assays.names.size
+  each_hole = tables.rocks.shared_rows().size + tables.survey.shared_rows().size + results
+  each_hole * tables.hole_list.size > most_repeated
 }
 
 // The holes to export, in the Hole list's order. There are none while they'd share a table's rows.
@@ -75,9 +69,9 @@ pub fn to_export(tables: Tables, ticks: Ticks) -> List<Hole> {
   claim if any kind: Kind { tables.names_no_hole(kind) } {
     result.is_empty()
   } else {
-    result.map(drilled => drilled.name) == tables.hole_names.filter(name => ticks.has(name))
+    result.map(drilled => drilled.name) == tables.hole_names().filter(name => ticks.has(name))
   }
 
-  if not tables_naming_no_hole(tables).is_empty() { return [] }
-  tables.hole_names.filter(name => ticks.has(name)).map(name => tables.hole(name))
+  if not tables.naming_no_hole().is_empty() { return [] }
+  tables.hole_names().filter(name => ticks.has(name)).map(name => tables.hole(name))
 }

@@ -38,10 +38,10 @@ test "a table that names no holes stops the export, unless it has no rows" {
   kind = each(Kind.all)
   var texts = copy three_holes
   texts.text_of(kind) = texts.text_of(kind).replace("HoleID", "Name")
-  expect tables_naming_no_hole(hole.read(texts)) == [kind]
+  expect hole.read(texts).naming_no_hole() == [kind]
   expect to_export(hole.read(texts), Ticks {}).is_empty()
 
   texts.text_of(kind) = texts.text_of(kind).cut('\n').0
-  expect tables_naming_no_hole(hole.read(texts)).is_empty()
+  expect hole.read(texts).naming_no_hole().is_empty()
   expect to_export(hole.read(texts), Ticks {}).size >= 2
 }

@@ -88,7 +88,7 @@ test "no logged or assayed hole is missing from the file, unless it's unticked o
   for (kind, number, cells) in rows { texts.text_of(kind).add("\nH{number},{cells.text}") }
   tables = hole.read(texts)
   var ticks = Ticks {}
-  ticks.set(tables.hole_names.filter(name => name == "H{unticked else -1}"), false)
+  ticks.set(tables.hole_names().filter(name => name == "H{unticked else -1}"), false)
   holes = program.to_export(tables, ticks)
   if holes.is_empty() or (about_program(tables, holes)?.title else "").contains("left out") {
     return

@@ -72,7 +72,7 @@ fn unreadable_results(assays: Sheet, columns: [Size]) -> List<Problem> {
     for column in columns {
       if cells.result(row.cell(column)) is not none { continue }
       text = "{assays.headings[column]} is “{row.cell(column)}”, which isn't a grade, so it counts as unsampled."
-      problems.push(Problem { line: row.line, hole: row.text(:hole), text })
+      problems.push(Problem { line: row.line, hole: row.hole(), text })
     }
   }
 
@@ -134,5 +134,5 @@ pub fn read_collars(text: Str) -> Collars {
 }
 
 fn is_planned(row: Row) -> Bool {
-  not row.text(:hole).is_empty() and axes.all(axis => row.text(axis).is_empty())
+  row.hole() is not none and axes.all(axis => row.text(axis).is_empty())
 }

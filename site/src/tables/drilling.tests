@@ -69,7 +69,7 @@ test "however batches are stacked, a cell is only read as what its own heading s
   are_alike = batches.all(text => text == batches[0])
   expect (assays.rows.rows_of("A").size == batches.size) == are_alike
   expect assays.rows.problems.is_empty() == are_alike
-  expect assays.rows.problems.all(problem => problem.hole.is_empty())
+  expect assays.rows.problems.all(problem => problem.hole is none)
 }
 
 // Which of a row's cells are filled in.

@@ -101,7 +101,7 @@ test "a row whose ditto marks pair up costs only itself, and only its own hole" 
   sheet = open_filled(rows, each(",", "\t", ";", "|"))
   marked = List.filled_by(rows.size, i => i).filter(i => rows[i].has(:ditto))
 
-  expect sheet.problems.map(problem => "{problem.line} {problem.hole}")
+  expect sheet.problems.map(problem => "{problem.line} {problem.hole else "none"}")
     == marked.map(i => "{i + 2} H{i}")
   expect sheet.rows.size == rows.size - marked.size
 }

@@ -18,6 +18,11 @@ pub fn Row.cell(self, column: Size) -> Str {
 // It's blank if the table has no column for that field.
 pub fn Row.text(self, field: Field) -> Str { @cell(@columns.value.get(field) else return "") }
 
+pub fn Row.hole(self) -> Text? {
+  name = @text(:hole)
+  if name.is_empty() { none } else { Text(name) }
+}
+
 pub fn Row.depth(self, field: Field) -> Depth {
   cell = @text(field)
   cells.depth(cell) else fail bad_cell(field, cell, "a depth from 0 to 15,000 m")

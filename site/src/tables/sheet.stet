@@ -32,7 +32,7 @@ pub fn open(text: Str, needed: [Field]) -> Sheet {
     return refused(error.line, "The table can't be read, because {error.kind.message()}.")
   }
 
-  problems = split.run_ons.map(line => left_out(line, "", :runs_on))
+  problems = split.run_ons.map(line => left_out(line, none, :runs_on))
   first = split.records.first() else return Sheet { problems }
   if first.has_ditto_marks {
     return refused(first.line, "The table can't be read, because its headings have ditto marks.")
@@ -57,7 +57,7 @@ pub fn open(text: Str, needed: [Field]) -> Sheet {
       :skip => {}
       :leave_out(flaw) => {
         if flaw is :other_headings { changed_at = row.line }
-        sheet.problems.push(left_out(row.line, row.text(:hole), flaw))
+        sheet.problems.push(left_out(row.line, row.hole(), flaw))
       }
     }
   }
@@ -85,10 +85,10 @@ fn Sheet.judge(
     return :leave_out(:extra_cells)
   }
 
-  if row.text(:hole).is_empty() and @columns.has(:hole) { :leave_out(:no_hole) } else { :keep }
+  if row.hole() is none and @columns.has(:hole) { :leave_out(:no_hole) } else { :keep }
 }
 
-fn left_out(line: Size, hole: Str, flaw: Flaw) -> Problem {
+fn left_out(line: Size, hole: Text?, flaw: Flaw) -> Problem {
   reason: Text = match flaw {
     :runs_on => return Problem {
       line,
@@ -106,7 +106,7 @@ fn left_out(line: Size, hole: Str, flaw: Flaw) -> Problem {
   is_in_doubt = flaw is :other_headings | :below_other_headings(_)
   Problem {
     line,
-    hole: if is_in_doubt { "" } else { hole },
+    hole: if is_in_doubt { none } else { hole },
     text: "{reason}, so the row is left out.",
   }
 }
@@ -122,11 +122,11 @@ pub fn Sheet.read<T: Copy>(
   var entries = List<Entry<T>>(), problems = @problems, used = List<Text>(), ignored = List<Text>()
   for row in @rows {
     value = read_row(row) catch unreadable {
-      problems.push(left_out(row.line, row.text(:hole), :unreadable(unreadable.reason)))
+      problems.push(left_out(row.line, row.hole(), :unreadable(unreadable.reason)))
       continue
     }
 
-    entries.push(Entry { hole: row.text(:hole), value })
+    entries.push(Entry { hole: row.hole(), value })
   }
 
   for column, heading in @headings {
