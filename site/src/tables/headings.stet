@@ -1,18 +1,29 @@
 // Recognizes columns by their headings, as the common drill hole databases spell them.
 
-// The likeliest spellings come first, in case a table has several.
+// The likeliest spellings come first, in case a table has several. Those with no comma between them
+// are equally likely, so the leftmost column is taken.
 pub table Field | label: Str | spellings: Str {
-  hole          | "Hole"     | "holeid hole bhid dhid holename holeno holenumber drillhole"
-  from          | "From"     | "from mfrom depthfrom fromdepth geolfrom sampfrom samplefrom top start"
-  to            | "To"       | "to mto depthto todepth geolto sampto sampleto bottom base end"
-  rock          | "Rock"     | "rock rocktype rockcode lith lith1 litho lithology lithcode lith1code geology code unit domain"
-  depth         | "Depth"    | "depth at md distance surveydepth measureddepth"
-  azimuth       | "Azimuth"  | "azimuthgrid gridazimuth azigrid azimuth azim azi az bearing brg"
-  dip           | "Dip"      | "dip inclination incl plunge"
-  east          | "East"     | "east easting x xcollar mgaeast"
-  north         | "North"    | "north northing y ycollar mganorth"
-  level         | "RL"       | "rl elevation elev z zcollar"
+  hole          | "Hole"     | hole_spellings
+  from          | "From"     | "from, mfrom, depthfrom, fromdepth, geolfrom, sampfrom, samplefrom, top, start"
+  to            | "To"       | "to, mto, depthto, todepth, geolto, sampto, sampleto, bottom, base, end"
+  rock          | "Rock"     | "rock, rocktype, rockcode, lith, lith1, litho, lithology, lithcode, lith1code, geology, code, unit, domain"
+  depth         | "Depth"    | "depth, at, md, distance, surveydepth, measureddepth"
+  azimuth       | "Azimuth"  | "azimuthgrid, gridazimuth, azigrid, azimuth, azim, azi, az, bearing, brg"
+  dip           | "Dip"      | "dip, inclination, incl, plunge"
+  east          | "East"     | "east, easting, x, xcollar, mgaeast"
+  north         | "North"    | "north, northing, y, ycollar, mganorth"
+  level         | "RL"       | "rl, elevation, elev, z, zcollar"
 }
+
+// A table without its column of holes is still read, as one hole, so this one mustn't be missed.
+// Site_ID is last, since some databases call a hole a site, but in others a site has many holes.
+const hole_spellings = """
+  holeid, hole, bhid, dhid, holename, holeno, holenumber, drillhole,
+  drillholeid drillholename drillholeno drillholenumber
+  borehole boreholeid boreholename boreholeno boreholenumber
+  dh dhname dhno dhnumber bh bhname bhno bhnumber ddh ddhid ddhname ddhno ddhnumber,
+  siteid
+  """
 
 const separators = ascii_set_where(c => c is not 'a'..='z' | '0'..='9' | '%')
 
@@ -27,36 +38,26 @@ fn words_in(heading: Str) -> List<Text> {
     .map(word => Text(word))
 }
 
-// A heading may end in its unit, as "From (m)" does. One that's in feet isn't found.
 pub fn find(field: Field, headings: [Text]) -> Size? {
   keys = headings.map(heading => words_in(heading).join(""))
-  for spelling in field.spellings.words() {
-    found = keys.find_where(key => is_spelled(key, spelling))
+  for rank in field.spellings.split(',') {
+    equals = rank.words().list()
+    found = keys.find_where(key => is_spelled(key, equals))
     if found is not none { return found }
   }
 
-  if field != :hole { return none }
+  none
+}
 
-  // Some databases call a hole a site, but in others a site has many holes.
-  keys.find_where(key => is_hole_name(key)) else keys.find_where(key => is_spelled(key, "siteid"))
+// A spelling that has a rank to itself may end in its unit, as "From (m)" does, though one that's
+// in feet isn't found. The others may not, so "DH (m)" names no hole.
+fn is_spelled(key: Str, equals: [Str]) -> Bool {
+  if equals is [only] { key.strip_prefix(only) is some("" | "m" | "deg") } else { equals.has(key) }
 }
 
 // The column of each of these fields that has one.
 pub fn find_each(fields: [Field], headings: [Text]) -> Map<Field, Size> {
   Map.of_pairs(fields.filter_map(field => (field, try find(field, headings))))
-}
-
-fn is_spelled(key: Str, spelling: Str) -> Bool {
-  key.strip_prefix(spelling) is some("" | "m" | "deg")
-}
-
-const hole_words = "hole drillhole borehole dh bh ddh"
-
-// A table without its column of holes is still read, as one hole, so this one mustn't be missed.
-fn is_hole_name(key: Str) -> Bool {
-  hole_words.words()
-    .list()
-    .any(word => key.strip_prefix(word) is some("" | "id" | "name" | "no" | "number"))
 }
 
 const analytes = """
@@ -105,16 +106,18 @@ test "a hole's column is found by any usual word for a hole, with any usual word
   expect find(:hole, ["Hole_Depth", "Sample_ID", "{hole}{gap}{name}"]) == 2
 }
 
+expect find(:hole, ["DH (m)", "Site_ID"]) == 1
+
 // A spreadsheet's headings aren't always plain ASCII.
 expect find(:dip, ["Azimuth (°)", "Dip (°)"]) == 1
 expect is_grade("Au\u{a0}ppm")
 
 test "a site's column never takes the place of a hole's, and names the hole if there's none" {
   site = Text(each("Site_ID", "SITEID", "Site id"))
-  usual = hole_words.words()
-    .list()
-    .flat_map(word => ["", "ID", "_Name", " No.", "_Number"].map(ending => "{word}{ending}"))
-  hole = each(usual + Field.hole.spellings.words().map(word => Text(word)))
+  usual = ["Hole", "Drillhole", "Borehole", "DH", "BH", "DDH"].flat_map(
+    word => ["", "ID", "_Name", " No.", "_Number"].map(ending => "{word}{ending}")
+  )
+  hole = each(usual)
 
   expect find(:hole, [site, "From", hole]) == 2 and find(:hole, [hole, "From", site]) == 0
   expect find(:hole, ["From", site]) == 1
