@@ -85,10 +85,10 @@ view StripsAndDetail(recut: Recut) {
 }
 
 view NoteCount() {
-  live to_check = work.all_notes.count(note => note.level == :check)
+  live to_check = work.all_notes.count(note => note.level == :to_check)
 
-  if not work.left_out.is_empty() {
-    <span class="badge danger">"{work.left_out.size} left out"</span>
+  if not work.left_out_notes.is_empty() {
+    <span class="badge danger">"{work.left_out_notes.size} left out"</span>
   } else if @to_check > 0 {
     <span class="badge warning">"{@to_check} to check"</span>
   }

@@ -1,13 +1,14 @@
 // The page's state: what was pasted, what was chosen, and all that follows from them.
 import storage
 import widgets/toasts
-import ./report/doubts
 import ./report/hole
-import ./report/notes { Note }
+import ./report/notes/left_out
+import ./report/notes/settled
+import ./report/notes/to_check
 import ./report/program
 import ./rules/lab { Limit }
 import ./rules/names
-import ./rules/pipeline { Recut }
+import ./rules/pipeline
 import ./rules/rock { Role }
 import ./rules/settings { Settings }
 import ./rules/ticks { Ticks }
@@ -56,23 +57,15 @@ pub live element_index =
 pub live element = @drilled.elements.get(@element_index)
 pub live profile = @recut?.profiles.get(@element_index)
 
-pub live left_out = notes.left_out(@tables, @drilled.name)
-pub live all_notes = @left_out + if @recut is some(cut) { doubtful(cut) + settled(cut) } else { [] }
+pub live left_out_notes = left_out.about_hole(@tables, @drilled.name)
 
-fn doubtful(cut: Recut) -> List<Note> {
-  doubts.about_hole(@texts, @tables, @drilled, cut, @choices)
-}
-
-fn settled(cut: Recut) -> List<Note> {
-  var found = notes.rock_overlaps(@drilled.units, cut)
-  if @profile is some(shown) {
-    found.append(notes.retests(shown, @choices.retests))
-    found.append(notes.sample_overlaps(shown))
-    found.append(notes.samples_across_lost_core(shown))
+pub live all_notes = @left_out_notes
+  + if @recut is some(cut) {
+    to_check.about_hole(@texts, @tables, @drilled, cut, @choices)
+      + settled.about_hole(@drilled.units, cut, @profile)
+  } else {
+    []
   }
-
-  found.sorted_by(note => note.span?.from else 0)
-}
 
 // This recuts every hole, so only the Holes tab reads it.
 pub live summaries = program.summarize(@texts, @tables, @choices)

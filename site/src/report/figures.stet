@@ -1,5 +1,5 @@
 // Writes numbers for people and for the export. Lengths and grades never pass through a float.
-import ../rules/core { Grade, grade_places, grade_scale }
+import ../rules/core { Grade, Sample, grade_places, grade_scale }
 import ../rules/span { Span }
 
 // Writes a count of parts, such as thousandths, rounded to `shown` decimal places.
@@ -32,6 +32,17 @@ pub fn rough_grade(value: Grade) -> Text {
   if value >= 100 * grade_scale { return "{(value + grade_scale / 2) / grade_scale}" }
   if value < grade_scale / 10 { return grade(value).without_trailing_zeros() }
   decimal(value, grade_places, 2).without_trailing_zeros()
+}
+
+// A sample's tests, in the table's order.
+pub fn results(tests: [Sample]) -> Text { tests.map(sample => result_text(sample)).join(", then ") }
+
+fn result_text(sample: Sample) -> Text {
+  match sample.basis {
+    :measured => exact_grade(sample.grade)
+    :below_detection => "below detection"
+    :over_range => ">{exact_grade(sample.grade)}"
+  }
 }
 
 // Grade times length, in the grade's unit times meters.

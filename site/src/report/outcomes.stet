@@ -1,10 +1,9 @@
 // A line for each stage, which says what it did to this hole.
 import ../rules/pipeline { Profile, Recut, Unit }
-import ../rules/samples { Retests }
 import ../rules/splits
 import ../rules/survey { Course }
 import ./figures
-import ./notes
+import ./notes/settled
 
 // The depths where one zone ends and the next begins.
 pub fn boundaries(recut: Recut) -> List<Int> {
@@ -12,7 +11,7 @@ pub fn boundaries(recut: Recut) -> List<Int> {
 }
 
 pub fn of_rocks(units: [Unit], recut: Recut) -> Text {
-  trimmed = notes.rock_overlaps(units, recut).size.with_noun("row", "rows")
+  trimmed = settled.rock_overlaps(units, recut).size.with_noun("row", "rows")
   "{trimmed} trimmed, {boundaries(recut).size.with_noun("boundary", "boundaries")} protected"
 }
 
@@ -21,9 +20,9 @@ pub fn of_detection(profile: Profile, rows: Size) -> Text {
   "{traces} below detection, {rows - profile.tests.size} with no result"
 }
 
-pub fn of_retests(profile: Profile, rule: Retests) -> Text {
-  retested = notes.retests(profile, rule).size.with_noun("sample", "samples")
-  "{retested} retested, {notes.sample_overlaps(profile).size} trimmed"
+pub fn of_retests(profile: Profile) -> Text {
+  retested = settled.retests(profile).size.with_noun("sample", "samples")
+  "{retested} retested, {settled.sample_overlaps(profile).size} trimmed"
 }
 
 // There's no profile if the assays have no elements.

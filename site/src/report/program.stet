@@ -5,9 +5,9 @@ import ../rules/ticks { Ticks }
 import ../rules/totals { Measures }
 import ../tables/drilling { Kind }
 import ../tables/pasted { Pasted }
-import ./doubts
 import ./hole { Hole, Tables }
-import ./notes
+import ./notes/left_out
+import ./notes/to_check
 import ./offers { Offer }
 
 pub table Placing | label: Str {
@@ -27,13 +27,13 @@ pub data Summary {
 }
 
 pub fn summarize(texts: Pasted, tables: Tables, settings: Settings) -> List<Summary> {
-  left_out = notes.count_left_out(tables)
+  left_out_counts = left_out.count(tables)
   tables.hole_names().map(name => {
     drilled = tables.hole(name)
     var summary = Summary {
       name,
       measures: Measures {},
-      left_out: left_out.shown_by([name]),
+      left_out: left_out_counts.shown_by([name]),
       to_check: 0,
       placing: placing_of(drilled),
       offer: offers.for_hole(drilled, settings),
@@ -41,7 +41,7 @@ pub fn summarize(texts: Pasted, tables: Tables, settings: Settings) -> List<Summ
 
     if pipeline.run(drilled.units, drilled.elements, settings) is some(recut) {
       summary.measures = totals.measure(recut)
-      summary.to_check = doubts.about_hole(texts, tables, drilled, recut, settings).size
+      summary.to_check = to_check.about_hole(texts, tables, drilled, recut, settings).size
     }
 
     summary

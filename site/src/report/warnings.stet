@@ -2,7 +2,7 @@
 import ./export
 import ./figures
 import ./hole { Hole, Tables }
-import ./notes
+import ./notes/left_out
 
 pub data Warning { title: Text, detail: Text }
 
@@ -25,8 +25,8 @@ fn about_positions(holes: [Hole]) -> Warning? {
 
 // There's one question, however many reasons there are for it.
 pub fn about_program(tables: Tables, holes: [Hole]) -> Warning? {
-  left_out = notes.count_left_out(tables).shown_by(holes.map(drilled => drilled.name))
-  match (about_left_out(left_out), about_positions(holes)) {
+  count = left_out.count(tables).shown_by(holes.map(drilled => drilled.name))
+  match (about_left_out(count), about_positions(holes)) {
     (some(first), some(second)) => Warning {
       title: "{first.title}, and some ticked holes would have no positions",
       detail: "{first.detail} {second.detail}",

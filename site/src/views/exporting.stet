@@ -10,7 +10,9 @@ import ../report/warnings { Warning }
 import ../work
 
 // A row that was left out changes the answer, and the exported table wouldn't show that.
-pub fn agrees_to_go_on() -> Bool { await accepts(warnings.about_left_out(work.left_out.size)) }
+pub fn agrees_to_go_on() -> Bool {
+  await accepts(warnings.about_left_out(work.left_out_notes.size))
+}
 
 pub fn agrees_to_go_on_with(holes: [Hole]) -> Bool {
   await accepts(warnings.about_program(work.tables, holes))

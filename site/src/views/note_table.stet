@@ -11,7 +11,7 @@ Line is fields.Fields
 
 table tone(level: Level) -> Literal {
   :left_out => "badge danger"
-  :check    => "badge warning"
+  :to_check => "badge warning"
   :settled  => "badge"
 }
 

@@ -143,7 +143,7 @@ view LimitEntry(name: Text, limits: List<Limit?>) {
 view RetestStage() {
   <Stage
     title="Settle retests and overlaps"
-    outcome={work.profile.map(profile => outcomes.of_retests(profile, work.choices.retests))}
+    outcome={work.profile.map(profile => outcomes.of_retests(profile))}
   >
     <Choice
       label="Retests"

@@ -1,23 +1,23 @@
 // Looks for rows that can be read, but that may not mean what they say.
-import ../rules/names
-import ../rules/pipeline { Element, Profile, Recut, Unit }
-import ../rules/settings { Settings }
-import ../rules/survey { Course }
-import ../rules/samples { Assay }
-import ../tables/drilling { Kind }
-import ../tables/pasted { Pasted, example }
-import ./figures
-import ./hole { Hole, Tables }
-import ./intervals
-import ./notes { Note }
-import ../rules/span
-import ../rules/rock
+import ../../rules/names
+import ../../rules/pipeline { Element, Profile, Recut, Unit }
+import ../../rules/settings { Settings }
+import ../../rules/survey { Course }
+import ../../rules/samples { Assay }
+import ../../tables/drilling { Kind }
+import ../../tables/pasted { Pasted, example }
+import ../figures
+import ../hole { Hole, Tables }
+import ../intervals
+import ../notes { Note }
+import ../../rules/span
+import ../../rules/rock
 
 // Drill rods don't bend this many degrees between readings that are the usual 30 m apart.
 const sharp_turn = 10.0
 const usual_spacing = 30_000
 
-fn doubt(source: Kind, text: Str) -> Note { Note { level: :check, source, text } }
+fn doubt(source: Kind, text: Str) -> Note { Note { level: :to_check, source, text } }
 
 // All of a hole's notes to check. They cover every element, since the export does.
 pub fn about_hole(
@@ -178,7 +178,7 @@ fn about_retests(profile: Profile) -> List<Note> {
   profile.settled.filter_map(counted => {
     tests = try tested.get(counted.span)
     if not samples.is_disputed(tests, counted) { return none }
-    text = "{profile.name} at {figures.depths(counted.span)} has a lower result beside one that's over range: {notes.results_text(tests)}. It counts as {figures.exact_grade(counted.grade)}."
+    text = "{profile.name} at {figures.depths(counted.span)} has a lower result beside one that's over range: {figures.results(tests)}. It counts as {figures.exact_grade(counted.grade)}."
     Note { ..doubt(:assays, text), line: tests[0].line(), span: counted.span }
   })
 }
@@ -190,7 +190,7 @@ spec fn notes_what_gave_way(found: [Note], profile: Profile) -> Bool {
       if tested.span == counted.span
           and tested.basis == :over_range
           and counted.grade < tested.grade {
-        found.any(note => note.level == :check and note.span == counted.span)
+        found.any(note => note.level == :to_check and note.span == counted.span)
       }
     }
   }

@@ -1,4 +1,5 @@
-import ../tables/pasted { Pasted }
+import ../../tables/pasted { Pasted }
+import ../hole
 
 type Place = Int where 0 <= it <= 4
 
@@ -27,7 +28,7 @@ test "however a row has slipped, some hole that can be chosen has it or says tha
     hole.read(Pasted { rocks: [headings, good, slipped].map(row => row.join(",")).join("\n") })
   is_accounted_for = tables.hole_names().any(
     name => tables.hole(name).units.any(unit => unit.line == 3)
-      or left_out(tables, name).any(note => note.line == 3)
+      or about_hole(tables, name).any(note => note.line == 3)
   )
 
   expect is_accounted_for == slipped.any(cell => not cell.is_empty())
@@ -40,8 +41,8 @@ test "a bad row isn't held against other holes, if any table has a good row of i
     assays: "Hole,From,To,Au\nB,0,1,5",
   })
 
-  expect left_out(tables, "A").is_empty()
-  expect left_out(tables, "B").map(note => (note.source, note.line)) == [(Kind.rocks, some(3))]
+  expect about_hole(tables, "A").is_empty()
+  expect about_hole(tables, "B").map(note => (note.source, note.line)) == [(Kind.rocks, some(3))]
 }
 
 test "a bad row is its own hole's, however it writes the name" {
@@ -49,8 +50,8 @@ test "a bad row is its own hole's, however it writes the name" {
     rocks: "Hole,From,To,Rock\nKd7a,0,1,QV\nKD7A,1,2,QV\nkd7a,2,x,QV\nB,0,1,QV",
   })
 
-  expect left_out(tables, "Kd7a").map(note => note.line) == [some(4)]
-  expect left_out(tables, "B").is_empty()
+  expect about_hole(tables, "Kd7a").map(note => note.line) == [some(4)]
+  expect about_hole(tables, "B").is_empty()
 }
 
 test "a bad row of a hole that's only planned is held against every hole" {
@@ -59,7 +60,7 @@ test "a bad row of a hole that's only planned is held against every hole" {
     collar: "Hole,East,North,RL\nP9,,,",
   })
 
-  expect left_out(tables, "A").map(note => (note.source, note.line)) == [(Kind.assays, some(3))]
+  expect about_hole(tables, "A").map(note => (note.source, note.line)) == [(Kind.assays, some(3))]
 }
 
 // The first four are two holes that have good rows. The next has none, and the last is no name.
@@ -80,6 +81,6 @@ test "a hole's count of what was left out is the number of those that its notes 
   tables = hole.read(texts)
   for i, name in tables.hole_names() {
     shown = bad_rows.count(row => row.1 / 2 == i or row.1 >= 4)
-    expect left_out(tables, name).size == shown and count_left_out(tables).shown_by([name]) == shown
+    expect about_hole(tables, name).size == shown and count(tables).shown_by([name]) == shown
   }
 }

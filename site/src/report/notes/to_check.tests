@@ -1,6 +1,6 @@
-import ../rules/core
-import ../rules/lab { Conventions }
-import ../rules/samples { Retests }
+import ../../rules/core
+import ../../rules/lab { Conventions }
+import ../../rules/samples { Retests }
 
 // A hole that has only these rows of assays, under the headings From, To and Au.
 data Gold { profile: Profile, notes: List<Note> }
@@ -69,7 +69,7 @@ test "an over-range test never gives way to a lower one without a note to check"
   })
 
   gold = gold_from(rows, choosing(retests)) else return
-  is_noted = gold.notes.any(note => note.level == :check and note.text.contains("lower result"))
+  is_noted = gold.notes.any(note => note.level == :to_check and note.text.contains("lower result"))
 
   limit =
     tests.filter_map(it => if it is :above(floor) { some(Int(floor)) } else { none }).max() else 0
@@ -170,7 +170,7 @@ test "wherever the rock log and the assays disagree about the holes, a note says
     (linked, others) =
       (found.filter(note => note.line is not none), found.filter(note => note.line is none))
 
-    expect found.all(note => note.level == :check and note.source == :assays)
+    expect found.all(note => note.level == :to_check and note.source == :assays)
     expect others.size == if assayed.has(number) { 0 } else { 1 }
     expect linked.size == min(1, strangers.size)
     for note in linked {
@@ -188,7 +188,7 @@ test "a rock log that names no holes is doubted just when its top is logged twic
   heading = each("Name", "HoleID")
   texts = Pasted { rocks: "{heading},From,To,Rock{rows}", assays: "From,To,Au\n0,1,1" }
   is_doubted = about_tables(texts, hole.read(texts), "DD1")
-    .any(note => note.level == :check and note.text.contains("several holes"))
+    .any(note => note.level == :to_check and note.text.contains("several holes"))
 
   expect is_doubted
     == (heading == "Name" and tops.sorted() is [first, second, ..] and first == second)
