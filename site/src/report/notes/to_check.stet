@@ -1,17 +1,18 @@
-// Looks for rows that can be read, but that may not mean what they say.
+// The notes about rows that can be read, but that may not mean what they say. The functions named
+// `about_…` only list the checks, in the order that Notes shows them. Each check follows its list.
 import ../../rules/names
 import ../../rules/pipeline { Element, Profile, Recut, Unit }
-import ../../rules/settings { Settings }
-import ../../rules/survey { Course }
+import ../../rules/rock
 import ../../rules/samples { Assay }
+import ../../rules/settings { Settings }
+import ../../rules/span
+import ../../rules/survey { Course }
 import ../../tables/drilling { Kind }
 import ../../tables/pasted { Pasted, example }
 import ../figures
 import ../hole { Hole, Tables }
 import ../intervals
 import ../notes { Note }
-import ../../rules/span
-import ../../rules/rock
 
 // Drill rods don't bend this many degrees between readings that are the usual 30 m apart.
 const sharp_turn = 10.0
@@ -28,7 +29,7 @@ pub fn about_hole(
   settings: Settings,
 ) -> List<Note> {
   var found = about_tables(texts, tables, drilled.name)
-  found.append(about_log(recut) + about_lost_core(recut))
+  found.append(about_log(recut))
   for i, column in drilled.elements {
     found.append(about_element(column, recut.profiles[i], settings))
   }
@@ -37,37 +38,39 @@ pub fn about_hole(
 }
 
 // Tables that may belong to another hole, and names that may not be what was meant.
-pub fn about_tables(texts: Pasted, tables: Tables, name: Str) -> List<Note> {
-  var found = List<Note>()
+fn about_tables(texts: Pasted, tables: Tables, name: Str) -> List<Note> {
   unnamed = tables.naming_no_hole()
-
-  // The example's tables all name its hole, so one that names none is someone's own.
-  is_own_hole =
-    not unnamed.is_empty() or (texts.rocks != example.rocks and texts.assays != example.assays)
-  for kind in Kind.all {
-    if is_own_hole and texts.text_of(kind) == example.text_of(kind) {
-      found.push(doubt(kind, "This table is still the example's."))
-    }
-  }
-
-  if tables.hole_list.size > 1 {
-    for kind in unnamed {
-      found.push(doubt(kind, "This table names no holes, so all of it is taken to be {name}."))
-    }
-  }
-
-  if tables.collars.rows.rows_of(name).size > 1 {
-    found.push(doubt(:collar, "This hole has several collars, and the last is used."))
-  }
-
-  if tables.assays.rows.rows_of(name).is_empty() {
-    found.push(doubt(:assays, "This hole has no rows of assays."))
-  }
-
-  found
+  leftover_examples(texts, unnamed)
+    + shared_tables(tables, unnamed, name)
+    + several_collars(tables, name)
+    + no_assays(tables, name)
     + unlogged_holes(tables)
     + holes_run_together(tables)
     + respelled_rocks(tables.rocks.rows_of(name))
+}
+
+// The example's tables all name its hole, so one that names none is someone's own.
+fn leftover_examples(texts: Pasted, unnamed: [Kind]) -> List<Note> {
+  is_own_hole =
+    not unnamed.is_empty() or (texts.rocks != example.rocks and texts.assays != example.assays)
+  Kind.all
+    .filter(kind => is_own_hole and texts.text_of(kind) == example.text_of(kind))
+    .map(kind => doubt(kind, "This table is still the example's."))
+}
+
+fn shared_tables(tables: Tables, unnamed: [Kind], name: Str) -> List<Note> {
+  if tables.hole_list.size <= 1 { return [] }
+  unnamed.map(kind => doubt(kind, "This table names no holes, so all of it is taken to be {name}."))
+}
+
+fn several_collars(tables: Tables, name: Str) -> List<Note> {
+  if tables.collars.rows.rows_of(name).size <= 1 { return [] }
+  [doubt(:collar, "This hole has several collars, and the last is used.")]
+}
+
+fn no_assays(tables: Tables, name: Str) -> List<Note> {
+  if not tables.assays.rows.rows_of(name).is_empty() { return [] }
+  [doubt(:assays, "This hole has no rows of assays.")]
 }
 
 // A mistyped name makes a hole of its own, whose rows could have been meant for any other.
@@ -104,8 +107,18 @@ fn respelled_rocks(written: [Unit]) -> List<Note> {
   })
 }
 
+// The rock log, once its overlaps are settled.
+fn about_log(recut: Recut) -> List<Note> { unlogged_depths(recut) + samples_in_lost_core(recut) }
+
+fn unlogged_depths(recut: Recut) -> List<Note> {
+  recut.log.bands.filter(band => band.value is none).map(band => Note {
+    ..doubt(:rocks, "No rock is logged at {figures.depths(band.span)}."),
+    span: band.span,
+  })
+}
+
 // CL is core loss at one mine and clay at another. A whole sample can't come from lost core.
-pub fn about_lost_core(recut: Recut) -> List<Note> {
+fn samples_in_lost_core(recut: Recut) -> List<Note> {
   var found = List<Note>()
   for band in recut.log.bands {
     if not rock.is_lost(band.value) { continue }
@@ -118,69 +131,15 @@ pub fn about_lost_core(recut: Recut) -> List<Note> {
   found
 }
 
-pub fn about_log(recut: Recut) -> List<Note> {
-  recut.log.bands.filter(band => band.value is none).map(band => Note {
-    ..doubt(:rocks, "No rock is logged at {figures.depths(band.span)}."),
-    span: band.span,
-  })
-}
-
-pub fn about_element(element: Element, profile: Profile, settings: Settings) -> List<Note> {
+// One element's results.
+fn about_element(element: Element, profile: Profile, settings: Settings) -> List<Note> {
   claim notes_what_gave_way(result, profile)
 
-  name = element.name
-  var found = List<Note>()
-  if settings.conventions.is_zero_a_result {
-    zeros = element.assays.filter(assay => assay.reported == :number(0))
-    found.append(
-      about_rows(
-        zeros,
-        "{name} is exactly 0",
-        "If that means it wasn't sampled, say so in stage 2.",
-      )
-    )
-  }
-
-  if pipeline.usual_limit(element, settings) is none and settings.conventions.substitute != :zero {
-    bare = element.assays.filter(assay => assay.reported == :below(none))
-    found.append(
-      about_rows(
-        bare,
-        "{name} is below an unknown limit",
-        "That counts as unsampled until you give the limit in stage 2.",
-      )
-    )
-  }
-
-  found.append(
-    about_rows(
-      high_limits(element, profile, settings),
-      "{name} has a detection limit above most of its results",
-      "Is that a code for something else?",
-    )
-  )
-  found.append(about_retests(profile))
-  for band in profile.core.bands {
-    if band.value is :assayed(sample) and sample.basis == :over_range {
-      text = "{name} at {figures.depths(band.span)} is over range. It counts as {figures.exact_grade(sample.grade)}, which is too low."
-      found.push(Note { ..doubt(:assays, text), line: sample.lines.first(), span: band.span })
-    }
-  }
-
-  found
-}
-
-fn about_retests(profile: Profile) -> List<Note> {
-  claim notes_what_gave_way(result, profile)
-
-  if profile.tests.all(sample => sample.basis != :over_range) { return [] }
-  tested = samples.by_depths(profile.tests)
-  profile.settled.filter_map(counted => {
-    tests = try tested.get(counted.span)
-    if not samples.is_disputed(tests, counted) { return none }
-    text = "{profile.name} at {figures.depths(counted.span)} has a lower result beside one that's over range: {figures.results(tests)}. It counts as {figures.exact_grade(counted.grade)}."
-    Note { ..doubt(:assays, text), line: tests[0].line(), span: counted.span }
-  })
+  exact_zeros(element, settings)
+    + unknown_limits(element, settings)
+    + high_limits(element, profile, settings)
+    + disputed_retests(profile)
+    + over_range_core(profile)
 }
 
 // An over-range test never gives way to a lower test of its sample without a note to check.
@@ -196,49 +155,81 @@ spec fn notes_what_gave_way(found: [Note], profile: Profile) -> Bool {
   }
 }
 
-// A code such as -5 that stands for "not sampled" would otherwise pass for a rich trace.
-fn high_limits(element: Element, profile: Profile, settings: Settings) -> List<Assay> {
-  measured =
-    profile.tests.filter(sample => sample.basis == :measured).map(sample => sample.grade).sorted()
-  median = measured.get(measured.size / 2) else return []
-  element.assays.filter(
-    assay => assay.reported.stated_limit(settings.conventions) is some(limit) and limit > median
+fn exact_zeros(element: Element, settings: Settings) -> List<Note> {
+  if not settings.conventions.is_zero_a_result { return [] }
+  one_note_for(
+    element.assays.filter(assay => assay.reported == :number(0)),
+    "{element.name} is exactly 0",
+    "If that means it wasn't sampled, say so in stage 2.",
   )
 }
 
-// One note for all of the rows, which points at the first.
-fn about_rows(rows: [Assay], finding: Str, advice: Str) -> List<Note> {
+fn unknown_limits(element: Element, settings: Settings) -> List<Note> {
+  if settings.conventions.substitute == :zero { return [] }
+  if pipeline.usual_limit(element, settings) is not none { return [] }
+  one_note_for(
+    element.assays.filter(assay => assay.reported == :below(none)),
+    "{element.name} is below an unknown limit",
+    "That counts as unsampled until you give the limit in stage 2.",
+  )
+}
+
+// A code such as -5 that stands for "not sampled" would otherwise pass for a rich trace.
+fn high_limits(element: Element, profile: Profile, settings: Settings) -> List<Note> {
+  measured =
+    profile.tests.filter(sample => sample.basis == :measured).map(sample => sample.grade).sorted()
+  median = measured.get(measured.size / 2) else return []
+  rows = element.assays.filter(
+    assay => assay.reported.stated_limit(settings.conventions) is some(limit) and limit > median
+  )
+  one_note_for(
+    rows,
+    "{element.name} has a detection limit above most of its results",
+    "Is that a code for something else?",
+  )
+}
+
+fn disputed_retests(profile: Profile) -> List<Note> {
+  claim notes_what_gave_way(result, profile)
+
+  if profile.tests.all(sample => sample.basis != :over_range) { return [] }
+  tested = samples.by_depths(profile.tests)
+  profile.settled.filter_map(counted => {
+    tests = try tested.get(counted.span)
+    if not samples.is_disputed(tests, counted) { return none }
+    text = "{profile.name} at {figures.depths(counted.span)} has a lower result beside one that's over range: {figures.results(tests)}. It counts as {figures.exact_grade(counted.grade)}."
+    Note { ..doubt(:assays, text), line: tests[0].line(), span: counted.span }
+  })
+}
+
+fn over_range_core(profile: Profile) -> List<Note> {
+  profile.core.bands.filter_map(band => {
+    :assayed(sample) = band.value else return none
+    if sample.basis != :over_range { return none }
+    text = "{profile.name} at {figures.depths(band.span)} is over range. It counts as {figures.exact_grade(sample.grade)}, which is too low."
+    Note { ..doubt(:assays, text), line: sample.lines.first(), span: band.span }
+  })
+}
+
+// It counts the rows, and points at the first.
+fn one_note_for(rows: [Assay], finding: Str, advice: Str) -> List<Note> {
   first = rows.first() else return []
   text = "{finding} in {rows.size.with_noun("row", "rows")}. {advice}"
   [Note { ..doubt(:assays, text), line: first.line, span: first.span }]
 }
 
-pub fn about_course(drilled: Hole, course: Course?, bottom: Int) -> List<Note> {
-  known = course else return [
-    doubt(:survey, "This hole has no direction readings, so its intervals have no positions."),
-  ]
-  var found = sharp_turns(known) + repeated_readings(drilled)
-  if drilled.collar is none {
-    found.push(doubt(:collar, "This hole has no collar, so positions are measured from its top."))
-  }
+// The direction readings and the collar. `bottom` is the depth at which the hole ends.
+fn about_course(drilled: Hole, course: Course?, bottom: Int) -> List<Note> {
+  known = course else return no_readings()
+  sharp_turns(known)
+    + repeated_readings(drilled)
+    + no_collar(drilled)
+    + going_upward(known, bottom)
+    + unsurveyed_end(known, bottom)
+}
 
-  if known.position(F64(bottom)).up > known.position(0.0).up + 0.001 {
-    found.push(
-      doubt(:survey, "The hole goes upward. If it shouldn't, change the sign of a dip in stage 5.")
-    )
-  }
-
-  unsurveyed = bottom - known.stations[known.stations.size - 1].depth
-  if unsurveyed > 2 * usual_spacing {
-    found.push(
-      doubt(
-        :survey,
-        "The last {figures.short_meters(unsurveyed)} m has no readings, and is taken to be straight.",
-      )
-    )
-  }
-
-  found
+fn no_readings() -> List<Note> {
+  [doubt(:survey, "This hole has no direction readings, so its intervals have no positions.")]
 }
 
 fn sharp_turns(course: Course) -> List<Note> {
@@ -267,4 +258,22 @@ fn repeated_readings(drilled: Hole) -> List<Note> {
   }
 
   found
+}
+
+fn no_collar(drilled: Hole) -> List<Note> {
+  if drilled.collar is not none { return [] }
+  [doubt(:collar, "This hole has no collar, so positions are measured from its top.")]
+}
+
+fn going_upward(course: Course, bottom: Int) -> List<Note> {
+  rises = course.position(F64(bottom)).up > course.position(0.0).up + 0.001
+  if not rises { return [] }
+  [doubt(:survey, "The hole goes upward. If it shouldn't, change the sign of a dip in stage 5.")]
+}
+
+fn unsurveyed_end(course: Course, bottom: Int) -> List<Note> {
+  length = bottom - course.stations[course.stations.size - 1].depth
+  if length <= 2 * usual_spacing { return [] }
+  text = "The last {figures.short_meters(length)} m has no readings, and is taken to be straight."
+  [doubt(:survey, text)]
 }

@@ -34,7 +34,7 @@ expect about_gold([">10"]) == ["Au at 0–1 m is over range. It counts as 10, wh
 
 fn about_one_sample(results: [Text], chosen: Settings) -> List<Text> {
   gold = gold_from(results.map(result => "0,1,{result}"), chosen) else panic("it has rows")
-  about_retests(gold.profile).map(note => note.text)
+  disputed_retests(gold.profile).map(note => note.text)
 }
 
 fn choosing(retests: Retests) -> Settings { Settings { ..settings.starting, retests } }
