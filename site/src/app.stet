@@ -19,10 +19,10 @@ import ./views/underground { Underground }
 import ./work
 
 // However the table leaves the page, the person has agreed to go on without what couldn't be read.
-claim before export.write(_, _, _, _) { exporting.agrees_to_go_on returned true }
+claim before export.write_hole(_, _, _, _) { exporting.agrees_to_export_hole returned true }
 
 claim before export.write_program(holes, _, _) {
-  exporting.agrees_to_go_on_with(holes) returned true
+  exporting.agrees_to_export_program(holes) returned true
 }
 
 view Page() {

@@ -9,15 +9,15 @@ import ./figures
 import ./hole { Hole }
 import ./intervals
 
-pub fn file_name(drilled: Hole) -> Text {
+pub fn hole_file_name(drilled: Hole) -> Text {
   if drilled.name.is_empty() { "intervals.csv" } else { "{drilled.name}-intervals.csv" }
 }
 
 pub const program_file_name = "program-intervals.csv"
 
-pub fn write(drilled: Hole, recut: Recut, course: Course?, separator: csv.Separator) -> Text {
+pub fn write_hole(drilled: Hole, recut: Recut, course: Course?, separator: csv.Separator) -> Text {
   var out = csv.Writer.for_people(separator)
-  out.write_row(headings(drilled, is_on_grid([drilled])))
+  out.write_row(headings(drilled, needs_grid_headings([drilled])))
   write_rows(edit out, drilled, recut, course)
   out.take_text()
 }
@@ -41,7 +41,7 @@ pub fn write_program(holes: [Hole], settings: Settings, separator: csv.Separator
   }
 
   var out = csv.Writer.for_people(separator)
-  has_grid_headings = is_on_grid(holes)
+  has_grid_headings = needs_grid_headings(holes)
   out.write_row(headings(holes[0], has_grid_headings))
   for drilled in holes {
     recut = pipeline.run(drilled.units, drilled.elements, settings) else continue
@@ -56,16 +56,20 @@ spec fn has_rows(drilled: Hole) -> Bool {
   not drilled.units.is_empty() or drilled.elements.any(element => not element.assays.is_empty())
 }
 
-// Whether a file of these holes has the grid's headings.
-fn is_on_grid(holes: [Hole]) -> Bool { holes.any(drilled => drilled.collar is not none) }
+// A collar gives a file the grid's headings, even if its hole has no readings.
+fn needs_grid_headings(holes: [Hole]) -> Bool { holes.any(drilled => drilled.collar is not none) }
 
 fn has_positions(drilled: Hole, has_grid_headings: Bool) -> Bool {
-  not drilled.readings.is_empty() and (drilled.collar is not none or not has_grid_headings)
+  match drilled.placing() {
+    :on_grid => true
+    :no_collar => not has_grid_headings
+    :no_readings => false
+  }
 }
 
 // The names of the holes whose positions are blank in a file of them all.
 pub fn without_positions(holes: [Hole]) -> List<Text> {
-  has_grid_headings = is_on_grid(holes)
+  has_grid_headings = needs_grid_headings(holes)
   holes.filter_map(drilled => if has_positions(drilled, has_grid_headings) {
     none
   } else {

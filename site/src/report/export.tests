@@ -15,7 +15,7 @@ import ./program
 fn file_of(texts: Pasted, name: Str, chosen: Settings = settings.starting) -> Text {
   drilled = hole.read(texts).hole(name)
   recut = pipeline.run(drilled.units, drilled.elements, chosen) else panic("it has rows")
-  write(drilled, recut, drilled.course(chosen), ',')
+  write_hole(drilled, recut, drilled.course(chosen), ',')
 }
 
 test "each interval has its grades, its sampled share and its position" {

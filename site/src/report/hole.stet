@@ -107,6 +107,18 @@ pub fn Tables.hole(self, name: Str) -> Hole {
   }
 }
 
+// A hole with no collar has only offsets from its top, and one with no readings has no positions.
+pub table Placing | label: Str {
+  on_grid         | "On the grid"
+  no_collar       | "No collar"
+  no_readings     | "No readings"
+}
+
+pub fn Hole.placing(self) -> Placing {
+  if @readings.is_empty() { return :no_readings }
+  if @collar is none { :no_collar } else { :on_grid }
+}
+
 // With no collar, its positions are offsets from the top of the hole.
 pub fn Hole.course(self, settings: Settings) -> Course? {
   survey.course(@readings, @collar else Vector {}, settings.is_down_negative)

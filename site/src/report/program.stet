@@ -5,16 +5,10 @@ import ../rules/ticks { Ticks }
 import ../rules/totals { Measures }
 import ../tables/drilling { Kind }
 import ../tables/pasted { Pasted }
-import ./hole { Hole, Tables }
+import ./hole { Hole, Placing, Tables }
 import ./notes/left_out
 import ./notes/to_check
 import ./offers { Offer }
-
-pub table Placing | label: Str {
-  on_grid         | "On the grid"
-  no_collar       | "No collar"
-  no_readings     | "No readings"
-}
 
 // `left_out` and `to_check` count the hole's notes of those kinds.
 pub data Summary {
@@ -35,7 +29,7 @@ pub fn summarize(texts: Pasted, tables: Tables, settings: Settings) -> List<Summ
       measures: Measures {},
       left_out: left_out_counts.shown_by([name]),
       to_check: 0,
-      placing: placing_of(drilled),
+      placing: drilled.placing(),
       offer: offers.for_hole(drilled, settings),
     }
 
@@ -46,11 +40,6 @@ pub fn summarize(texts: Pasted, tables: Tables, settings: Settings) -> List<Summ
 
     summary
   })
-}
-
-fn placing_of(drilled: Hole) -> Placing {
-  if drilled.readings.is_empty() { return :no_readings }
-  if drilled.collar is none { :no_collar } else { :on_grid }
 }
 
 // Settling this many depths and results takes about four seconds.

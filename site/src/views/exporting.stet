@@ -1,4 +1,4 @@
-// The ways that a table leaves the page, for one hole or for all that are ticked.
+// The ways that a table leaves the page, for the chosen hole or for the program's ticked holes.
 import browser
 import csv
 import widgets/dialog
@@ -10,11 +10,11 @@ import ../report/warnings { Warning }
 import ../work
 
 // A row that was left out changes the answer, and the exported table wouldn't show that.
-pub fn agrees_to_go_on() -> Bool {
+pub fn agrees_to_export_hole() -> Bool {
   await accepts(warnings.about_left_out(work.left_out_notes.size))
 }
 
-pub fn agrees_to_go_on_with(holes: [Hole]) -> Bool {
+pub fn agrees_to_export_program(holes: [Hole]) -> Bool {
   await accepts(warnings.about_program(work.tables, holes))
 }
 
@@ -23,41 +23,43 @@ fn accepts(warning: Warning?) -> Bool {
   await dialog.confirm(asked.title, detail: asked.detail, accept: "Go on anyway")
 }
 
-pub action download() {
-  skip if running
-
-  if not await agrees_to_go_on() { return }
-  recut = work.recut else return
-  text = export.write(work.drilled, recut, work.course, ',')
-  Files.download(File([text], export.file_name(work.drilled)))
-}
-
-pub action copy_table() {
-  skip if running
-
-  if not await agrees_to_go_on() { return }
-  recut = work.recut else return
-  await put_on_clipboard(export.write(work.drilled, recut, work.course, '\t'))
+fn hole_export(separator: csv.Separator) -> Text? {
+  if not await agrees_to_export_hole() { return none }
+  export.write_hole(work.drilled, try work.recut, work.course, separator)
 }
 
 // The holes are picked before the question, so another browser tab can't change what's agreed to.
-fn ticked_table(separator: csv.Separator) -> Text? {
+fn program_export(separator: csv.Separator) -> Text? {
   holes = program.to_export(work.tables, work.ticks)
-  if holes.is_empty() or not await agrees_to_go_on_with(holes) { return none }
+  if holes.is_empty() or not await agrees_to_export_program(holes) { return none }
   export.write_program(holes, work.choices, separator)
 }
 
-pub action download_ticked() {
+pub action download_hole() {
   skip if running
 
-  text = await ticked_table(',') else return
+  text = await hole_export(',') else return
+  Files.download(File([text], export.hole_file_name(work.drilled)))
+}
+
+pub action copy_hole() {
+  skip if running
+
+  text = await hole_export('\t') else return
+  await put_on_clipboard(text)
+}
+
+pub action download_program() {
+  skip if running
+
+  text = await program_export(',') else return
   Files.download(File([text], export.program_file_name))
 }
 
-pub action copy_ticked() {
+pub action copy_program() {
   skip if running
 
-  text = await ticked_table('\t') else return
+  text = await program_export('\t') else return
   await put_on_clipboard(text)
 }
 

@@ -17,10 +17,10 @@ pub view Header() {
     }
     <Welcome/>
     <div class="row end">
-      <button class="ghost" disabled={work.recut is none} on.click={exporting.copy_table()}>
+      <button class="ghost" disabled={work.recut is none} on.click={exporting.copy_hole()}>
         <Icon name={icons.clipboard_copy}/>"Copy"
       </button>
-      <button class="primary" disabled={work.recut is none} on.click={exporting.download()}>
+      <button class="primary" disabled={work.recut is none} on.click={exporting.download_hole()}>
         <Icon name={icons.download}/>"Export CSV"
       </button>
     </div>

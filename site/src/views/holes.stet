@@ -31,10 +31,10 @@ pub view Holes() {
       <span role="status">"{@count} of {work.hole_names.size} holes ticked"</span>
     </label>
     <div class="row end">
-      <button class="ghost" disabled={not @can_export} on.click={exporting.copy_ticked()}>
+      <button class="ghost" disabled={not @can_export} on.click={exporting.copy_program()}>
         <Icon name={icons.clipboard_copy}/>"Copy ticked holes"
       </button>
-      <button disabled={not @can_export} on.click={exporting.download_ticked()}>
+      <button disabled={not @can_export} on.click={exporting.download_program()}>
         <Icon name={icons.download}/>"Export ticked holes"
       </button>
     </div>
