@@ -7,7 +7,7 @@ import ../rules/core { Grade }
 import ../rules/totals
 import ../screen
 import ../work
-import ./interval_table { GradeText }
+import ./labels { GradeText, metal_label, share_text }
 
 // The table sorts by these fields, so they're numbers and not text.
 data Line {
@@ -93,13 +93,6 @@ pub view HoleTable() {
       }
     }
   </data_table.Table>
-}
-
-pub fn metal_label() -> Text { "{work.element?.name else "Grade"} × metres" }
-
-// There's no length if no hole is ticked, or the holes were only surveyed.
-pub fn share_text(sampled: Int, length: Int) -> Text {
-  if length == 0 { "–" } else { "{figures.share(sampled, length)}%" }
 }
 
 view HoleName(name: Text) {

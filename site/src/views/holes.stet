@@ -4,7 +4,8 @@ import ../report/figures
 import ../rules/totals
 import ../work
 import ./exporting
-import ./hole_table { HoleTable, metal_label, share_text }
+import ./hole_table { HoleTable }
+import ./labels { metal_label, share_text }
 
 pub view Holes() {
   live count = work.hole_names.count(name => work.ticks.has(name))

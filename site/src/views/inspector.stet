@@ -8,7 +8,7 @@ import ../rules/span { Span }
 import ../rules/strip { Band }
 import ../screen
 import ../work
-import ./interval_table { GradeText }
+import ./labels { GradeText }
 
 pub view Inspector(recut: Recut, index: Size) {
   live span = recut.intervals.bands[index].span

@@ -8,6 +8,7 @@ import ../rules/pipeline { Profile, Recut }
 import ../rules/survey { Course }
 import ../screen
 import ../work
+import ./labels { GradeText }
 
 // The table sorts by these fields, so they're numbers and not text.
 data Line {
@@ -92,15 +93,6 @@ pub view IntervalTable(recut: Recut) {
       }
     }
   </data_table.Table>
-}
-
-pub view GradeText(grade: Grade?, is_over_range: Bool) {
-  if grade is some(known) {
-    if is_over_range { ">" }
-    {figures.grade(known)}
-  } else {
-    <span class="muted">"no grade"</span>
-  }
 }
 
 fn position_text(value: F64?) -> Text { figures.coordinate(value else return "–", places: 2) }
