@@ -1,5 +1,5 @@
-// Sets the graded core beside the lab's rows, whatever the stages between them chose. None of this
-// is built.
+// Sets the graded core beside the lab's rows, whatever the stages between them chose. This file has
+// only proofs, so nothing in it runs on the page.
 import ./composite
 import ./core { Core, Grade, Sample }
 import ./lab { Conventions, Limit }

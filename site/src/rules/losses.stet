@@ -1,5 +1,5 @@
 // Shows that an element's lost core adds up to the rock log's, though the two are divided into
-// different bands. None of this is built.
+// different bands. This file has only proofs, so nothing in it runs on the page.
 import ./core { Core }
 import ./rock { Rock }
 import ./span { Span }

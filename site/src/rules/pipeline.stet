@@ -20,8 +20,8 @@ pub data Unit { line: Size, span: Span, code: Text }
 // A grade column of the assay table.
 pub data Element { name: Text, assays: List<Assay> }
 
-// One element, all the way down the hole. `tests` are the rows' results, and `settled` has one for
-// each set of retests. There's a tally for each of the hole's intervals, once those have been cut.
+// One element, all the way down the hole. `tests` are the rows' results, `settled` has one for each
+// set of retests, and `tallies` has one for each of the hole's intervals.
 pub data Profile {
   name: Text,
   tests: List<Sample>,
@@ -30,19 +30,32 @@ pub data Profile {
   tallies: List<Tally>,
 }
 
-// `even` is cut by the length alone, and so are the `intervals` unless samples are kept whole.
+// As much of a profile as is known before the hole is cut. Keeping samples whole needs every
+// element's core to cut it.
+data Unweighed { name: Text, tests: List<Sample>, settled: List<Sample>, core: Strip<Core> }
+
+spec fn without_tallies(profile: Profile) -> Unweighed {
+  Unweighed {
+    name: profile.name,
+    tests: profile.tests,
+    settled: profile.settled,
+    core: profile.core,
+  }
+}
+
+// `by_length` is cut by the length alone, and so are the `intervals` unless samples are kept whole.
 pub type Recut {
   pub readonly whole: Span,
   pub readonly log: Strip<Rock?>,
   pub readonly zones: Strip<Zone>,
-  even: Strip<Zone>,
+  by_length: Strip<Zone>,
   pub readonly intervals: Strip<Zone>,
   pub readonly profiles: List<Profile>,
 }
   // The intervals cover the logged length, to the millimeter.
   claim @log.top == @whole.from and @log.bottom == @whole.to
   claim @intervals.top == @whole.from and @intervals.bottom == @whole.to
-  claim @even.top == @whole.from and @even.bottom == @whole.to
+  claim @by_length.top == @whole.from and @by_length.bottom == @whole.to
   claim @intervals.bands.sum(interval => interval.span.length()) == @whole.length()
   // The zones run from each protected boundary to the next.
   claim @zones.top == @whole.from and @zones.bottom == @whole.to
@@ -90,7 +103,7 @@ pub fn run(units: [Unit], elements: [Element], settings: Settings) -> Recut? {
   claim if result is some(recut) { is_logged_length(recut.whole, units, elements) }
   claim if result is some(recut) { is_as_logged(recut.log.bands, units, settings) }
   claim if result is some(recut) {
-    is_cut_as_asked(recut.even.bands, recut.zones.bands, settings)
+    is_cut_as_asked(recut.by_length.bands, recut.zones.bands, settings)
   }
 
   claim if result is some(recut) { treats_samples_as_asked(recut, settings.splitting) }
@@ -98,25 +111,28 @@ pub fn run(units: [Unit], elements: [Element], settings: Settings) -> Recut? {
   claim if result is some(recut) {
     recut.profiles.size == elements.size
       and (every i, profile in recut.profiles {
-        comes_from(profile, elements[i], settings, recut.log.bands)
+        comes_from(without_tallies(profile), elements[i], settings, recut.log.bands)
       })
   }
 
   whole = try logged_length(units, elements)
   log = settle_rocks(units, settings, whole)
   zones = rock.zones(log)
-  unweighed = elements.map(element => profile_of(element, settings, log))
-  even = cut.cut(zones, settings.length, settings.leftover)
+  unweighed = elements.map(element => grade_core(element, settings, log))
+  by_length = cut.cut(zones, settings.length, settings.leftover)
   intervals = match settings.splitting {
-    :allowed => even
-    :avoided => splits.keep_whole(even, zones, unweighed.map(profile => profile.core))
+    :allowed => by_length
+    :avoided => splits.keep_whole(by_length, zones, unweighed.map(profile => profile.core))
   }
 
+  spec cores = unweighed.map(profile => profile.core)
   var profiles = List<Profile>()
   for profile in take unweighed { profiles.push(weighed(profile, log, intervals)) }
 
+  // Weighing leaves the cores that the cuts were moved by.
+  prove identical(profiles.map(profile => profile.core), cores)
   proof zones_keep_rocks_apart(intervals.bands, zones.bands, log.bands)
-  Recut { whole, log, zones, even, intervals, profiles }
+  Recut { whole, log, zones, by_length, intervals, profiles }
 }
 
 fn logged_length(units: [Unit], elements: [Element]) -> Span? {
@@ -193,18 +209,18 @@ spec fn is_cut_as_asked(intervals: [Band<Zone>], zones: [Band<Zone>], settings: 
 spec fn treats_samples_as_asked(recut: Recut, splitting: Splitting) -> Bool {
   cores = recut.profiles.map(profile => profile.core)
   match splitting {
-    :allowed => identical(recut.intervals, recut.even)
+    :allowed => identical(recut.intervals, recut.by_length)
     :avoided => splits.is_moved_as_asked(
-      recut.intervals, recut.even.bands, recut.zones.bands, cores,
+      recut.intervals, recut.by_length.bands, recut.zones.bands, cores,
     )
       and splits.spares_samples_and_clear_cuts(
-        recut.intervals.bands, recut.even.bands, recut.zones.bands, cores,
+        recut.intervals.bands, recut.by_length.bands, recut.zones.bands, cores,
       )
       and splits.feeds_two_only_across_zones(recut.intervals.bands, recut.zones.bands, cores)
   }
 }
 
-fn profile_of(element: Element, settings: Settings, log: Strip<Rock?>) -> Profile {
+fn grade_core(element: Element, settings: Settings, log: Strip<Rock?>) -> Unweighed {
   require log.top < log.bottom
   proved require every assay in element.assays {
     log.top <= assay.span.from and assay.span.to <= log.bottom
@@ -217,8 +233,7 @@ fn profile_of(element: Element, settings: Settings, log: Strip<Rock?>) -> Profil
   limit = usual_limit(element, settings)
   tests = samples.interpret_all(element.assays, settings.conventions, limit)
   settled = samples.settle_retests(tests, settings.retests)
-  core =
-    samples.lay_out(settled, settings.sample_overlaps, log, Span { from: log.top, to: log.bottom })
+  core = samples.lay_out(settled, settings.sample_overlaps, log)
   spec rows = audit.rows_of(element.assays, settings.conventions, limit)
 
   // The proof goes from the lab's rows to the tests, then to the core, and then to the totals.
@@ -226,14 +241,14 @@ fn profile_of(element: Element, settings: Settings, log: Strip<Rock?>) -> Profil
   proof audit.core_is_as_reported(core.bands, settled, tests, rows, log.bands)
   proof if audit.are_apart(rows) { audit.total_is_as_reported(core, rows, log) }
 
-  Profile { name: element.name, tests, settled, core, tallies: [] }
+  Unweighed { name: element.name, tests, settled, core }
 }
 
-fn weighed(take profile: Profile, log: Strip<Rock?>, intervals: Strip<Zone>) -> Profile {
+fn weighed(take profile: Unweighed, log: Strip<Rock?>, intervals: Strip<Zone>) -> Profile {
   require intervals.top == log.top and intervals.bottom == log.bottom and log.top < log.bottom
   require profile.core.top == log.top and profile.core.bottom == log.bottom
   proved require losses.is_lost_where_logged(profile.core.bands, log.bands)
-  claim identical(result, Profile { ..profile, tallies: result.tallies })
+  claim identical(without_tallies(result), profile)
   claim is_balanced(result, intervals.bands)
   claim has_logged_losses(result.tallies, intervals.bands, log.bands)
 
@@ -244,12 +259,13 @@ fn weighed(take profile: Profile, log: Strip<Rock?>, intervals: Strip<Zone>) -> 
   }
 
   tallies = composite.weigh_each(profile.core, intervals)
-  Profile { ..profile, tallies }
+  Unweighed { name, tests, settled, core } = take profile
+  Profile { name, tests, settled, core, tallies }
 }
 
 // Follows an element from the lab's rows to the core, a stage at a time.
 spec fn comes_from(
-  profile: Profile,
+  profile: Unweighed,
   element: Element,
   settings: Settings,
   log: [Band<Rock?>],

@@ -208,13 +208,9 @@ fn average(tests: [Sample]) -> Sample {
 }
 
 // Core that was lost can't have been assayed, even if a sample's depths run across it.
-pub fn lay_out(
-  samples: [Sample],
-  precedence: Precedence,
-  log: Strip<Rock?>,
-  hole: Span,
-) -> Strip<Core> {
-  claim result.top == hole.from and result.bottom == hole.to
+pub fn lay_out(samples: [Sample], precedence: Precedence, log: Strip<Rock?>) -> Strip<Core> {
+  require log.top < log.bottom
+  claim result.top == log.top and result.bottom == log.bottom
   claim every band in result.bands { is_accounted_for(band, samples, log.bands) }
   claim follows_precedence(result.bands, samples, precedence)
 
@@ -227,7 +223,8 @@ pub fn lay_out(
   lost = log.bands
     .filter(unit => rock.is_lost(unit.value))
     .map(unit => Layer { span: unit.span, rank: overlay.highest_rank, value: Core.lost })
-  overlay.overlay(sampled + lost, hole).map(top => top?.value else :unsampled)
+  whole = Span { from: log.top, to: log.bottom }
+  overlay.overlay(sampled + lost, whole).map(top => top?.value else :unsampled)
 }
 
 // A grade comes from a sample at those depths, and core is only called unsampled if there's none.

@@ -24,7 +24,7 @@ fn laid_out(assays: [Assay], precedence: Precedence, retests: Retests = :latest)
   log.add(8, Rock { code: "CL", role: :lost })
   log.add(10, none)
   samples = settle_retests(interpret_all(assays, Conventions {}, none), retests)
-  lay_out(samples, precedence, log, Span { from: 0, to: 10 }).bands
+  lay_out(samples, precedence, log).bands
     .map(band => match band.value {
       :assayed(sample) => "{sample.grade}".repeat(band.span.length())
       :unsampled => ".".repeat(band.span.length())

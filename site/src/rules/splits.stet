@@ -131,34 +131,35 @@ fn has_cut_within(intervals: Strip<Zone>, reach: Span) -> Bool {
   intervals.bands.get(first) is some(interval) and interval.span.to < reach.to
 }
 
-// `even` has the cuts as they were first worked out, and there's a core for each element. The ends
-// of the zones stay, even inside a sample, since no interval may cross a protected boundary.
-pub fn keep_whole(even: Strip<Zone>, zones: Strip<Zone>, cores: [Strip<Core>]) -> Strip<Zone> {
-  proved require even.top == zones.top and even.bottom == zones.bottom
+// `by_length` has the cuts as they were first worked out, and there's a core for each element. The
+// ends of the zones stay, even inside a sample, since no interval may cross a protected boundary.
+pub fn keep_whole(by_length: Strip<Zone>, zones: Strip<Zone>, cores: [Strip<Core>]) -> Strip<Zone> {
+  proved require by_length.top == zones.top and by_length.bottom == zones.bottom
   proved require every core in cores { core.top == zones.top and core.bottom == zones.bottom }
   claim result.top == zones.top and result.bottom == zones.bottom
   claim every piece in result.bands {
     any zone in zones.bands { zone.span.contains(piece.span) and zone.value == piece.value }
   }
 
-  claim is_moved_as_asked(result, even.bands, zones.bands, cores)
-  claim spares_samples_and_clear_cuts(result.bands, even.bands, zones.bands, cores)
+  claim is_moved_as_asked(result, by_length.bands, zones.bands, cores)
+  claim spares_samples_and_clear_cuts(result.bands, by_length.bands, zones.bands, cores)
   claim feeds_two_only_across_zones(result.bands, zones.bands, cores)
 
   boundaries = Set.of(zones.bands.map(zone => zone.span.to))
-  cuts = even.bands.map(interval => interval.span.to).filter(depth => not boundaries.has(depth))
+  cuts =
+    by_length.bands.map(interval => interval.span.to).filter(depth => not boundaries.has(depth))
   landings = moved(cuts, cores)
   pieces = cut.cut_at(zones, landings)
 
-  // The proof follows each even cut to its landing, and each landing to the end of a piece.
+  // The proof follows each cut by length to its landing, and each landing to the end of a piece.
   prove every depth: Depth { boundaries.has(depth) == has_cut_at(zones.bands, depth) }
   prove is_clear(cores, zones.top) and is_clear(cores, zones.bottom)
-  prove every first in even.bands {
+  prove every first in by_length.bands {
     has_cut_at(zones.bands, first.span.to) or cuts.has(first.span.to)
   }
 
   prove every depth in cuts {
-    has_cut_at(even.bands, depth) and not has_cut_at(zones.bands, depth)
+    has_cut_at(by_length.bands, depth) and not has_cut_at(zones.bands, depth)
   }
 
   prove every i, landing in landings {
@@ -192,14 +193,14 @@ proof fn is_cut_unless_crossed(pieces: Strip<Zone>, depth: Depth) {
   claim depth == pieces.top or has_cut_at(pieces.bands, depth)
 }
 
-// Apart from the zones' ends, the cuts are just the nearest clear depths to the even ones.
+// Apart from the zones' ends, the cuts are just the nearest clear depths to those by length.
 pub spec fn is_moved_as_asked(
   intervals: Strip<Zone>,
-  even: [Band<Zone>],
+  by_length: [Band<Zone>],
   zones: [Band<Zone>],
   cores: [Strip<Core>],
 ) -> Bool {
-  (every first in even {
+  (every first in by_length {
     has_cut_at(zones, first.span.to)
       or is_nearest_clear(intervals.top, first.span.to, cores)
       or (any interval in intervals.bands {
@@ -208,7 +209,7 @@ pub spec fn is_moved_as_asked(
   })
     and (every interval in intervals.bands {
       has_cut_at(zones, interval.span.to)
-        or (any first in even {
+        or (any first in by_length {
           not has_cut_at(zones, first.span.to)
             and is_nearest_clear(interval.span.to, first.span.to, cores)
         })
@@ -218,14 +219,14 @@ pub spec fn is_moved_as_asked(
 // Only the end of a zone splits a sample, and a cut that split none is still there.
 pub spec fn spares_samples_and_clear_cuts(
   intervals: [Band<Zone>],
-  even: [Band<Zone>],
+  by_length: [Band<Zone>],
   zones: [Band<Zone>],
   cores: [Strip<Core>],
 ) -> Bool {
   (every interval in intervals {
     is_clear(cores, interval.span.to) or has_cut_at(zones, interval.span.to)
   })
-    and (every first in even {
+    and (every first in by_length {
       if is_clear(cores, first.span.to) { has_cut_at(intervals, first.span.to) }
     })
 }

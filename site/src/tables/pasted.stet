@@ -28,7 +28,8 @@ pub fn Pasted.text_of(self, kind: Kind) -> edit Text {
 }
 
 // A text field ends every line in LF, whatever its file had, and lines are counted as it shows
-// them.
+// them. A script on Windows that writes CR LF in text mode ends its lines in CR CR LF, which would
+// otherwise count as two.
 pub fn Pasted.with_plain_line_ends(self) -> Pasted {
   var plain = Pasted {}
   for kind in Kind.all {
