@@ -31,15 +31,17 @@ pub fn rock_overlaps(units: [Unit], recut: Recut) -> List<Note> {
 }
 
 pub fn retests(profile: Profile) -> List<Note> {
-  retested = samples.by_depths(profile.tests).filter((_, tests) => tests.size > 1)
-  if retested.is_empty() { return [] }
-  profile.settled.filter_map(counted => {
-    tests = try retested.get(counted.span)
-    sample_note(
-      tests[tests.size - 1],
-      "{profile.name} at {figures.depths(counted.span)} was {figures.results(tests)}. It counts as {figures.exact_grade(counted.grade)}.",
-    )
-  })
+  var found = List<Note>(), position: Size = 0
+  for _, tests in samples.by_depths(profile.tests) {
+    // `settled` has one sample for each of these, in the same order.
+    counted = profile.settled[position]
+    position += 1
+    if tests.size == 1 { continue }
+    text = "{profile.name} at {figures.depths(counted.span)} was {figures.results(tests)}. It counts as {figures.exact_grade(counted.grade)}."
+    found.push(sample_note(tests[tests.size - 1], text))
+  }
+
+  found
 }
 
 pub fn sample_overlaps(profile: Profile) -> List<Note> {
